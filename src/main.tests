@@ -1,0 +1,83 @@
+// These tests run the real main on a simulated network and clock.
+import json
+import server/scenarios { checkpoint, send_sigterm, write_bytes }
+import ./protocol { Reply }
+
+fn with_server(scenario: fn()) {
+  scenarios.run(main, settings: ["--listen", "127.0.0.1:8090"], scenario)
+}
+
+// Sends messages on the named connection, and returns what arrives within a second.
+fn send(connection: Str, messages: [Text]) -> Text {
+  text = messages.map(message => "{message}\n").join("")
+  write_bytes(connection, text, 1s).bytes().utf8_lossy()
+}
+
+// Like `send`, but returns a short form of each reply.
+fn hear(connection: Str, messages: [Text]) -> Text {
+  replies = send(connection, messages)
+  replies.lines().map(reply => summary(reply)).join(", ")
+}
+
+fn summary(reply: Str) -> Text {
+  match json.try_decode<Reply>(reply) else panic("not a reply") {
+    :phrase(phrase) => phrase.text
+    :error(refusal) => "<{refusal.code.name}>"
+  }
+}
+
+fn line(text: Str, number: Int = 1) -> Text {
+  json.object().put("type", "line").put("number", number).put("text", text).finish()
+}
+
+test "a line comes back as phrases, tied to their columns" with scenarios {
+  with_server(() => {
+    expect send("a", [line("élanVital", 7)]).lines() == [
+      `{"type":"phrase","line":7,"start":0,"end":4,"text":"élan","last":false}`,
+      `{"type":"phrase","line":7,"start":4,"end":9,"text":"vital","last":true}`,
+    ]
+  })
+}
+
+test "an invalid request is refused, and the connection carries on" with scenarios {
+  with_server(() => {
+    request = each(
+      `{"type":"sing"}`,
+      `{"type":"line","number":1}`,
+      `{"type":"line","number":1,"text":"x","loud":true}`,
+      line("x", -1),
+      line("two\nlines"),
+      line("x".repeat(65_537)),
+    )
+    expect hear("a", [request, line("next")]) == "<invalid>, next"
+  })
+}
+
+test "a refused line is named" with scenarios {
+  with_server(() => {
+    reply = json.parse(send("a", [line("two\nlines", 12)]))
+    expect reply.at("line").int() == 12
+    expect reply.at("message").text() == `"text": must be a single line`
+  })
+}
+
+test "a message in some other protocol closes the connection" with scenarios {
+  with_server(() => {
+    reply = write_bytes("a", "{each("HELO there", "42", "")}\n{line("x")}\n", 1s)
+    expect summary(reply.bytes().utf8_lossy()) == "<malformed>"
+    expect reply.is_closed()
+  })
+}
+
+test "an editor may be silent for hours, and a shutdown doesn't wait for it" with scenarios {
+  with_server(() => {
+    expect hear("a", [line("before")]) == "before"
+    scenarios.wait(2h)
+    expect hear("a", [line("after")]) == "after"
+
+    since = checkpoint()
+    send_sigterm()
+    expect since.exit_codes() == [0]
+    expect checkpoint().at - since.at < 1000
+  })
+}

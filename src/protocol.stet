@@ -1,0 +1,40 @@
+// The messages that an editor and the server exchange. Each is a JSON object on a line of its own.
+import json { Json }
+
+pub const max_message_size = 1 << 20
+pub const max_line_size = 64 << 10
+
+pub type Request = line(Line)
+pub Request is Json { tag = :member("type") }
+
+pub type LineText = Text
+  where it.size <= max_line_size, "must be at most 65536 bytes",
+    not it.has('\n'), "must be a single line"
+
+// The server makes no use of `number`, except to put it in its replies.
+pub data Line { number: Size, text: LineText }
+
+pub type Reply = phrase(Phrase) | error(Refusal)
+pub Reply is Json { tag = :member("type") }
+
+// `last` marks the last phrase of a line.
+pub data Phrase { line: Size, start: Size, end: Size, text: Text, last: Bool }
+
+pub type RefusalCode = malformed | invalid | too_long | server_full
+
+// `line` is the number of the line that won't be spoken, if the request had one.
+pub data Refusal { code: RefusalCode, message: Text, line: Int? = none }
+
+pub fn parse(message: [u8]) -> Request fails Refusal {
+  json.decode_strict<Request>(message) catch e { fail refusal_of(message, "{e}") }
+}
+
+// A message with a type is a mistake in this protocol. Anything else isn't this protocol at all.
+fn refusal_of(message: [u8], reason: Str) -> Refusal {
+  malformed = Refusal { code: :malformed, message: reason }
+  document = json.parse(message) catch _ { return malformed }
+  if document.at("type").as_text() is none { return malformed }
+  Refusal { code: :invalid, message: reason, line: document.at("number").as_int() }
+}
+
+pub fn Reply.encode(self) -> Text { json.encode(self) + "\n" }

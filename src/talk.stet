@@ -1,0 +1,59 @@
+// Handles one connection: it reads each request, and sends the replies.
+import net
+import tasks
+import server/listener
+import ./protocol { Phrase, Refusal, Reply }
+import ./span { Span }
+import ./words
+
+pub const options: listener.Options = listener.Options {
+  // An editor may be silent for hours, but not in the middle of a message.
+  idle_timeout: forever,
+  read_timeout: 60s,
+  shutdown_timeout: 4s,
+  files_per_connection: 0,
+  limits: tasks.Limits { cpu: :per_slice(10s), memory: 128 << 20 },
+}
+
+pub fn handle_connection(edit connection: listener.Connection) {
+  loop {
+    connection.mark_idle()  // A shutdown doesn't wait for a connection that is between requests.
+    message = connection.read_line(protocol.max_message_size)
+    request = protocol.parse(message) catch refusal {
+      connection.send(Reply.error(refusal).encode())
+
+      // The client may be speaking some other protocol.
+      if refusal.code is :malformed { return }
+      continue
+    }
+
+    match request {
+      :line(line) => for phrase in phrases_of(line) {
+        connection.send(Reply.phrase(phrase).encode())
+      }
+    }
+  }
+}
+
+fn phrases_of(line: protocol.Line) -> List<Phrase> {
+  whole = Span { text: line.text }
+  end = whole.end()
+  whole.split(words.piece_size).map(piece => Phrase {
+    line: line.number,
+    start: piece.start,
+    end: piece.end(),
+    text: words.pronounceable(piece.text),
+    last: piece.end() == end,
+  })
+}
+
+// The listener calls this whenever a connection ends, unless handle_connection returned normally.
+pub fn send_goodbye(socket: net.Conn, reason: listener.EndReason) {
+  refusal = match reason {
+    :full => Refusal { code: :server_full, message: "the server is full" }
+    :too_long => Refusal { code: :too_long, message: "a message must be at most 1 MiB" }
+    :draining | :idle | :stopped(_) | :closed | :aborted => return
+  }
+
+  _ = Net.write(socket, Reply.error(refusal).encode())
+}

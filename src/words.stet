@@ -1,0 +1,56 @@
+// Finds the words in joined names, and makes them pronounceable.
+import unicode
+
+type Class = upper | lower | digit | other
+
+// Letters that have no case, and accents, continue a word as lower-case letters do.
+fn class_of(c: Char) -> Class {
+  match unicode.category(c) {
+    :uppercase_letter | :titlecase_letter => :upper
+    :lowercase_letter | :modifier_letter | :other_letter => :lower
+    :nonspacing_mark | :spacing_mark => :lower
+    :decimal_number => :digit
+    else => :other
+  }
+}
+
+fn leading(text: Str, class: Class) -> Str {
+  unicode.split_prefix_where(text, c => class_of(c) == class).0
+}
+
+pub fn first_char(text: Str) -> Char {
+  var rest = text
+  rest.next_char() else panic("an empty text has no first character")
+}
+
+// Returns the size of the piece that `text` starts with. A piece is one word of a name, a run of
+// digits, of spaces or of tabs, or any other single character.
+pub fn piece_size(text: Str) -> Size {
+  first = first_char(text)
+  match class_of(first) {
+    :upper => capitalized_size(text)
+    :lower => leading(text, :lower).size
+    :digit => leading(text, :digit).size
+    :other if first is ' ' | '\t' => unicode.split_prefix_where(text, c => c == first).0.size
+    :other => first.utf8_size()
+  }
+}
+
+fn capitalized_size(text: Str) -> Size {
+  capitals = leading(text, :upper)
+  tail = leading(text[capitals.size..], :lower)
+  count = capitals.char_count()
+
+  // `Server`, `HTTP` and `URLs` are one word each, but in `HTTPServer` the S starts the next one.
+  if count == 1 or tail is "" | "s" { return capitals.size + tail.size }
+  capitals.first_chars(count - 1).size
+}
+
+// Returns the word in lower case. One with no vowel can't be pronounced, so it's spelled out.
+pub fn pronounceable(word: Str) -> Text {
+  lower = unicode.lower(word)
+  if not lower.bytes.all(is_consonant) { return lower }
+  lower.char_list().map(letter => "{letter}").join(" ")
+}
+
+fn is_consonant(byte: u8) -> Bool { byte is 'a'..='z' and not "aeiouy".has(byte) }
