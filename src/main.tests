@@ -33,8 +33,9 @@ fn line(text: Str, number: Int = 1) -> Text {
 test "a line comes back as phrases, tied to their columns" with scenarios {
   with_server(() => {
     expect send("a", [line("élanVital", 7)]).lines() == [
-      `{"type":"phrase","line":7,"start":0,"end":4,"text":"élan","last":false}`,
-      `{"type":"phrase","line":7,"start":4,"end":9,"text":"vital","last":true}`,
+      `{"type":"phrase","line":7,"start":0,"end":1,"text":"character 233 é","last":false}`,
+      `{"type":"phrase","line":7,"start":1,"end":4,"text":"lan","last":false}`,
+      `{"type":"phrase","line":7,"start":4,"end":9,"text":"cap vital","last":true}`,
     ]
   })
 }

@@ -2,9 +2,9 @@
 import net
 import tasks
 import server/listener
+import ./exact
 import ./protocol { Phrase, Refusal, Reply }
 import ./span { Span }
-import ./words
 
 pub const options: listener.Options = listener.Options {
   // An editor may be silent for hours, but not in the middle of a message.
@@ -36,14 +36,13 @@ pub fn handle_connection(edit connection: listener.Connection) {
 }
 
 fn phrases_of(line: protocol.Line) -> List<Phrase> {
-  whole = Span { text: line.text }
-  end = whole.end()
-  whole.split(words.piece_size).map(piece => Phrase {
+  phrases = exact.speak(Span { text: line.text })
+  List.filled_by(phrases.size, i => Phrase {
     line: line.number,
-    start: piece.start,
-    end: piece.end(),
-    text: words.pronounceable(piece.text),
-    last: piece.end() == end,
+    start: phrases[i].span.start,
+    end: phrases[i].span.end(),
+    text: phrases[i].text,
+    last: i == phrases.size - 1,
   })
 }
 

@@ -1,0 +1,114 @@
+// The exact way to say each piece of a line, and the way to get the piece back from what was said.
+import unicode
+import ./words
+
+// No name is another name followed by more words, so a run of them can only be heard one way.
+const symbol_names: Map<Char, Text> = Map.of_pairs([
+  (' ', "space"),
+  ('\t', "tab"),
+  ('!', "bang"),
+  ('"', "quote"),
+  ('#', "hash"),
+  ('$', "dollar"),
+  ('%', "percent"),
+  ('&', "ampersand"),
+  ('\'', "tick"),
+  ('*', "star"),
+  ('+', "plus"),
+  (',', "comma"),
+  ('-', "minus"),
+  ('.', "dot"),
+  ('/', "slash"),
+  (':', "colon"),
+  (';', "semicolon"),
+  ('<', "less than"),
+  ('=', "equals"),
+  ('>', "greater than"),
+  ('?', "question mark"),
+  ('@', "at sign"),
+  ('\\', "backslash"),
+  ('^', "caret"),
+  ('_', "underscore"),
+  ('`', "backtick"),
+  ('|', "pipe"),
+  ('~', "tilde"),
+  ('(', "open paren"),
+  ('[', "open bracket"),
+  ('{', "open brace"),
+  (')', "close paren"),
+  (']', "close bracket"),
+  ('}', "close brace"),
+])
+
+const symbols_by_name: Map<Text, Char> = Map.of(symbol_names.entry_list(), e => (e.value, e.key))
+
+// These words change the meaning of whatever is heard next.
+const prefix_words: List<Text> = ["cap", "character", "literal", "number"]
+
+// Outside ASCII, different letters can sound the same, so a character is named by its code.
+pub fn char_name(c: Char) -> Text {
+  if symbol_names.get(c) is some(name) { return name }
+  if unicode.is_letter(c) { "character {Int(c)} {c}" } else { "character {Int(c)}" }
+}
+
+// Returns how much of a word can be spelled in one phrase, which is a run of ASCII or else one
+// character.
+pub fn piece_size(word: Str) -> Size {
+  ascii_size = word.bytes.find_where(byte => byte >= 128) else word.size
+  if ascii_size > 0 { ascii_size } else { words.first_char(word).utf8_size() }
+}
+
+// Returns a phrase that stands for this piece and no other. If the usual one would be taken for
+// something else, as the name `plus` would, the piece is marked as literal.
+pub fn spell(piece: Str) -> Text {
+  claim read_back(result) == piece
+
+  usual = usual_spelling(piece)
+  if read_back(usual) == piece { usual } else { "literal {piece}" }
+}
+
+fn usual_spelling(piece: Str) -> Text {
+  first = words.first_char(piece)
+  match first {
+    ' ' | '\t' if piece.size > 1 => "{piece.size} {char_name(first)}s"
+    '0'..='9' => "number {piece}"
+    'a'..='z' => words.pronounceable(piece)
+    'A'..='Z' => spell_capitals(piece)
+    else => char_name(first)
+  }
+}
+
+fn spell_capitals(word: Str) -> Text {
+  if word.get(1) is not some('A'..='Z') { return "cap {words.pronounceable(word)}" }
+  if word.strip_suffix("s") is some(stem) { return "plural caps {words.pronounceable(stem)}" }
+  "all caps {words.pronounceable(word)}"
+}
+
+// Returns the source text that a phrase stands for.
+pub fn read_back(phrase: Str) -> Text {
+  if phrase.strip_prefix("literal ") is some(piece) { return piece }
+  read_usual_spelling(phrase) else ""
+}
+
+fn read_usual_spelling(phrase: Str) -> Text? {
+  if prefix_words.has(phrase) { return none }
+  if symbols_by_name.get(phrase) is some(symbol) { return "{symbol}" }
+
+  match phrase.words().list() {
+    ["number", digits] => digits
+    ["character", code, ..] => "{try Char.of(try u32.of(try code.to_int()))}"
+    ["cap", ..] => capitalized(letters_after("cap", phrase))
+    ["all", "caps", ..] => letters_after("all caps", phrase).upper_ascii()
+    ["plural", "caps", ..] => letters_after("plural caps", phrase).upper_ascii() + "s"
+    [count, "spaces"] => " ".repeat(try count.to_int())
+    [count, "tabs"] => "\t".repeat(try count.to_int())
+    else => phrase.replace(" ", "")
+  }
+}
+
+fn letters_after(prefix: Str, phrase: Str) -> Text { phrase.trim_prefix(prefix).replace(" ", "") }
+
+fn capitalized(word: Str) -> Text {
+  initial = word.first_chars(1)
+  initial.upper_ascii() + word[initial.size..]
+}
