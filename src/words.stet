@@ -23,6 +23,26 @@ pub fn first_char(text: Str) -> Char {
   rest.next_char() else panic("an empty text has no first character")
 }
 
+// Returns the size of the run of one character that `text` starts with.
+pub fn run_size(text: Str) -> Size {
+  first = first_char(text)
+  unicode.split_prefix_where(text, c => c == first).0.size
+}
+
+pub fn has_letter(text: Str) -> Bool { text.char_list().any(unicode.is_letter) }
+
+fn is_in_name(c: Char) -> Bool { c == '_' or class_of(c) is not :other }
+
+pub fn starts_in_name(text: Str) -> Bool { not text.is_empty() and is_in_name(first_char(text)) }
+
+pub fn ends_in_name(text: Str) -> Bool {
+  var rest = text
+  rest.next_back() is some(last) and is_in_name(last)
+}
+
+// Returns the size of the letters, digits and underscores that `text` starts with.
+pub fn name_size(text: Str) -> Size { unicode.split_prefix_where(text, is_in_name).0.size }
+
 // Returns the size of the piece that `text` starts with. A piece is one word of a name, a run of
 // digits, of spaces or of tabs, or any other single character.
 pub fn piece_size(text: Str) -> Size {
@@ -31,7 +51,7 @@ pub fn piece_size(text: Str) -> Size {
     :upper => capitalized_size(text)
     :lower => leading(text, :lower).size
     :digit => leading(text, :digit).size
-    :other if first is ' ' | '\t' => unicode.split_prefix_where(text, c => c == first).0.size
+    :other if first is ' ' | '\t' => run_size(text)
     :other => first.utf8_size()
   }
 }

@@ -1,0 +1,120 @@
+// What an editor tells the server about a programming language.
+import json { Json }
+import ./words
+
+const max_marker_size = 32
+
+// The characters of an operator or a delimiter.
+pub type Marker = Text
+  where 1 <= it.size <= max_marker_size, "must be 1 to 32 bytes",
+    not it.has(' ') and not it.has_controls(), "can't have spaces or control characters"
+
+// What to say in place of some code. Without a letter, a synthesizer might say nothing.
+pub type Wording = Text
+  where 1 <= it.size <= 100, "must be 1 to 100 bytes",
+    words.has_letter(it) and not it.has_controls(), "needs a letter, and no control characters"
+
+pub data BlockComment { open: Marker, close: Marker, nests: Bool = false }
+
+pub data StringStyle {
+  open: Marker,
+  close: Marker,
+  escape: Marker? = none,
+  multiline: Bool = false,
+  one_character: Bool = false,
+}
+
+pub data Description is Json {
+  line_comments: List<Marker> = [],
+  block_comments: List<BlockComment> = [],
+  strings: List<StringStyle> = [],
+  operators: Map<Marker, Wording> = Map(),
+}
+
+pub type Region = comment | string
+
+// A kind of comment or string. One with no `close` runs to the end of its line.
+pub data Enclosure {
+  region: Region,
+  open: Marker,
+  close: Marker? = none,
+  escape: Marker? = none,
+  nests: Bool = false,
+  multiline: Bool = false,
+  one_character: Bool = false,
+}
+
+pub type Meaning = operator(Wording) | opens(Enclosure)
+
+pub type Language { meanings: Map<Text, Meaning> = Map(), longest_marker: Size = 0 }
+
+pub data AmbiguousMarker { marker: Text }
+
+// A language with no comments, strings or named operators.
+pub fn plain() -> Language { Language {} }
+
+pub fn Language.new(description: Description) -> Language fails AmbiguousMarker {
+  var language = plain()
+  for open in description.line_comments {
+    language.add(open, :opens(Enclosure { region: :comment, open }))
+  }
+
+  for BlockComment { open, close, nests } in description.block_comments {
+    language.add(open, :opens(Enclosure { region: :comment, open, close, nests, multiline: true }))
+  }
+
+  for StringStyle { open, close, escape, multiline, one_character } in description.strings {
+    enclosure = Enclosure { region: :string, open, close, escape, multiline, one_character }
+    language.add(open, :opens(enclosure))
+  }
+
+  for marker, wording in description.operators { language.add(marker, :operator(wording)) }
+
+  language
+}
+
+fn Language.add(edit self, marker: Str, take meaning: Meaning) {
+  if @meanings.has(marker) { fail AmbiguousMarker { marker } }
+  @meanings[marker] = meaning
+  @longest_marker = max(@longest_marker, marker.size)
+}
+
+// Returns the size and meaning of the longest marker that `code` starts with.
+pub fn Language.marker_at(self, code: Str) -> (Size, Meaning)? {
+  for size in reverse 1..=@longest_marker {
+    marker = code.slice(0, size) else continue
+    meaning = @meanings.get(marker) else continue
+    after = code[size..]
+
+    // The operator `or` isn't the start of the name `order`.
+    if words.ends_in_name(marker) and words.starts_in_name(after) { continue }
+    if meaning is :opens(enclosure) and not enclosure.can_hold(after) { continue }
+    return (size, meaning)
+  }
+
+  none
+}
+
+// This tells the character `'a'` from the lifetime `'a`.
+fn Enclosure.can_hold(self, text: Str) -> Bool {
+  if not @one_character or @escape_size(text) is not none { return true }
+  @close_size(text[text.first_chars(1).size..]) is not none
+}
+
+// If `text` starts with the closing delimiter, returns its size.
+pub fn Enclosure.close_size(self, text: Str) -> Size? {
+  close = try @close
+  if text.starts_with(close) { close.size } else { none }
+}
+
+// If `text` starts with an escape, returns its size together with the character that it escapes.
+pub fn Enclosure.escape_size(self, text: Str) -> Size? {
+  escape = try @escape
+  escaped = try text.strip_prefix(escape)
+
+  // In SQL a quote escapes only another quote, and otherwise ends the string.
+  if @close == escape and not escaped.starts_with(escape) { return none }
+  escape.size + escaped.first_chars(1).size
+}
+
+pub fn Enclosure.nests_at(self, text: Str) -> Bool { @nests and text.starts_with(@open) }

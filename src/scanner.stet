@@ -1,0 +1,114 @@
+// Cuts lines into tokens, and follows comments and strings from one line to the next.
+import ./language { Enclosure, Language }
+import ./span { Span }
+import ./token { Kind, Token, text_of }
+import ./words
+
+// `depth` counts the comments that are open inside this one.
+data Inside { enclosure: Enclosure, depth: Size = 0, began_earlier: Bool = false }
+
+pub type Scanner { inside: Inside? = none }
+
+pub fn Scanner.new() -> Scanner { Scanner {} }
+
+pub data Scanned { tokens: List<Token>, has_unclosed_string: Bool }
+
+pub fn Scanner.scan(edit self, language: Language, line: Str) -> Scanned {
+  claim text_of(result.tokens) == line.bytes
+
+  var tokens = List<Token>(), rest = Span { text: line }
+  while not rest.text.is_empty() {
+    invariant text_of(tokens) + rest.text.bytes == line.bytes
+
+    (kind, size) = @next_token(language, rest.text)
+    tokens.push(Token { kind, span: rest.take_first(size) })
+  }
+
+  has_unclosed_string = @end_line(tokens)
+  Scanned { tokens, has_unclosed_string }
+}
+
+fn Scanner.next_token(edit self, language: Language, text: Str) -> (Kind, Size) {
+  if edit @inside is some(inside) {
+    (kind, size) = inside.next_token(text)
+    if kind is :region_end(_, _) { @inside = none }
+    return (kind, size)
+  }
+
+  (size, meaning) = language.marker_at(text) else return unmarked_token(text)
+  match meaning {
+    :operator(wording) => (:operator(wording), size)
+    :opens(enclosure) => {
+      @inside = Inside { enclosure }
+      (:region_start(enclosure.region), size)
+    }
+  }
+}
+
+// Returns true if the line has cut a string short.
+fn Scanner.end_line(edit self, tokens: [Token]) -> Bool {
+  inside = @inside.take() else return false
+  if not inside.enclosure.multiline and not ends_in_escape(inside.enclosure, tokens) {
+    return inside.enclosure.region is :string
+  }
+
+  @inside = Inside { ..inside, began_earlier: true }
+  false
+}
+
+fn ends_in_escape(enclosure: Enclosure, tokens: [Token]) -> Bool {
+  tokens.last() is some(last)
+    and last.kind is :region_text(_)
+    and enclosure.escape == last.span.text
+}
+
+fn Inside.next_token(edit self, text: Str) -> (Kind, Size) {
+  region = @enclosure.region
+  if @enclosure.escape_size(text) is some(size) { return (:region_text(region), size) }
+
+  if @enclosure.close_size(text) is some(size) {
+    if @depth == 0 { return (:region_end(region, @began_earlier), size) }
+    @depth -= 1
+    return (:region_text(region), size)
+  }
+
+  if @enclosure.nests_at(text) {
+    @depth += 1
+    return (:region_text(region), @enclosure.open.size)
+  }
+
+  (:region_text(region), plain_text_size(@enclosure, text))
+}
+
+fn plain_text_size(enclosure: Enclosure, text: Str) -> Size {
+  var rest = text
+  while rest.next_char() is not none {
+    if enclosure.nests_at(rest) { break }
+    if (enclosure.escape_size(rest) else enclosure.close_size(rest)) is not none { break }
+  }
+
+  text.size - rest.size
+}
+
+// Reads a token that is the same in every language.
+fn unmarked_token(text: Str) -> (Kind, Size) {
+  match words.first_char(text) {
+    ' ' | '\t' => (:space, text.size - text.trim_start_chars(ascii_set(" \t")).size)
+    '0'..='9' => (:number, number_size(text))
+    '(' => (:open(:paren), 1)
+    '[' => (:open(:bracket), 1)
+    '{' => (:open(:brace), 1)
+    ')' => (:close(:paren), 1)
+    ']' => (:close(:bracket), 1)
+    '}' => (:close(:brace), 1)
+    _ if words.starts_in_name(text) => (:name, words.name_size(text))
+    other => (:symbol, other.utf8_size())
+  }
+}
+
+// A point is part of a number only if a digit follows it, so `0..9` is two numbers.
+fn number_size(text: Str) -> Size {
+  whole = words.name_size(text)
+  has_fraction = text.get(whole) == '.' and text.get(whole + 1) is some('0'..='9')
+  if has_fraction { whole + 1 + words.name_size(text[whole + 1..]) } else { whole }
+}

@@ -1,0 +1,64 @@
+import ./language { AmbiguousMarker, Description, StringStyle }
+import ./samples { sample_language }
+
+// Scans the lines in order, and shows the last one's tokens, apart from spaces.
+fn scanned(lines: [Str]) -> Text {
+  var scanner = Scanner()
+  for line in lines[..lines.size - 1] { _ = scanner.scan(sample_language(), line) }
+  last = scanner.scan(sample_language(), lines[lines.size - 1])
+  last.tokens.filter_map(shown).join(" ") + if last.has_unclosed_string { " unclosed" } else { "" }
+}
+
+fn shown(token: Token) -> Text? {
+  text = token.span.text
+  match token.kind {
+    :space => none
+    :operator(wording) => "<{wording}>"
+    :region_text(region) => "{region.name}:{text}"
+    :open(_) | :close(_) => "bracket:{text}"
+    else => text
+  }
+}
+
+test "the longest marker wins" {
+  expect scanned(["a==b=c/d≠e//f"]) == "a <equals> b <gets> c <over> d <is not> e // comment:f"
+}
+
+test "an operator that is a word isn't found inside a name" {
+  expect scanned(["order or floor or(or_x)"]) == "order <or> floor <or> bracket:( or_x bracket:)"
+}
+
+test "a number keeps its fraction, but not a range's dots" {
+  expect scanned(["3.14+0..0xFF"]) == "3.14 <plus> 0 <up to> 0xFF"
+}
+
+test "a string hides brackets, operators and comments" {
+  expect scanned([`"(+//\"" )`]) == `" string:(+// string:\" " bracket:)`
+  expect scanned([`"\\" +`]) == `" string:\\ " <plus>`
+  expect scanned([`r"a""b" +`]) == `r" string:a string:"" string:b " <plus>`
+}
+
+test "a character is told from a lifetime" {
+  expect scanned([`'{' + 'a + '\''`]) == `' string:{ ' <plus> ' a <plus> ' string:\' '`
+}
+
+test "a block comment nests, and goes on over lines" {
+  expect scanned(["/* a /* b", "", "*/c*/+"]) == "comment:*/ comment:c */ <plus>"
+}
+
+test "a string ends with its line, unless it's multiline or continued" {
+  expect scanned([`"a`]) == `" string:a unclosed`
+  expect scanned([each(`"a`, `"a\\`, "// a"), "+"]) == "<plus>"
+  expect scanned([each(`r"a`, `"a\`), `+"+`]) == `string:+ " <plus>`
+}
+
+test "a quote that escapes itself doesn't continue the string that it opens" {
+  language = Language(Description { strings: [StringStyle { open: "'", close: "'", escape: "'" }] })
+  var scanner = Scanner()
+  expect scanner.scan(language, "x = '").has_unclosed_string
+}
+
+test "a marker can't have two meanings" {
+  description = Description { line_comments: ["#"], operators: Map.of_pairs([("#", "length")]) }
+  expect Language(description) fails AmbiguousMarker { marker: "#" }
+}

@@ -1,0 +1,21 @@
+// The parts that a line of code is made of.
+import ./language { Region, Wording }
+import ./span { Span }
+
+pub type Shape = paren | bracket | brace
+
+pub type Kind =
+  | space
+  | name
+  | number
+  | operator(Wording)
+  | open(Shape)
+  | close(Shape)
+  | symbol  // any other character
+  | region_start(Region)
+  | region_text(Region)
+  | region_end(region: Region, began_earlier: Bool)
+
+pub data Token { kind: Kind, span: Span }
+
+pub spec fn text_of(tokens: [Token]) -> [u8] { tokens.flat_map(token => token.span.text.bytes) }
