@@ -1,14 +1,31 @@
 // Speech at full detail, from which a listener could type the line again.
-import ./phrase { Phrase, are_exact, sound_alike, sources }
+import ./document { Reading }
+import ./phrase { Phrase, are_exact, note, sources }
 import ./span { Span, joined }
 import ./spelling
+import ./token { Token, text_of }
 import ./words
 
-pub fn speak(span: Span) -> List<Phrase> {
-  claim are_exact(result) and sources(result) == span.text.bytes
+pub fn speak(reading: Reading) -> List<Phrase> {
+  claim are_exact(result) and sources(result) == text_of(reading.tokens)
 
   var phrases = List<Phrase>()
-  all_words = span.split(words.piece_size)
+  for at, token in reading.tokens {
+    invariant are_exact(phrases) and sources(phrases) == text_of(reading.tokens[..at])
+
+    phrases.append(spell_token(token))
+  }
+
+  if reading.has_unclosed_string { phrases.push(note(:unclosed, "string", reading.end())) }
+  if phrases.is_empty() { phrases.push(note(:blank, "", reading.end())) }
+  phrases
+}
+
+fn spell_token(token: Token) -> List<Phrase> {
+  claim are_exact(result) and sources(result) == token.span.text.bytes
+
+  var phrases = List<Phrase>()
+  all_words = token.span.split(words.piece_size)
   for at, word in all_words {
     invariant are_exact(phrases) and sources(phrases) == joined(all_words[..at])
 
@@ -32,9 +49,10 @@ fn spell_word(word: Span) -> List<Phrase> {
   phrases
 }
 
-pub proof fn different_lines_sound_different(a: Span, b: Span) {
+// The readings may come from different languages, and from anywhere in their files.
+pub proof fn different_lines_sound_different(a: Reading, b: Reading) {
   require speak(a) returns _, speak(b) returns _
-  claim if sound_alike(speak(a), speak(b)) { a.text == b.text }
+  claim if phrase.sound_alike(speak(a), speak(b)) { text_of(a.tokens) == text_of(b.tokens) }
 
   phrase.sound_decides_source(speak(a), speak(b))
 }

@@ -1,4 +1,12 @@
-fn said(text: Str) -> Text { speak(Span { text }).map(phrase => phrase.text).join(", ") }
+import ./document { Document }
+import ./samples { sample_language }
+
+fn phrases_of(text: Str) -> List<Text> {
+  var document = Document()
+  speak(document.read(sample_language(), text)).map(phrase => phrase.text)
+}
+
+fn said(text: Str) -> Text { phrases_of(text).join(", ") }
 
 test "every character is accounted for" {
   expect said("a  =\tf(007);")
@@ -22,5 +30,11 @@ test "letters that look alike, and characters that can't be seen, are told apart
 
 test "no character in ASCII is left for the synthesizer to name" {
   text = "{Char(u8(each(0..128)))}"
-  expect said(text).bytes.all(byte => byte is 'a'..='z' | '0'..='9' | ' ')
+  expect phrases_of(text).join(" ").bytes.all(byte => byte is 'a'..='z' | '0'..='9' | ' ')
+}
+
+test "a name that sounds like an announcement is marked" {
+  expect said("") == "blank"
+  expect said("blank") == "literal blank"
+  expect said(`"unclosed`) == "quote, literal unclosed, unclosed string"
 }

@@ -22,6 +22,7 @@ fn hear(connection: Str, messages: [Text]) -> Text {
 fn summary(reply: Str) -> Text {
   match json.try_decode<Reply>(reply) else panic("not a reply") {
     :phrase(phrase) => phrase.text
+    :ok => "<ok>"
     :error(refusal) => "<{refusal.code.name}>"
   }
 }
@@ -29,6 +30,8 @@ fn summary(reply: Str) -> Text {
 fn line(text: Str, number: Int = 1) -> Text {
   json.object().put("type", "line").put("number", number).put("text", text).finish()
 }
+
+const quotes = `{"type":"language","strings":[{"open":"'","close":"'","escape":"^"}]}`
 
 test "a line comes back as phrases, tied to their columns" with scenarios {
   with_server(() => {
@@ -40,12 +43,30 @@ test "a line comes back as phrases, tied to their columns" with scenarios {
   })
 }
 
+test "each editor has its own language" with scenarios {
+  with_server(() => {
+    expect hear("a", [quotes, line("'x")]) == "<ok>, tick, x, unclosed string"
+    expect hear("b", [line("'x")]) == "tick, x"
+  })
+}
+
+test "a quiet line counts as context, until a restart" with scenarios {
+  with_server(() => {
+    quiet = `{"type":"line","number":1,"text":"'^","quiet":true}`
+    expect hear("a", [quotes, quiet, line("x")]) == "<ok>, x, unclosed string"
+    expect hear("a", [quiet, `{"type":"restart"}`, line("x")]) == "<ok>, x"
+  })
+}
+
 test "an invalid request is refused, and the connection carries on" with scenarios {
   with_server(() => {
     request = each(
       `{"type":"sing"}`,
       `{"type":"line","number":1}`,
       `{"type":"line","number":1,"text":"x","loud":true}`,
+      `{"type":"language","line_comments":[""]}`,
+      `{"type":"language","operators":{"+":" "}}`,
+      `{"type":"language","line_comments":["#"],"operators":{"#":"length"}}`,
       line("x", -1),
       line("two\nlines"),
       line("x".repeat(65_537)),

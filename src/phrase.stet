@@ -1,11 +1,20 @@
 // What is said about a part of a line.
 import ./span { Span }
-import ./spelling { read_back }
+import ./spelling { Topic, read_back }
 
-pub data Phrase { text: Text, span: Span }
+// A note is a remark about its span, and doesn't stand for any of the line's text.
+pub data Phrase { text: Text, span: Span, is_note: Bool = false }
+
+pub fn note(topic: Topic, details: Str, span: Span) -> Phrase {
+  claim result.is_note and are_exact([result])
+
+  Phrase { text: spelling.announce(topic, details), span, is_note: true }
+}
 
 // The source text that the phrase stands for.
-pub spec fn Phrase.source(self) -> [u8] { @span.text.bytes }
+pub spec fn Phrase.source(self) -> [u8] {
+  if @is_note { [] } else { @span.text.bytes }
+}
 
 pub spec fn sources(phrases: [Phrase]) -> [u8] { phrases.flat_map(phrase => phrase.source()) }
 

@@ -1,20 +1,22 @@
 // The messages that an editor and the server exchange. Each is a JSON object on a line of its own.
 import json { Json }
+import ./language { Description }
 
 pub const max_message_size = 1 << 20
 pub const max_line_size = 64 << 10
 
-pub type Request = line(Line)
+pub type Request = line(Line) | language(Description) | restart
 pub Request is Json { tag = :member("type") }
 
 pub type LineText = Text
   where it.size <= max_line_size, "must be at most 65536 bytes",
     not it.has('\n'), "must be a single line"
 
-// The server makes no use of `number`, except to put it in its replies.
-pub data Line { number: Size, text: LineText }
+// The server makes no use of `number`, except to put it in its replies. A quiet line isn't
+// spoken, and only tells the server what comes before the next one.
+pub data Line { number: Size, text: LineText, quiet: Bool = false }
 
-pub type Reply = phrase(Phrase) | error(Refusal)
+pub type Reply = phrase(Phrase) | ok | error(Refusal)
 pub Reply is Json { tag = :member("type") }
 
 // `last` marks the last phrase of a line.

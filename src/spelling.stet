@@ -84,9 +84,19 @@ fn spell_capitals(word: Str) -> Text {
   "all caps {words.pronounceable(word)}"
 }
 
+// Every announcement begins with one of these words, and so no piece of code may.
+pub type Topic = blank | unclosed
+
+pub fn announce(topic: Topic, details: Str) -> Text {
+  claim read_back(result) == ""
+
+  if details.is_empty() { topic.name } else { "{topic.name} {details}" }
+}
+
 // Returns the source text that a phrase stands for.
 pub fn read_back(phrase: Str) -> Text {
   if phrase.strip_prefix("literal ") is some(piece) { return piece }
+  if Topic.from_name(phrase.cut(' ').0) is not none { return "" }
   read_usual_spelling(phrase) else ""
 }
 

@@ -2,9 +2,8 @@
 import net
 import tasks
 import server/listener
-import ./exact
-import ./protocol { Phrase, Refusal, Reply }
-import ./span { Span }
+import ./protocol { Refusal, Reply }
+import ./session { Session }
 
 pub const options: listener.Options = listener.Options {
   // An editor may be silent for hours, but not in the middle of a message.
@@ -16,10 +15,11 @@ pub const options: listener.Options = listener.Options {
 }
 
 pub fn handle_connection(edit connection: listener.Connection) {
+  var session = Session()
   loop {
     connection.mark_idle()  // A shutdown doesn't wait for a connection that is between requests.
     message = connection.read_line(protocol.max_message_size)
-    request = protocol.parse(message) catch refusal {
+    replies = session.handle(protocol.parse(message)) catch refusal {
       connection.send(Reply.error(refusal).encode())
 
       // The client may be speaking some other protocol.
@@ -27,23 +27,8 @@ pub fn handle_connection(edit connection: listener.Connection) {
       continue
     }
 
-    match request {
-      :line(line) => for phrase in phrases_of(line) {
-        connection.send(Reply.phrase(phrase).encode())
-      }
-    }
+    for reply in replies { connection.send(reply.encode()) }
   }
-}
-
-fn phrases_of(line: protocol.Line) -> List<Phrase> {
-  phrases = exact.speak(Span { text: line.text })
-  List.filled_by(phrases.size, i => Phrase {
-    line: line.number,
-    start: phrases[i].span.start,
-    end: phrases[i].span.end(),
-    text: phrases[i].text,
-    last: i == phrases.size - 1,
-  })
 }
 
 // The listener calls this whenever a connection ends, unless handle_connection returned normally.

@@ -1,0 +1,22 @@
+// Follows a file from line to line, and works out what there is to say about each.
+import ./language { Language }
+import ./scanner { Scanner }
+import ./span { Span }
+import ./token { Token, text_of }
+
+pub type Document { scanner: Scanner = Scanner() }
+
+pub fn Document.new() -> Document { Document {} }
+
+// What is known about a line, whatever the level of detail.
+pub data Reading { tokens: List<Token>, has_unclosed_string: Bool }
+
+pub fn Document.read(edit self, language: Language, line: Str) -> Reading {
+  claim text_of(result.tokens) == line.bytes
+
+  scanned = @scanner.scan(language, line)
+  Reading { tokens: scanned.tokens, has_unclosed_string: scanned.has_unclosed_string }
+}
+
+// Returns an empty span at the end of the line.
+pub fn Reading.end(self) -> Span { Span { text: "", start: @tokens.last()?.span.end() else 0 } }

@@ -1,0 +1,41 @@
+// What the server remembers about one editor, and what each of its requests does.
+import ./document { Document }
+import ./exact
+import ./language { Description, Language }
+import ./protocol { Line, Phrase, Refusal, Reply, Request }
+
+pub type Session { language: Language = language.plain(), document: Document = Document() }
+
+pub fn Session.new() -> Session { Session {} }
+
+pub fn Session.handle(edit self, request: Request) -> List<Reply> fails Refusal {
+  match request {
+    :line(line) => return @speak(line)
+    :language(description) => @set_language(description)
+    :restart => @document = Document()
+  }
+
+  [:ok]
+}
+
+fn Session.set_language(edit self, description: Description) {
+  @language = Language(description) catch e {
+    fail Refusal { code: :invalid, message: "{e.marker} has two meanings" }
+  }
+
+  @document = Document()
+}
+
+fn Session.speak(edit self, line: Line) -> List<Reply> {
+  reading = @document.read(@language, line.text)
+  if line.quiet { return [] }
+
+  phrases = exact.speak(reading)
+  List.filled_by(phrases.size, i => Reply.phrase(Phrase {
+    line: line.number,
+    start: phrases[i].span.start,
+    end: phrases[i].span.end(),
+    text: phrases[i].text,
+    last: i == phrases.size - 1,
+  }))
+}
