@@ -12,6 +12,7 @@ pub fn Document.new() -> Document { Document {} }
 pub data Reading { tokens: List<Token>, has_unclosed_string: Bool }
 
 pub fn Document.read(edit self, language: Language, line: Str) -> Reading {
+  from line
   claim text_of(result.tokens) == line.bytes
 
   scanned = @scanner.scan(language, line)

@@ -48,11 +48,3 @@ fn spell_word(word: Span) -> List<Phrase> {
 
   phrases
 }
-
-// The readings may come from different languages, and from anywhere in their files.
-pub proof fn different_lines_sound_different(a: Reading, b: Reading) {
-  require speak(a) returns _, speak(b) returns _
-  claim if phrase.sound_alike(speak(a), speak(b)) { text_of(a.tokens) == text_of(b.tokens) }
-
-  phrase.sound_decides_source(speak(a), speak(b))
-}

@@ -35,18 +35,26 @@ const quotes = `{"type":"language","strings":[{"open":"'","close":"'","escape":"
 
 test "a line comes back as phrases, tied to their columns" with scenarios {
   with_server(() => {
-    expect send("a", [line("élanVital", 7)]).lines() == [
-      `{"type":"phrase","line":7,"start":0,"end":1,"text":"character 233 é","last":false}`,
-      `{"type":"phrase","line":7,"start":1,"end":4,"text":"lan","last":false}`,
-      `{"type":"phrase","line":7,"start":4,"end":9,"text":"cap vital","last":true}`,
+    expect send("a", [line("élanVital + 1", 7)]).lines() == [
+      `{"type":"phrase","line":7,"start":0,"end":9,"text":"élan vital","last":false}`,
+      `{"type":"phrase","line":7,"start":10,"end":11,"text":"plus","last":false}`,
+      `{"type":"phrase","line":7,"start":12,"end":13,"text":"1","last":true}`,
     ]
   })
 }
 
 test "each editor has its own language" with scenarios {
   with_server(() => {
-    expect hear("a", [quotes, line("'x")]) == "<ok>, tick, x, unclosed string"
+    expect hear("a", [quotes, line("'x")]) == "<ok>, string, x, unclosed string"
     expect hear("b", [line("'x")]) == "tick, x"
+  })
+}
+
+test "a level of detail applies to the lines that follow it" with scenarios {
+  with_server(() => {
+    full = `{"type":"detail","level":"full"}`
+    expect hear("a", [line("isOn")]) == "is on"
+    expect hear("a", [full, line("isOn")]) == "<ok>, is, cap on"
   })
 }
 

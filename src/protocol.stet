@@ -1,11 +1,12 @@
 // The messages that an editor and the server exchange. Each is a JSON object on a line of its own.
 import json { Json }
 import ./language { Description }
+import ./voice { Detail }
 
 pub const max_message_size = 1 << 20
 pub const max_line_size = 64 << 10
 
-pub type Request = line(Line) | language(Description) | restart
+pub type Request = line(Line) | language(Description) | detail(DetailChoice) | restart
 pub Request is Json { tag = :member("type") }
 
 pub type LineText = Text
@@ -15,6 +16,8 @@ pub type LineText = Text
 // The server makes no use of `number`, except to put it in its replies. A quiet line isn't
 // spoken, and only tells the server what comes before the next one.
 pub data Line { number: Size, text: LineText, quiet: Bool = false }
+
+pub data DetailChoice { level: Detail }
 
 pub type Reply = phrase(Phrase) | ok | error(Refusal)
 pub Reply is Json { tag = :member("type") }

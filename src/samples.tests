@@ -17,3 +17,12 @@ pub fn sample_language() -> Language {
   ) else panic("the description is invalid")
   Language(description) catch _ { panic("the description is ambiguous") }
 }
+
+// These are chosen to be mistaken for each other.
+const symbols = `(|)|[|]|{|}| |+|=|*|/|<|.|,|;|_|"|'|\|≠|/*|*/|r"`
+const names = "\t| or |if |fn |a|A|s|x|2|é|plus|cap|literal|number|space|spaces|buf|buffer|blank"
+const fragments: List<Text> = "{symbols}|{names}".split('|').map(fragment => "{fragment}")
+
+pub type Fragment = Int where 0 <= it < fragments.size
+
+pub fn code(parts: [Fragment]) -> Text { parts.map(part => fragments[part]).join("") }

@@ -14,6 +14,7 @@ pub fn Scanner.new() -> Scanner { Scanner {} }
 pub data Scanned { tokens: List<Token>, has_unclosed_string: Bool }
 
 pub fn Scanner.scan(edit self, language: Language, line: Str) -> Scanned {
+  from line
   claim text_of(result.tokens) == line.bytes
 
   var tokens = List<Token>(), rest = Span { text: line }

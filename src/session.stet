@@ -1,10 +1,15 @@
 // What the server remembers about one editor, and what each of its requests does.
 import ./document { Document }
-import ./exact
 import ./language { Description, Language }
 import ./protocol { Line, Phrase, Refusal, Reply, Request }
+import ./speech
+import ./voice { Voice }
 
-pub type Session { language: Language = language.plain(), document: Document = Document() }
+pub type Session {
+  language: Language = language.plain(),
+  voice: Voice = Voice {},
+  document: Document = Document(),
+}
 
 pub fn Session.new() -> Session { Session {} }
 
@@ -12,6 +17,7 @@ pub fn Session.handle(edit self, request: Request) -> List<Reply> fails Refusal 
   match request {
     :line(line) => return @speak(line)
     :language(description) => @set_language(description)
+    :detail(choice) => @voice.detail = choice.level
     :restart => @document = Document()
   }
 
@@ -30,7 +36,7 @@ fn Session.speak(edit self, line: Line) -> List<Reply> {
   reading = @document.read(@language, line.text)
   if line.quiet { return [] }
 
-  phrases = exact.speak(reading)
+  phrases = speech.speak(reading, @voice)
   List.filled_by(phrases.size, i => Reply.phrase(Phrase {
     line: line.number,
     start: phrases[i].span.start,

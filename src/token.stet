@@ -18,4 +18,9 @@ pub type Kind =
 
 pub data Token { kind: Kind, span: Span }
 
+// True of spaces and comments, which make no difference to what the code means.
+pub fn Token.is_filler(self) -> Bool {
+  @kind is :space | :region_start(:comment) | :region_text(:comment) | :region_end(:comment, _)
+}
+
 pub spec fn text_of(tokens: [Token]) -> [u8] { tokens.flat_map(token => token.span.text.bytes) }

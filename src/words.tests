@@ -1,8 +1,4 @@
-import ./span { Span }
-
-fn pieces(text: Str) -> Text {
-  Span { text }.split(piece_size).map(piece => piece.text).join("|")
-}
+fn pieces(text: Str) -> Text { split(text).join("|") }
 
 test "names are split where the case changes, and at digits and underscores" {
   expect pieces("getUserName") == "get|User|Name"

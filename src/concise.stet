@@ -1,0 +1,102 @@
+// Speech that leaves out what a listener can do without.
+import ./document { Reading }
+import ./language { Region }
+import ./phrase { Phrase, note }
+import ./span { Span }
+import ./spelling
+import ./token { Token }
+import ./voice { Voice }
+import ./words
+
+pub fn speak(reading: Reading, voice: Voice) -> List<Phrase> {
+  var phrases = List<Phrase>()
+  for at in 0..reading.tokens.size { phrases.append(speak_token(reading, at, voice)) }
+
+  // Silence would leave her waiting, so a line of nothing but punctuation is read out.
+  if phrases.is_empty() {
+    phrases = reading.tokens.flat_map(token => speak_as_symbol(token))
+  }
+
+  if phrases.is_empty() { phrases.push(note(:blank, "", reading.end())) }
+  if reading.has_unclosed_string { phrases.push(note(:unclosed, "string", reading.end())) }
+  phrases
+}
+
+fn speak_token(reading: Reading, at: Size, voice: Voice) -> List<Phrase> {
+  Token { kind, span } = reading.tokens[at]
+  is_brief = voice.detail is :brief
+  text: Text = match kind {
+    :space => return []
+    :name => voice.say_name(span.text)
+    :number => say_number(span.text)
+    :operator(wording) => wording
+    :symbol if span.text == ";" and (is_brief or is_last_code(reading.tokens, at)) => return []
+    :symbol if is_brief and span.text is "," | "." | ":" => return []
+    :symbol | :open(_) | :close(_) => symbol_name(span.text)
+    :region_start(region) => region.name
+    :region_text(region) if not is_brief => return speak_text(span, region, voice)
+    :region_text(region) if at == 0 => region.name
+    :region_end(region, began_earlier) if began_earlier or not is_brief => "end {region.name}"
+    :region_text(_) | :region_end(_, _) => return []
+  }
+
+  [Phrase { text, span }]
+}
+
+fn is_last_code(tokens: [Token], at: Size) -> Bool {
+  tokens[at + 1..].all(token => token.is_filler())
+}
+
+fn speak_as_symbol(token: Token) -> List<Phrase> {
+  token.span.split(words.run_size)
+    .filter(run => not is_space(run.text))
+    .map(run => Phrase { text: say_run(run.text), span: run })
+}
+
+fn symbol_name(text: Str) -> Text { spelling.char_name(words.first_char(text)) }
+
+// A synthesizer knows how to read 1000.5, but not 0xFF.
+fn say_number(number: Str) -> Text {
+  bare = number.replace("_", "")
+  if bare.bytes.all(byte => byte is '0'..='9' | '.') { return bare }
+  words.split(bare)
+    .map(part => if part == "." { "point" } else { words.pronounceable(part) })
+    .join(" ")
+}
+
+// Speaks the inside of a comment or a string. A comment is prose, and its punctuation is left out.
+fn speak_text(text: Span, region: Region, voice: Voice) -> List<Phrase> {
+  var phrases = List<Phrase>()
+  for span in text.split(text_piece_size) {
+    is_silent = match region {
+      :comment => is_space(span.text) or span.text is "," | "." | ":" | ";" | "`"
+      :string => span.text == " " and text.text != " "
+    }
+
+    if is_silent { continue }
+    phrases.push(Phrase { text: say_text_piece(span.text, voice), span })
+  }
+
+  phrases
+}
+
+fn is_space(run: Str) -> Bool { words.first_char(run) is ' ' | '\t' }
+
+// A piece of text is a name, a contraction such as `don't`, or a run of one symbol.
+fn text_piece_size(text: Str) -> Size {
+  size = words.name_size(text)
+  if size == 0 { return words.run_size(text) }
+  ending = words.name_size(text[size..].strip_prefix("'") else return size)
+  if 1 <= ending <= 2 { size + 1 + ending } else { size }
+}
+
+fn say_text_piece(piece: Str, voice: Voice) -> Text {
+  if not words.starts_in_name(piece) { return say_run(piece) }
+  if piece.has('\'') { words.pronounceable(piece) } else { voice.say_name(piece) }
+}
+
+// A ruled line is "70 minus", and not seventy phrases.
+fn say_run(run: Str) -> Text {
+  count = run.char_count()
+  if count == 1 { symbol_name(run) } else { "{count} {symbol_name(run)}" }
+}

@@ -1,0 +1,26 @@
+// Turns a line into phrases, at any level of detail.
+import ./concise
+import ./document { Reading }
+import ./exact
+import ./phrase { Phrase, are_exact, sound_alike, sources }
+import ./token { text_of }
+import ./voice { Voice }
+
+pub fn speak(reading: Reading, voice: Voice) -> List<Phrase> {
+  claim if voice.detail is :full {
+    are_exact(result) and sources(result) == text_of(reading.tokens)
+  }
+
+  match voice.detail {
+    :brief | :normal => concise.speak(reading, voice)
+    :full => exact.speak(reading)
+  }
+}
+
+// The readings may come from different languages, and from anywhere in their files.
+pub proof fn different_lines_sound_different(a: Reading, b: Reading, voice: Voice) {
+  require voice.detail is :full, speak(a, voice) returns _, speak(b, voice) returns _
+  claim if sound_alike(speak(a, voice), speak(b, voice)) { text_of(a.tokens) == text_of(b.tokens) }
+
+  phrase.sound_decides_source(speak(a, voice), speak(b, voice))
+}

@@ -1,0 +1,79 @@
+import ./document { Document }
+import ./samples { Fragment, code, sample_language }
+import ./voice { Detail }
+
+// Reads the lines of `text` in order, and returns what is known of the last one.
+fn read_last(text: Str) -> Reading {
+  language = sample_language()
+  var document = Document(), lines = text.split('\n').list()
+  last = lines.pop() else panic("a text has at least one line")
+  for line in lines { _ = document.read(language, line) }
+  document.read(language, last)
+}
+
+fn said(detail: Detail, text: Str) -> Text {
+  speak(read_last(text), Voice { detail }).map(phrase => phrase.text).join(", ")
+}
+
+test "each level says more than the one before" {
+  line = `self.userName = "Hi you"; // Don't, ever.`
+  expect said(:brief, line) == "self, user name, gets, string, comment"
+  expect said(:normal, line)
+    == "self, dot, user name, gets, string, hi, you, end string, comment, don't, ever"
+  expect said(:full, `a.bIn = "Hi";`)
+    == "a, dot, b, cap in, space, equals, space, quote, cap hi, quote, semicolon"
+}
+
+test "names and numbers are made pronounceable" {
+  expect said(:normal, "parseHTTPHeader MAX_SIZE _ utf8")
+    == "parse h t t p header, max size, underscore, utf 8"
+  expect said(:normal, "1_000.5 0xFF 1.5e3") == "1000.5, 0 x f f, 1 point 5 e 3"
+}
+
+test "a symbol that the language doesn't describe is spoken by its own name" {
+  expect said(each(:brief, :normal), "a % b § c") == "a, percent, b, character 167, c"
+}
+
+test "a semicolon is only worth hearing between statements" {
+  expect said(:normal, "a; b; // c") == "a, semicolon, b, comment, c"
+}
+
+test "a string's symbols and unusual spaces are spoken" {
+  expect said(:normal, `"a,  b\nc"`) == "string, a, comma, 2 space, b, backslash, n, c, end string"
+  expect said(:normal, `" "`) == "string, space, end string"
+}
+
+test "a ruled line is counted" { expect said(:normal, "// --------") == "comment, 8 minus" }
+
+test "brief speech says where a long comment goes on, and where it ends" {
+  expect said(:brief, "/* a */ b") == "comment, b"
+  expect said(:brief, "/* a\nb") == "comment"
+  expect said(:brief, "/* a\nb */ c") == "comment, end comment, c"
+}
+
+test "no line is met with silence" {
+  expect said(each(Detail.all), "") == "blank"
+  expect said(each(:brief, :normal), " \t") == "blank"
+  expect said(each(Detail.all), ";") == "semicolon"
+  expect said(:normal, "/*\n.") == "dot"
+}
+
+test "an unclosed string is announced at every level" {
+  expect said(each(Detail.all), `"oops`).ends_with(", unclosed string")
+}
+
+test "phrases come in order, point to their source, and have words" (
+  parts: List<Fragment>,
+  tail: Text,
+  detail: Detail,
+) {
+  line = code(parts) + tail.replace("\n", "")
+  chars = line.char_list()
+  reading = read_last(line)
+  phrases = speak(reading, Voice { detail })
+  expect phrases.size > 0 and phrases.map(phrase => phrase.span.end()).is_sorted()
+  for Phrase { text, span, .. } in phrases {
+    expect chars[span.start..span.end()] == span.text.char_list()
+    expect not text.is_blank() and not text.has_controls()
+  }
+}
