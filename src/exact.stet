@@ -4,16 +4,17 @@ import ./phrase { Phrase, are_exact, note, sources }
 import ./span { Span, joined }
 import ./spelling
 import ./token { Token, text_of }
+import ./voice { Voice }
 import ./words
 
-pub fn speak(reading: Reading) -> List<Phrase> {
+pub fn speak(reading: Reading, voice: Voice) -> List<Phrase> {
   claim are_exact(result) and sources(result) == text_of(reading.tokens)
 
   var phrases = List<Phrase>()
   for at, token in reading.tokens {
     invariant are_exact(phrases) and sources(phrases) == text_of(reading.tokens[..at])
 
-    phrases.append(spell_token(token))
+    phrases.append(spell_token(token, voice))
   }
 
   if reading.has_unclosed_string { phrases.push(note(:unclosed, "string", reading.end())) }
@@ -21,7 +22,8 @@ pub fn speak(reading: Reading) -> List<Phrase> {
   phrases
 }
 
-fn spell_token(token: Token) -> List<Phrase> {
+// An expansion follows its abbreviation. If it replaced it, `buf` would sound like `buffer`.
+fn spell_token(token: Token, voice: Voice) -> List<Phrase> {
   claim are_exact(result) and sources(result) == token.span.text.bytes
 
   var phrases = List<Phrase>()
@@ -30,6 +32,9 @@ fn spell_token(token: Token) -> List<Phrase> {
     invariant are_exact(phrases) and sources(phrases) == joined(all_words[..at])
 
     phrases.append(spell_word(word))
+    if voice.expansion(word.text) is some(expansion) {
+      phrases.push(note(:meaning, expansion, word))
+    }
   }
 
   phrases

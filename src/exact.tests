@@ -3,7 +3,7 @@ import ./samples { sample_language }
 
 fn phrases_of(text: Str) -> List<Text> {
   var document = Document()
-  speak(document.read(sample_language(), text)).map(phrase => phrase.text)
+  speak(document.read(sample_language(), text), Voice {}).map(phrase => phrase.text)
 }
 
 fn said(text: Str) -> Text { phrases_of(text).join(", ") }

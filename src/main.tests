@@ -58,6 +58,15 @@ test "a level of detail applies to the lines that follow it" with scenarios {
   })
 }
 
+test "a list of abbreviations replaces the one before" with scenarios {
+  with_server(() => {
+    first = `{"type":"abbreviations","words":{"idx":"index"}}`
+    second = `{"type":"abbreviations","words":{"max":"maximum"}}`
+    expect hear("a", [first, line("maxIdx")]) == "<ok>, max index"
+    expect hear("a", [second, line("maxIdx")]) == "<ok>, maximum idx"
+  })
+}
+
 test "a quiet line counts as context, until a restart" with scenarios {
   with_server(() => {
     quiet = `{"type":"line","number":1,"text":"'^","quiet":true}`
@@ -75,6 +84,7 @@ test "an invalid request is refused, and the connection carries on" with scenari
       `{"type":"language","line_comments":[""]}`,
       `{"type":"language","operators":{"+":" "}}`,
       `{"type":"language","line_comments":["#"],"operators":{"#":"length"}}`,
+      `{"type":"abbreviations","words":{"my_buf":"my buffer"}}`,
       line("x", -1),
       line("two\nlines"),
       line("x".repeat(65_537)),

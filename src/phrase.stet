@@ -6,6 +6,7 @@ import ./spelling { Topic, read_back }
 pub data Phrase { text: Text, span: Span, is_note: Bool = false }
 
 pub fn note(topic: Topic, details: Str, span: Span) -> Phrase {
+  from span
   claim result.is_note and are_exact([result])
 
   Phrase { text: spelling.announce(topic, details), span, is_note: true }

@@ -1,12 +1,18 @@
 // The messages that an editor and the server exchange. Each is a JSON object on a line of its own.
 import json { Json }
-import ./language { Description }
-import ./voice { Detail }
+import ./language { Description, Wording }
+import ./voice { Abbreviation, Detail }
 
 pub const max_message_size = 1 << 20
 pub const max_line_size = 64 << 10
 
-pub type Request = line(Line) | language(Description) | detail(DetailChoice) | restart
+pub type Request =
+  | line(Line)
+  | language(Description)
+  | detail(DetailChoice)
+  | abbreviations(Abbreviations)
+  | restart
+
 pub Request is Json { tag = :member("type") }
 
 pub type LineText = Text
@@ -18,6 +24,7 @@ pub type LineText = Text
 pub data Line { number: Size, text: LineText, quiet: Bool = false }
 
 pub data DetailChoice { level: Detail }
+pub data Abbreviations { words: Map<Abbreviation, Wording> }
 
 pub type Reply = phrase(Phrase) | ok | error(Refusal)
 pub Reply is Json { tag = :member("type") }

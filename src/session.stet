@@ -18,6 +18,7 @@ pub fn Session.handle(edit self, request: Request) -> List<Reply> fails Refusal 
     :line(line) => return @speak(line)
     :language(description) => @set_language(description)
     :detail(choice) => @voice.detail = choice.level
+    :abbreviations(list) => @voice.abbreviations = list.words
     :restart => @document = Document()
   }
 

@@ -13,7 +13,7 @@ pub fn speak(reading: Reading, voice: Voice) -> List<Phrase> {
 
   match voice.detail {
     :brief | :normal => concise.speak(reading, voice)
-    :full => exact.speak(reading)
+    :full => exact.speak(reading, voice)
   }
 }
 

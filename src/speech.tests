@@ -11,8 +11,12 @@ fn read_last(text: Str) -> Reading {
   document.read(language, last)
 }
 
+fn voice_at(detail: Detail) -> Voice {
+  Voice { detail, abbreviations: Map.of_pairs([("buf", "buffer"), ("fn", "function")]) }
+}
+
 fn said(detail: Detail, text: Str) -> Text {
-  speak(read_last(text), Voice { detail }).map(phrase => phrase.text).join(", ")
+  speak(read_last(text), voice_at(detail)).map(phrase => phrase.text).join(", ")
 }
 
 test "each level says more than the one before" {
@@ -28,6 +32,16 @@ test "names and numbers are made pronounceable" {
   expect said(:normal, "parseHTTPHeader MAX_SIZE _ utf8")
     == "parse h t t p header, max size, underscore, utf 8"
   expect said(:normal, "1_000.5 0xFF 1.5e3") == "1000.5, 0 x f f, 1 point 5 e 3"
+}
+
+test "abbreviations are expanded as whole words, in any case" {
+  expect said(each(:brief, :normal), "readBuf BUF_2 rebuf") == "read buffer, buffer 2, rebuf"
+  expect said(:normal, "// the buf") == "comment, the, buffer"
+}
+
+test "at full detail, an abbreviation is told from its expansion" {
+  expect said(:full, "Buf") == "cap buf, meaning buffer"
+  expect said(:full, "Buffer") == "cap buffer"
 }
 
 test "a symbol that the language doesn't describe is spoken by its own name" {
@@ -70,7 +84,7 @@ test "phrases come in order, point to their source, and have words" (
   line = code(parts) + tail.replace("\n", "")
   chars = line.char_list()
   reading = read_last(line)
-  phrases = speak(reading, Voice { detail })
+  phrases = speak(reading, voice_at(detail))
   expect phrases.size > 0 and phrases.map(phrase => phrase.span.end()).is_sorted()
   for Phrase { text, span, .. } in phrases {
     expect chars[span.start..span.end()] == span.text.char_list()

@@ -1,13 +1,20 @@
 // How the listener has chosen to hear her code.
+import unicode
+import ./language { Wording }
 import ./words
 
 pub type Detail = brief | normal | full
 
-pub data Voice { detail: Detail = :normal }
+// Names are split before their words are looked up, so anything else would never be found.
+pub type Abbreviation = Text where words.is_lower_case_word(it), "must be one word in lower case"
+
+pub data Voice { detail: Detail = :normal, abbreviations: Map<Abbreviation, Wording> = Map() }
+
+pub fn Voice.expansion(self, word: Str) -> Text? { try @abbreviations.get(unicode.lower(word)) }
 
 // Returns a name's words. Underscores only join them, unless there's nothing else.
 pub fn Voice.say_name(self, name: Str) -> Text {
   parts = words.split(name).filter(part => part != "_")
   if parts.is_empty() { return "underscore" }
-  parts.map(part => words.pronounceable(part)).join(" ")
+  parts.map(part => @expansion(part) else words.pronounceable(part)).join(" ")
 }

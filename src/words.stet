@@ -32,6 +32,10 @@ pub fn run_size(text: Str) -> Size {
 
 pub fn has_letter(text: Str) -> Bool { text.char_list().any(unicode.is_letter) }
 
+pub fn is_lower_case_word(text: Str) -> Bool {
+  not text.is_empty() and leading(text, :lower) == text
+}
+
 fn is_in_name(c: Char) -> Bool { c == '_' or class_of(c) is not :other }
 
 pub fn starts_in_name(text: Str) -> Bool { not text.is_empty() and is_in_name(first_char(text)) }
