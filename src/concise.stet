@@ -1,7 +1,7 @@
 // Speech that leaves out what a listener can do without.
 import ./document { Reading }
 import ./language { Region }
-import ./phrase { Phrase, note }
+import ./phrase { Phrase }
 import ./span { Span }
 import ./spelling
 import ./token { Token }
@@ -17,8 +17,6 @@ pub fn speak(reading: Reading, voice: Voice) -> List<Phrase> {
     phrases = reading.tokens.flat_map(token => speak_as_symbol(token))
   }
 
-  if phrases.is_empty() { phrases.push(note(:blank, "", reading.end())) }
-  if reading.has_unclosed_string { phrases.push(note(:unclosed, "string", reading.end())) }
   phrases
 }
 

@@ -1,22 +1,25 @@
 // Follows a file from line to line, and works out what there is to say about each.
+import ./indentation { IndentChange }
 import ./language { Language }
 import ./scanner { Scanner }
 import ./span { Span }
 import ./token { Token, text_of }
 
-pub type Document { scanner: Scanner = Scanner() }
+pub type Document { scanner: Scanner = Scanner(), indent_width: Size = 0 }
 
 pub fn Document.new() -> Document { Document {} }
 
 // What is known about a line, whatever the level of detail.
-pub data Reading { tokens: List<Token>, has_unclosed_string: Bool }
+pub data Reading { tokens: List<Token>, indent: IndentChange?, has_unclosed_string: Bool }
 
 pub fn Document.read(edit self, language: Language, line: Str) -> Reading {
   from line
   claim text_of(result.tokens) == line.bytes
 
   scanned = @scanner.scan(language, line)
-  Reading { tokens: scanned.tokens, has_unclosed_string: scanned.has_unclosed_string }
+  indent = indentation.change(line, scanned.tokens, @indent_width, language.tab_width)
+  if indent is some(change) { @indent_width = change.width }
+  Reading { tokens: scanned.tokens, indent, has_unclosed_string: scanned.has_unclosed_string }
 }
 
 // Returns an empty span at the end of the line.

@@ -17,8 +17,6 @@ pub fn speak(reading: Reading, voice: Voice) -> List<Phrase> {
     phrases.append(spell_token(token, voice))
   }
 
-  if reading.has_unclosed_string { phrases.push(note(:unclosed, "string", reading.end())) }
-  if phrases.is_empty() { phrases.push(note(:blank, "", reading.end())) }
   phrases
 }
 

@@ -32,9 +32,3 @@ test "no character in ASCII is left for the synthesizer to name" {
   text = "{Char(u8(each(0..128)))}"
   expect phrases_of(text).join(" ").bytes.all(byte => byte is 'a'..='z' | '0'..='9' | ' ')
 }
-
-test "a name that sounds like an announcement is marked" {
-  expect said("") == "blank"
-  expect said("blank") == "literal blank"
-  expect said(`"unclosed`) == "quote, literal unclosed, unclosed string"
-}

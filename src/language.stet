@@ -3,6 +3,7 @@ import json { Json }
 import ./words
 
 const max_marker_size = 32
+const default_tab_width = 4
 
 // The characters of an operator or a delimiter.
 pub type Marker = Text
@@ -13,6 +14,8 @@ pub type Marker = Text
 pub type Wording = Text
   where 1 <= it.size <= 100, "must be 1 to 100 bytes",
     words.has_letter(it) and not it.has_controls(), "needs a letter, and no control characters"
+
+pub type TabWidth = Int where 1 <= it <= 1000
 
 pub data BlockComment { open: Marker, close: Marker, nests: Bool = false }
 
@@ -29,6 +32,7 @@ pub data Description is Json {
   block_comments: List<BlockComment> = [],
   strings: List<StringStyle> = [],
   operators: Map<Marker, Wording> = Map(),
+  tab_width: TabWidth = default_tab_width,
 }
 
 pub type Region = comment | string
@@ -46,7 +50,11 @@ pub data Enclosure {
 
 pub type Meaning = operator(Wording) | opens(Enclosure)
 
-pub type Language { meanings: Map<Text, Meaning> = Map(), longest_marker: Size = 0 }
+pub type Language {
+  meanings: Map<Text, Meaning> = Map(),
+  longest_marker: Size = 0,
+  pub readonly tab_width: TabWidth = default_tab_width,
+}
 
 pub data AmbiguousMarker { marker: Text }
 
@@ -54,7 +62,7 @@ pub data AmbiguousMarker { marker: Text }
 pub fn plain() -> Language { Language {} }
 
 pub fn Language.new(description: Description) -> Language fails AmbiguousMarker {
-  var language = plain()
+  var language = Language { tab_width: description.tab_width }
   for open in description.line_comments {
     language.add(open, :opens(Enclosure { region: :comment, open }))
   }

@@ -2,7 +2,8 @@
 import ./concise
 import ./document { Reading }
 import ./exact
-import ./phrase { Phrase, are_exact, sound_alike, sources }
+import ./phrase { Phrase, are_exact, note, sound_alike, sources }
+import ./spelling { Topic }
 import ./token { text_of }
 import ./voice { Voice }
 
@@ -11,10 +12,20 @@ pub fn speak(reading: Reading, voice: Voice) -> List<Phrase> {
     are_exact(result) and sources(result) == text_of(reading.tokens)
   }
 
-  match voice.detail {
+  var phrases = List<Phrase>()
+  if reading.indent is some(change) {
+    topic: Topic = if change.is_deeper { :indent } else { :outdent }
+    phrases.push(note(topic, "to {change.width}", change.span))
+  }
+
+  phrases.append(match voice.detail {
     :brief | :normal => concise.speak(reading, voice)
     :full => exact.speak(reading, voice)
-  }
+  })
+
+  if reading.has_unclosed_string { phrases.push(note(:unclosed, "string", reading.end())) }
+  if phrases.is_empty() { phrases.push(note(:blank, "", reading.end())) }
+  phrases
 }
 
 // The readings may come from different languages, and from anywhere in their files.

@@ -65,11 +65,36 @@ test "brief speech says where a long comment goes on, and where it ends" {
   expect said(:brief, "/* a\nb */ c") == "comment, end comment, c"
 }
 
+test "a change of indentation is announced first, at every level" {
+  detail = each(Detail.all)
+  expect said(detail, "a\n    b").starts_with("indent to 4, ")
+  expect said(detail, "    a\n  b").starts_with("outdent to 2, ")
+  expect said(detail, "    a\nb") == "outdent to 0, b"
+}
+
+test "a tab reaches the next tab stop" {
+  expect said(:normal, "    a\n{each("\t", "  \t")}b") == "b"
+  expect said(:normal, "\t\t b") == "indent to 9, b"
+}
+
+test "blank lines and the insides of comments don't change the indentation" {
+  expect said(:normal, "  a\n      ") == "blank"
+  expect said(:normal, "  a\n\n      \n  b") == "b"
+  expect said(:normal, "  /*\n   a") == "a"
+  expect said(:normal, "  /*\n   a\n*/\n  b") == "b"
+}
+
 test "no line is met with silence" {
   expect said(each(Detail.all), "") == "blank"
   expect said(each(:brief, :normal), " \t") == "blank"
   expect said(each(Detail.all), ";") == "semicolon"
   expect said(:normal, "/*\n.") == "dot"
+}
+
+test "a name that sounds like an announcement is marked" {
+  expect said(:full, "") == "blank"
+  expect said(:full, "blank") == "literal blank"
+  expect said(:full, `"unclosed`) == "quote, literal unclosed, unclosed string"
 }
 
 test "an unclosed string is announced at every level" {
