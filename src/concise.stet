@@ -1,11 +1,12 @@
 // Speech that leaves out what a listener can do without.
 import ./document { Reading }
 import ./language { Region }
+import ./pairs { Pairing }
 import ./phrase { Phrase }
 import ./span { Span }
 import ./spelling
-import ./token { Token }
-import ./voice { Voice }
+import ./token { Shape, Token }
+import ./voice { Detail, Voice }
 import ./words
 
 pub fn speak(reading: Reading, voice: Voice) -> List<Phrase> {
@@ -28,9 +29,10 @@ fn speak_token(reading: Reading, at: Size, voice: Voice) -> List<Phrase> {
     :name => voice.say_name(span.text)
     :number => say_number(span.text)
     :operator(wording) => wording
-    :symbol if span.text == ";" and (is_brief or is_last_code(reading.tokens, at)) => return []
-    :symbol if is_brief and span.text is "," | "." | ":" => return []
-    :symbol | :open(_) | :close(_) => symbol_name(span.text)
+    :separator if is_brief or (span.text == ";" and is_last_code(reading.tokens, at)) => return []
+    :open(shape) | :close(shape) if is_silent_bracket(shape, reading.pairings[at], voice.detail) =>
+      return []
+    :separator | :symbol | :open(_) | :close(_) => symbol_name(span.text)
     :region_start(region) => region.name
     :region_text(region) if not is_brief => return speak_text(span, region, voice)
     :region_text(region) if at == 0 => region.name
@@ -39,6 +41,12 @@ fn speak_token(reading: Reading, at: Size, voice: Voice) -> List<Phrase> {
   }
 
   [Phrase { text, span }]
+}
+
+// At normal detail, a pair is worth hearing if it groups an operator, or marks a block.
+fn is_silent_bracket(shape: Shape, pairing: Pairing?, detail: Detail) -> Bool {
+  pair = pairing else return false
+  detail is :brief or not (pair.holds_operator or shape is :brace)
 }
 
 fn is_last_code(tokens: [Token], at: Size) -> Bool {

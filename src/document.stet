@@ -1,6 +1,7 @@
 // Follows a file from line to line, and works out what there is to say about each.
 import ./indentation { IndentChange }
 import ./language { Language }
+import ./pairs { Pairing }
 import ./scanner { Scanner }
 import ./span { Span }
 import ./token { Token, text_of }
@@ -9,8 +10,13 @@ pub type Document { scanner: Scanner = Scanner(), indent_width: Size = 0 }
 
 pub fn Document.new() -> Document { Document {} }
 
-// What is known about a line, whatever the level of detail.
-pub data Reading { tokens: List<Token>, indent: IndentChange?, has_unclosed_string: Bool }
+// What is known about a line, whatever the level of detail. `pairings` has an entry for each token.
+pub data Reading {
+  tokens: List<Token>,
+  pairings: List<Pairing?>,
+  indent: IndentChange?,
+  has_unclosed_string: Bool,
+}
 
 pub fn Document.read(edit self, language: Language, line: Str) -> Reading {
   from line
@@ -19,7 +25,13 @@ pub fn Document.read(edit self, language: Language, line: Str) -> Reading {
   scanned = @scanner.scan(language, line)
   indent = indentation.change(line, scanned.tokens, @indent_width, language.tab_width)
   if indent is some(change) { @indent_width = change.width }
-  Reading { tokens: scanned.tokens, indent, has_unclosed_string: scanned.has_unclosed_string }
+  pairings = pairs.find(scanned.tokens)
+  Reading {
+    tokens: scanned.tokens,
+    pairings,
+    indent,
+    has_unclosed_string: scanned.has_unclosed_string,
+  }
 }
 
 // Returns an empty span at the end of the line.

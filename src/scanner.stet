@@ -102,6 +102,7 @@ fn unmarked_token(text: Str) -> (Kind, Size) {
     ')' => (:close(:paren), 1)
     ']' => (:close(:bracket), 1)
     '}' => (:close(:brace), 1)
+    ',' | '.' | ':' | ';' => (:separator, 1)
     _ if words.starts_in_name(text) => (:name, words.name_size(text))
     other => (:symbol, other.utf8_size())
   }

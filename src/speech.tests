@@ -65,6 +65,18 @@ test "brief speech says where a long comment goes on, and where it ends" {
   expect said(:brief, "/* a\nb */ c") == "comment, end comment, c"
 }
 
+test "matched brackets are left out, unless they group an operator or mark a block" {
+  expect said(:normal, "f(a[i]) * (b % c)")
+    == "f, a, i, times, open paren, b, percent, c, close paren"
+  expect said(:normal, "f([a + b])") == "f, open bracket, a, plus, b, close bracket"
+  expect said(:normal, `{ a }`) == "open brace, a, close brace"
+  expect said(:brief, `{ (a + b) }`) == "a, plus, b"
+}
+
+test "brackets that cross are all spoken" {
+  expect said(:brief, "a([)]") == "a, open paren, open bracket, close paren, close bracket"
+}
+
 test "a change of indentation is announced first, at every level" {
   detail = each(Detail.all)
   expect said(detail, "a\n    b").starts_with("indent to 4, ")

@@ -11,12 +11,16 @@ pub type Kind =
   | operator(Wording)
   | open(Shape)
   | close(Shape)
-  | symbol  // any other character
+  | separator  // one of , . : ;
+  | symbol     // any other character
   | region_start(Region)
   | region_text(Region)
   | region_end(region: Region, began_earlier: Bool)
 
 pub data Token { kind: Kind, span: Span }
+
+// A symbol that the description leaves out may well be an operator, so it's treated as one.
+pub fn Token.is_operator(self) -> Bool { @kind is :operator(_) | :symbol }
 
 // True of spaces and comments, which make no difference to what the code means.
 pub fn Token.is_filler(self) -> Bool {

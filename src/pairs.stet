@@ -1,0 +1,61 @@
+// Finds the brackets that are matched within one line. Only these may go unspoken.
+import ./token { Token }
+
+// What is known about a bracket that has a partner. An operator that's inside a further pair
+// doesn't count toward `holds_operator`.
+pub data Pairing { partner: Size, holds_operator: Bool }
+
+data Opener { at: Size, holds_operator: Bool = false }
+
+// True if the token at `close` could end the one at `open`.
+pub spec fn fit_together(tokens: [Token], open: Int, close: Int) -> Bool {
+  0 <= open < close < tokens.size
+    and tokens[open].kind is :open(opened)
+    and tokens[close].kind is :close(closed)
+    and opened == closed
+}
+
+// True if partners fit together, and no bracket is the partner of two others.
+pub spec fn are_sound(pairings: [Pairing?], tokens: [Token]) -> Bool {
+  pairings.size == tokens.size and every at in 0..pairings.size {
+    if pairings[at] is some(pairing) {
+      (fit_together(tokens, at, pairing.partner) or fit_together(tokens, pairing.partner, at))
+        and pairings[pairing.partner] is some(other)
+        and other.partner == at
+    }
+  }
+}
+
+// Returns an entry for each token. Brackets are paired only if all those between them are too.
+pub fn find(tokens: [Token]) -> List<Pairing?> {
+  claim are_sound(result, tokens)
+
+  var pairings: List<Pairing?> = List.filled(tokens.size, none), openers = List<Opener>()
+  for at, token in tokens {
+    invariant are_sound(pairings, tokens)
+    invariant every later in at..tokens.size { pairings[later] is none }
+    invariant every opener in openers { opener.at < at and pairings[opener.at] is none }
+    invariant every i in 0..openers.size {
+      every j in 0..i { openers[j].at < openers[i].at }
+    }
+
+    match token.kind {
+      :open(_) => openers.push(Opener { at })
+      :close(shape) => {
+        opener = openers.pop() else continue
+        if tokens[opener.at].kind != :open(shape) {
+          openers.clear()
+          continue
+        }
+
+        pairings[opener.at] = Pairing { partner: at, holds_operator: opener.holds_operator }
+        pairings[at] = Pairing { partner: opener.at, holds_operator: opener.holds_operator }
+      }
+      else => if token.is_operator() and edit openers.last() is some(opener) {
+        opener.holds_operator = true
+      }
+    }
+  }
+
+  pairings
+}
