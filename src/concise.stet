@@ -1,4 +1,5 @@
 // Speech that leaves out what a listener can do without.
+import ./blocks { Ending }
 import ./document { Reading }
 import ./language { Region }
 import ./pairs { Pairing }
@@ -32,6 +33,8 @@ fn speak_token(reading: Reading, at: Size, voice: Voice) -> List<Phrase> {
     :separator if is_brief or (span.text == ";" and is_last_code(reading.tokens, at)) => return []
     :open(shape) | :close(shape) if is_silent_bracket(shape, reading.pairings[at], voice.detail) =>
       return []
+    :close(shape) if reading.notable_ending(at) is some(ending) =>
+      return speak_ending(shape, ending, span, voice)
     :separator | :symbol | :open(_) | :close(_) => symbol_name(span.text)
     :region_start(region) => region.name
     :region_text(region) if not is_brief => return speak_text(span, region, voice)
@@ -47,6 +50,20 @@ fn speak_token(reading: Reading, at: Size, voice: Voice) -> List<Phrase> {
 fn is_silent_bracket(shape: Shape, pairing: Pairing?, detail: Detail) -> Bool {
   pair = pairing else return false
   detail is :brief or not (pair.holds_operator or shape is :brace)
+}
+
+fn speak_ending(shape: Shape, ending: Ending, span: Span, voice: Voice) -> List<Phrase> {
+  from span
+
+  :closes(label, missing) =
+    ending else return [Phrase { text: "unmatched close {shape.name}", span }]
+  text = match shape {
+    _ if label.is_empty() => "close {shape.name}"
+    :brace => "end {voice.say_label(label)}"
+    :paren | :bracket => "close {shape.name} of {voice.say_label(label)}"
+  }
+
+  [Phrase { text, span }] + missing.map(inner => phrase.missing_bracket(inner, span))
 }
 
 fn is_last_code(tokens: [Token], at: Size) -> Bool {

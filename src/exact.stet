@@ -1,4 +1,5 @@
 // Speech at full detail, from which a listener could type the line again.
+import ./blocks { Ending }
 import ./document { Reading }
 import ./phrase { Phrase, are_exact, note, sources }
 import ./span { Span, joined }
@@ -15,9 +16,28 @@ pub fn speak(reading: Reading, voice: Voice) -> List<Phrase> {
     invariant are_exact(phrases) and sources(phrases) == text_of(reading.tokens[..at])
 
     phrases.append(spell_token(token, voice))
+    if reading.notable_ending(at) is some(ending) {
+      phrases.append(ending_notes(ending, token.span, voice))
+    }
   }
 
   phrases
+}
+
+fn ending_notes(ending: Ending, span: Span, voice: Voice) -> List<Phrase> {
+  from span
+  claim are_exact(result) and sources(result).is_empty()
+
+  :closes(label, missing) = ending else return [note(:unmatched, "", span)]
+  var notes = List<Phrase>()
+  if not label.is_empty() { notes.push(note(:closes, voice.say_label(label), span)) }
+  for shape in missing {
+    invariant are_exact(notes) and sources(notes).is_empty()
+
+    notes.push(phrase.missing_bracket(shape, span))
+  }
+
+  notes
 }
 
 // An expansion follows its abbreviation. If it replaced it, `buf` would sound like `buffer`.

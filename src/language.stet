@@ -15,6 +15,10 @@ pub type Wording = Text
   where 1 <= it.size <= 100, "must be 1 to 100 bytes",
     words.has_letter(it) and not it.has_controls(), "needs a letter, and no control characters"
 
+pub type Keyword = Text
+  where 1 <= it.size <= max_marker_size, "must be 1 to 32 bytes",
+    words.name_size(it) == it.size, "must be a name"
+
 pub type TabWidth = Int where 1 <= it <= 1000
 
 pub data BlockComment { open: Marker, close: Marker, nests: Bool = false }
@@ -32,6 +36,8 @@ pub data Description is Json {
   block_comments: List<BlockComment> = [],
   strings: List<StringStyle> = [],
   operators: Map<Marker, Wording> = Map(),
+  blocks: List<Keyword> = [],       // such as `if`
+  definitions: List<Keyword> = [],  // such as `class`, which a name follows
   tab_width: TabWidth = default_tab_width,
 }
 
@@ -53,6 +59,8 @@ pub type Meaning = operator(Wording) | opens(Enclosure)
 pub type Language {
   meanings: Map<Text, Meaning> = Map(),
   longest_marker: Size = 0,
+  pub readonly blocks: Set<Keyword> = Set(),
+  pub readonly definitions: Set<Keyword> = Set(),
   pub readonly tab_width: TabWidth = default_tab_width,
 }
 
@@ -62,7 +70,12 @@ pub data AmbiguousMarker { marker: Text }
 pub fn plain() -> Language { Language {} }
 
 pub fn Language.new(description: Description) -> Language fails AmbiguousMarker {
-  var language = Language { tab_width: description.tab_width }
+  var language = Language {
+    blocks: Set.of(description.blocks),
+    definitions: Set.of(description.definitions),
+    tab_width: description.tab_width,
+  }
+
   for open in description.line_comments {
     language.add(open, :opens(Enclosure { region: :comment, open }))
   }

@@ -75,6 +75,15 @@ test "a quiet line counts as context, until a restart" with scenarios {
   })
 }
 
+test "too many open brackets are refused, until a restart" with scenarios {
+  with_server(() => {
+    deep = `{"type":"line","number":1,"quiet":true,"text":"` + "(".repeat(10_000) + `"}`
+    expect hear("a", [deep, line("(")]) == "open paren"
+    expect hear("a", [line("x")]) == "<too_deep>"
+    expect hear("a", [`{"type":"restart"}`, line("x")]) == "<ok>, x"
+  })
+}
+
 test "an invalid request is refused, and the connection carries on" with scenarios {
   with_server(() => {
     request = each(

@@ -1,6 +1,7 @@
 // What is said about a part of a line.
 import ./span { Span }
 import ./spelling { Topic, read_back }
+import ./token { Shape }
 
 // A note is a remark about its span, and doesn't stand for any of the line's text.
 pub data Phrase { text: Text, span: Span, is_note: Bool = false }
@@ -10,6 +11,10 @@ pub fn note(topic: Topic, details: Str, span: Span) -> Phrase {
   claim result.is_note and are_exact([result])
 
   Phrase { text: spelling.announce(topic, details), span, is_note: true }
+}
+
+pub fn missing_bracket(shape: Shape, span: Span) -> Phrase {
+  note(:missing, "close {shape.name}", span)
 }
 
 // The source text that the phrase stands for.

@@ -32,7 +32,7 @@ pub Reply is Json { tag = :member("type") }
 // `last` marks the last phrase of a line.
 pub data Phrase { line: Size, start: Size, end: Size, text: Text, last: Bool }
 
-pub type RefusalCode = malformed | invalid | too_long | server_full
+pub type RefusalCode = malformed | invalid | too_long | too_deep | server_full
 
 // `line` is the number of the line that won't be spoken, if the request had one.
 pub data Refusal { code: RefusalCode, message: Text, line: Int? = none }

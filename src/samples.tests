@@ -6,6 +6,7 @@ pub fn sample_language() -> Language {
   description = json.try_decode<Description>(
     [
       `{"line_comments": ["//"],`,
+      ` "blocks": ["if", "else", "for", "try", "catch"], "definitions": ["fn", "class", "impl"],`,
       ` "block_comments": [{"open": "/*", "close": "*/", "nests": true}],`,
       ` "strings": [`,
       `  {"open": "\"", "close": "\"", "escape": "\\"},`,

@@ -5,6 +5,8 @@ import ./protocol { Line, Phrase, Refusal, Reply, Request }
 import ./speech
 import ./voice { Voice }
 
+const max_open_brackets = 10_000
+
 pub type Session {
   language: Language = language.plain(),
   voice: Voice = Voice {},
@@ -34,6 +36,11 @@ fn Session.set_language(edit self, description: Description) {
 }
 
 fn Session.speak(edit self, line: Line) -> List<Reply> {
+  if @document.open_brackets() > max_open_brackets {
+    message = "over {max_open_brackets} brackets are open, so send a restart"
+    fail Refusal { code: :too_deep, message, line: line.number }
+  }
+
   reading = @document.read(@language, line.text)
   if line.quiet { return [] }
 

@@ -74,7 +74,26 @@ test "matched brackets are left out, unless they group an operator or mark a blo
 }
 
 test "brackets that cross are all spoken" {
-  expect said(:brief, "a([)]") == "a, open paren, open bracket, close paren, close bracket"
+  expect said(:brief, "a([)]")
+    == "a, open paren, open bracket, unmatched close paren, close bracket"
+}
+
+test "a closing bracket says what it ends, at every level" {
+  detail: Detail = each(:brief, :normal)
+  expect said(detail, "fn readBuf() \{\n}") == "end function read buffer"
+  expect said(detail, "rows = [f(\n)]") == "close paren of f, close bracket of rows"
+  expect said(:full, "fn readBuf() \{\n}") == "close brace, closes function read buffer"
+}
+
+test "a bracket that closes nothing is called unmatched, at every level" {
+  expect said(each(:brief, :normal), "f(a))") == "f, a, unmatched close paren"
+  expect said(:full, "}") == "close brace, unmatched"
+}
+
+test "a bracket that was never closed is reported where its block ends" {
+  expect said(each(:brief, :normal), "if a \{\nf([\n}")
+    == "end if, missing close bracket, missing close paren"
+  expect said(:full, "if a \{\nf(\n}") == "close brace, closes if, missing close paren"
 }
 
 test "a change of indentation is announced first, at every level" {

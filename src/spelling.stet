@@ -85,7 +85,7 @@ fn spell_capitals(word: Str) -> Text {
 }
 
 // Every announcement begins with one of these words, and so no piece of code may.
-pub type Topic = blank | indent | outdent | unclosed | meaning
+pub type Topic = blank | indent | outdent | unclosed | meaning | closes | unmatched | missing
 
 pub fn announce(topic: Topic, details: Str) -> Text {
   claim read_back(result) == ""

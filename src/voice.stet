@@ -1,7 +1,11 @@
 // How the listener has chosen to hear her code.
 import unicode
 import ./language { Wording }
+import ./statement { Label }
 import ./words
+
+// Without a limit, expansions could turn a line of braces into a hundred megabytes of labels.
+const max_label_size = 200
 
 pub type Detail = brief | normal | full
 
@@ -17,4 +21,8 @@ pub fn Voice.say_name(self, name: Str) -> Text {
   parts = words.split(name).filter(part => part != "_")
   if parts.is_empty() { return "underscore" }
   parts.map(part => @expansion(part) else words.pronounceable(part)).join(" ")
+}
+
+pub fn Voice.say_label(self, label: Label) -> Text {
+  label.map(name => @say_name(name)).join(" ").first_bytes(max_label_size)
 }

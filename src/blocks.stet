@@ -1,0 +1,65 @@
+// Keeps track of the brackets that are open, to say what each closing one ends.
+import ./language { Language }
+import ./pairs { Pairing }
+import ./statement { Label, Statement }
+import ./token { Shape, Token }
+
+// What a closing bracket does. `missing` lists the brackets inside the block that were never
+// closed, innermost first.
+pub type Ending = stray | closes(label: Label, missing: List<Shape>)
+
+// `outer` is the statement that carries on once the block is closed.
+data Block { shape: Shape, label: Label, outer: Statement, is_in_brace: Bool }
+
+pub type Blocks { open: List<Block> = [], statement: Statement = Statement() }
+
+pub fn Blocks.new() -> Blocks { Blocks {} }
+
+pub fn Blocks.depth(self) -> Size { @open.size }
+
+// Takes in a line, and returns an entry for each token, which is none unless it's a closing
+// bracket.
+pub fn Blocks.follow(
+  edit self,
+  language: Language,
+  tokens: [Token],
+  pairings: [Pairing?],
+) -> List<Ending?> {
+  first = tokens.first_where(token => not token.is_filler())
+  if first is some(token) and not @statement.continues_with(token) { @statement = Statement() }
+
+  var endings: List<Ending?> = List.filled(tokens.size, none)
+  for at, token in tokens {
+    if token.is_filler() { continue }
+    @statement.add(language, token)
+    if token.kind is :open(shape) { @enter(shape) }
+    if token.kind is :close(shape) { endings[at] = @leave(shape, pairings[at] is not none) }
+  }
+
+  endings
+}
+
+fn Blocks.enter(edit self, shape: Shape) {
+  label = @statement.label_for(shape)
+  is_in_brace = @open.last() is some(outer) and (outer.shape is :brace or outer.is_in_brace)
+  @open.push(Block { shape, label, outer: replace(edit @statement, Statement()), is_in_brace })
+}
+
+// A brace also ends any other brackets that were left open inside it, so that one slip doesn't
+// misname every block in the rest of the file.
+fn Blocks.leave(edit self, shape: Shape, is_on_one_line: Bool) -> Ending {
+  innermost = @open.last() else return :stray
+  if innermost.shape != shape and not (shape is :brace and innermost.is_in_brace) { return :stray }
+
+  var missing = List<Shape>()
+  loop {
+    block = @open.pop() else panic("a bracket of this shape is open")
+    if block.shape == shape {
+      @statement = block.outer
+      if shape is :brace { @statement.close_brace(is_on_one_line) }
+      return :closes(block.label, missing)
+    }
+
+    missing.push(block.shape)
+  }
+}

@@ -1,0 +1,80 @@
+// Guesses what to call a block from the code that leads up to it, without a grammar.
+import ./language { Language }
+import ./token { Shape, Token }
+import ./words
+
+// Each open bracket keeps a copy of its label.
+const max_name_chars = 64
+
+// The names that a block is known by, such as ["fn", "main"] or ["else", "if"]. There may be none.
+pub type Label = List<Text>
+
+// Where a statement's title came from.
+type Source = guess | block_keyword | unnamed_definition | definition
+
+// What has been seen of a statement so far, apart from the insides of its brackets.
+pub type Statement {
+  title: Label = [],
+  source: Source = :guess,
+  last_name: Text? = none,
+  ends_in_operator: Bool = false,
+  ends_in_semicolon: Bool = false,
+}
+
+pub fn Statement.new() -> Statement { Statement {} }
+
+// Returns true if a line that begins with `first` is more of this statement.
+pub fn Statement.continues_with(self, first: Token) -> Bool {
+  if @ends_in_semicolon { return false }
+  @ends_in_operator or first.kind is :open(:brace) | :operator(_) or first.span.text == "."
+}
+
+pub fn Statement.add(edit self, language: Language, token: Token) {
+  text = token.span.text
+  match token.kind {
+    :name => @add_name(language, text.first_chars(max_name_chars))
+
+    // A quoted key names the value that follows it.
+    :region_text(:string) if words.name_size(text) == text.size =>
+      @last_name = text.first_chars(max_name_chars)
+
+    // In C, a function's name is the one before its parameters.
+    :open(:paren) if @title.is_empty() => @title = @label_for(:paren)
+
+    // A heading can have separators in it, as Go's `for i, j := 0, 0; i < n; i++` does.
+    :separator if text == "," and @source is :guess => self = Statement()
+    :separator if text == ";" and @source is not :block_keyword => self = Statement()
+    else => {}
+  }
+
+  @ends_in_operator = token.kind is :operator(_)
+  @ends_in_semicolon = token.kind is :separator and text == ";"
+}
+
+fn Statement.add_name(edit self, language: Language, name: Str) {
+  if language.definitions.has(name) {
+    @title = [name]
+    @source = :unnamed_definition
+  } else if @source is :unnamed_definition {
+    @title.push(name)
+    @source = :definition
+  } else if language.blocks.has(name) and @source is not :definition {
+    follows_keyword = @source is :block_keyword and @title.size == 1 and @last_name == @title[0]
+    if follows_keyword { @title.push(name) } else { @title = [name] }
+    @source = :block_keyword
+  }
+
+  @last_name = name
+}
+
+// Returns the label of a bracket that opens at this point.
+pub fn Statement.label_for(self, shape: Shape) -> Label {
+  if shape is :brace and not @title.is_empty() { return @title }
+  if @last_name is some(name) { [name] } else { [] }
+}
+
+// A closing brace ends its statement. But after a keyword, a pair on one line may only be part of
+// the heading, as in `if let Point { x } = p {`.
+pub fn Statement.close_brace(edit self, is_on_one_line: Bool) {
+  if is_on_one_line and @source is not :guess { @last_name = none } else { self = Statement() }
+}
