@@ -1,5 +1,6 @@
 // These tests run the real main on a simulated network and clock.
 import json
+import tasks
 import server/scenarios { checkpoint, send_sigterm, write_bytes }
 import ./protocol { Reply }
 
@@ -22,6 +23,7 @@ fn hear(connection: Str, messages: [Text]) -> Text {
 fn summary(reply: Str) -> Text {
   match json.try_decode<Reply>(reply) else panic("not a reply") {
     :phrase(phrase) => phrase.text
+    :interrupted(interruption) => "<discarded {interruption.discarded}>"
     :ok => "<ok>"
     :error(refusal) => "<{refusal.code.name}>"
   }
@@ -31,14 +33,21 @@ fn line(text: Str, number: Int = 1) -> Text {
   json.object().put("type", "line").put("number", number).put("text", text).finish()
 }
 
+fn pace(ahead: Int) -> Text {
+  json.object().put("type", "pace").put("ahead", ahead).finish()
+}
+
+fn spoken(id: Int) -> Text { json.object().put("type", "spoken").put("id", id).finish() }
+
+const interrupt = `{"type":"interrupt"}`
 const quotes = `{"type":"language","strings":[{"open":"'","close":"'","escape":"^"}]}`
 
 test "a line comes back as phrases, tied to their columns" with scenarios {
   with_server(() => {
     expect send("a", [line("élanVital + 1", 7)]).lines() == [
-      `{"type":"phrase","line":7,"start":0,"end":9,"text":"élan vital","last":false}`,
-      `{"type":"phrase","line":7,"start":10,"end":11,"text":"plus","last":false}`,
-      `{"type":"phrase","line":7,"start":12,"end":13,"text":"1","last":true}`,
+      `{"type":"phrase","id":1,"line":7,"start":0,"end":9,"text":"élan vital","last":false}`,
+      `{"type":"phrase","id":2,"line":7,"start":10,"end":11,"text":"plus","last":false}`,
+      `{"type":"phrase","id":3,"line":7,"start":12,"end":13,"text":"1","last":true}`,
     ]
   })
 }
@@ -75,6 +84,54 @@ test "a quiet line counts as context, until a restart" with scenarios {
   })
 }
 
+test "a paced editor is sent phrases as it speaks them" with scenarios {
+  with_server(() => {
+    expect hear("a", [pace(2), line("a b c d e f g")]) == "<ok>, a, b"
+    expect hear("a", [spoken(1)]) == "c"
+    expect hear("a", [spoken(1)]) == ""
+    expect hear("a", [spoken(3)]) == "d, e"
+    expect hear("a", [`{"type":"pace"}`]) == "<ok>, f, g"
+  })
+}
+
+test "an interrupt discards the queue, and a late report doesn't bring it back" with scenarios {
+  with_server(() => {
+    expect hear("a", [pace(1), line("a b c")]) == "<ok>, a"
+    expect send("a", [interrupt]).lines() == [`{"type":"interrupted","through":3,"discarded":2}`]
+    expect hear("a", [spoken(1)]) == ""
+    expect hear("a", [line("x y")]) == "x"
+  })
+}
+
+test "an interrupt overtakes the phrases that a slow reader hasn't been sent" with scenarios {
+  with_server(() => {
+    first = write_bytes("a", line("old ".repeat(5000)) + "\n", 0s)
+    scenarios.wait(1s)  // The server sends until the connection is full.
+    rest = send("a", [interrupt, line("new")])
+    heard = (first.bytes().utf8_lossy() + rest).lines().map(reply => summary(reply))
+    sent = heard.count(text => text == "old")
+    expect sent < 5000
+    expect heard[sent..] == ["<discarded {5000 - sent}>", "new"]
+  })
+}
+
+test "half a request doesn't hold up the phrases before it" with scenarios {
+  with_server(() => {
+    expect summary(write_bytes("a", line("x") + "\n\{", 1s).bytes().utf8_lossy()) == "x"
+  })
+}
+
+test "editors that act at once don't interrupt each other" with scenarios {
+  with_server(() => {
+    heard = simulate(only: [], () => tasks.map(["a", "b", "c"], name => {
+      first = hear(name, [pace(1), line("{name} more")])
+      "{first}, {hear(name, [if name == "b" { interrupt } else { spoken(1) }])}"
+    }))
+
+    expect heard == ["<ok>, a, more", "<ok>, b, <discarded 1>", "<ok>, c, more"]
+  })
+}
+
 test "too many open brackets are refused, until a restart" with scenarios {
   with_server(() => {
     deep = `{"type":"line","number":1,"quiet":true,"text":"` + "(".repeat(10_000) + `"}`
@@ -94,6 +151,7 @@ test "an invalid request is refused, and the connection carries on" with scenari
       `{"type":"language","operators":{"+":" "}}`,
       `{"type":"language","line_comments":["#"],"operators":{"#":"length"}}`,
       `{"type":"abbreviations","words":{"my_buf":"my buffer"}}`,
+      spoken(1),
       line("x", -1),
       line("two\nlines"),
       line("x".repeat(65_537)),

@@ -12,6 +12,9 @@ pub type Request =
   | detail(DetailChoice)
   | abbreviations(Abbreviations)
   | restart
+  | pace(Pace)
+  | spoken(Spoken)
+  | interrupt
 
 pub Request is Json { tag = :member("type") }
 
@@ -26,13 +29,22 @@ pub data Line { number: Size, text: LineText, quiet: Bool = false }
 pub data DetailChoice { level: Detail }
 pub data Abbreviations { words: Map<Abbreviation, Wording> }
 
-pub type Reply = phrase(Phrase) | ok | error(Refusal)
+// `ahead` is how many phrases may be sent and not yet spoken. Without it, there's no limit.
+pub data Pace { ahead: Size? = none }
+
+// Reports that the synthesizer has finished a phrase, and all those before it.
+pub data Spoken { id: Size }
+
+pub type Reply = phrase(Phrase) | ok | interrupted(Interruption) | error(Refusal)
 pub Reply is Json { tag = :member("type") }
 
-// `last` marks the last phrase of a line.
-pub data Phrase { line: Size, start: Size, end: Size, text: Text, last: Bool }
+// The queue sets `id`. `last` marks the last phrase of a line.
+pub data Phrase { id: Size = 0, line: Size, start: Size, end: Size, text: Text, last: Bool }
 
-pub type RefusalCode = malformed | invalid | too_long | too_deep | server_full
+// `through` is the id of the last phrase from before the interrupt.
+pub data Interruption { through: Size, discarded: Size }
+
+pub type RefusalCode = malformed | invalid | too_long | too_deep | queue_full | server_full
 
 // `line` is the number of the line that won't be spoken, if the request had one.
 pub data Refusal { code: RefusalCode, message: Text, line: Int? = none }

@@ -2,29 +2,53 @@
 import ./document { Document }
 import ./language { Description, Language }
 import ./protocol { Line, Phrase, Refusal, Reply, Request }
+import ./queue { Queue }
 import ./speech
 import ./voice { Voice }
 
 const max_open_brackets = 10_000
 
+// An interrupt is noticed between batches.
+const max_batch_phrases = 128
+
 pub type Session {
   language: Language = language.plain(),
   voice: Voice = Voice {},
   document: Document = Document(),
+  pub readonly queue: Queue = Queue(),
 }
 
 pub fn Session.new() -> Session { Session {} }
 
-pub fn Session.handle(edit self, request: Request) -> List<Reply> fails Refusal {
+// Returns the reply that's due at once, if there is one. It goes ahead of any queued phrases.
+pub fn Session.handle(edit self, request: Request) -> Reply? {
+  @apply(request) catch refusal { :error(refusal) }
+}
+
+fn Session.apply(edit self, request: Request) -> Reply? fails Refusal {
   match request {
-    :line(line) => return @speak(line)
     :language(description) => @set_language(description)
-    :detail(choice) => @voice.detail = choice.level
     :abbreviations(list) => @voice.abbreviations = list.words
+    :detail(choice) => @voice.detail = choice.level
+    :pace(pace) => @queue.set_pace(pace.ahead)
     :restart => @document = Document()
+    :line(line) => @add_line(line)
+    :spoken(report) => @mark_spoken(report.id)
+    :interrupt => return :interrupted(@queue.interrupt())
   }
 
-  [:ok]
+  if request is :line(_) | :spoken(_) { none } else { :ok }
+}
+
+// Takes the next few phrases that the editor is ready for.
+pub fn Session.next_batch(edit self) -> List<Reply> {
+  var batch = List<Reply>()
+  while batch.size < max_batch_phrases {
+    phrase = @queue.pop() else break
+    batch.push(:phrase(phrase))
+  }
+
+  batch
 }
 
 fn Session.set_language(edit self, description: Description) {
@@ -35,21 +59,33 @@ fn Session.set_language(edit self, description: Description) {
   @document = Document()
 }
 
-fn Session.speak(edit self, line: Line) -> List<Reply> {
+fn Session.mark_spoken(edit self, id: Size) {
+  if not @queue.mark_spoken(id) {
+    fail Refusal { code: :invalid, message: "phrase {id} hasn't been sent" }
+  }
+}
+
+fn Session.add_line(edit self, line: Line) {
   if @document.open_brackets() > max_open_brackets {
     message = "over {max_open_brackets} brackets are open, so send a restart"
     fail Refusal { code: :too_deep, message, line: line.number }
   }
 
+  // A line is read even if there's no room to speak it, so that later blocks get the right names.
   reading = @document.read(@language, line.text)
-  if line.quiet { return [] }
+  if line.quiet { return }
+  if @queue.is_full() {
+    fail Refusal { code: :queue_full, message: "too many phrases are waiting", line: line.number }
+  }
 
   phrases = speech.speak(reading, @voice)
-  List.filled_by(phrases.size, i => Reply.phrase(Phrase {
-    line: line.number,
-    start: phrases[i].span.start,
-    end: phrases[i].span.end(),
-    text: phrases[i].text,
-    last: i == phrases.size - 1,
-  }))
+  for at, phrase in phrases {
+    @queue.push(Phrase {
+      line: line.number,
+      start: phrase.span.start,
+      end: phrase.span.end(),
+      text: phrase.text,
+      last: at == phrases.size - 1,
+    })
+  }
 }

@@ -5,6 +5,11 @@ import server/listener
 import ./protocol { Refusal, Reply }
 import ./session { Session }
 
+// An editor may write a whole file before it reads anything.
+const max_read_ahead = 8 << 20
+
+const never_woken = tasks.Notify.new()
+
 pub const options: listener.Options = listener.Options {
   // An editor may be silent for hours, but not in the middle of a message.
   idle_timeout: forever,
@@ -14,21 +19,44 @@ pub const options: listener.Options = listener.Options {
   limits: tasks.Limits { cpu: :per_slice(10s), memory: 128 << 20 },
 }
 
+// One task both reads and writes, so nothing can be sent between an interrupt and its reply.
 pub fn handle_connection(edit connection: listener.Connection) {
   var session = Session()
   loop {
+    // Requests that have arrived come first, since one of them may be an interrupt.
+    if session.queue.can_send() and not has_request(edit connection) {
+      send(edit connection, session.next_batch())
+      continue
+    }
+
     connection.mark_idle()  // A shutdown doesn't wait for a connection that is between requests.
     message = connection.read_line(protocol.max_message_size)
-    replies = session.handle(protocol.parse(message)) catch refusal {
-      connection.send(Reply.error(refusal).encode())
+    request = protocol.parse(message) catch refusal {
+      send(edit connection, [:error(refusal)])
 
       // The client may be speaking some other protocol.
       if refusal.code is :malformed { return }
       continue
     }
 
-    for reply in replies { connection.send(reply.encode()) }
+    // A line is only refused for lack of room if the editor is holding phrases back.
+    while request is :line(_) and session.queue.is_full() and session.queue.can_send() {
+      send(edit connection, session.next_batch())
+    }
+
+    if session.handle(request) is some(reply) { send(edit connection, [reply]) }
   }
+}
+
+// A send only takes in input while it's blocked, so this looks at the socket too, without waiting.
+fn has_request(edit connection: listener.Connection) -> Bool {
+  if connection.buffered().has('\n') { return true }
+  _ = connection.wait_for(never_woken, 0s, () => false)
+  connection.buffered().has('\n')
+}
+
+fn send(edit connection: listener.Connection, replies: [Reply]) {
+  connection.send_while_reading(replies.map(reply => reply.encode()).join(""), max_read_ahead)
 }
 
 // The listener calls this whenever a connection ends, unless handle_connection returned normally.
