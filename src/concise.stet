@@ -10,9 +10,38 @@ import ./token { Shape, Token }
 import ./voice { Detail, Voice }
 import ./words
 
+// True of an operator, and of a bracket with no partner on its line.
+pub spec fn is_essential(reading: Reading, at: Int) -> Bool {
+  token = reading.tokens.get(at) else return false
+  has_partner = reading.pairings.get(at) is some(some(_))
+  token.kind is :operator(_) | :symbol or (token.kind is :open(_) | :close(_) and not has_partner)
+}
+
+// True if the phrase is about this token, and says something. An operator gets its own wording.
+pub spec fn says(phrase: Phrase, token: Token) -> Bool {
+  phrase.span == token.span
+    and not phrase.text.is_empty()
+    and if token.kind is :operator(wording) { phrase.text == wording }
+}
+
+// True if every essential token among the first `count` is spoken.
+pub spec fn says_essentials(phrases: [Phrase], reading: Reading, count: Int) -> Bool {
+  every at in 0..count {
+    if is_essential(reading, at) {
+      any phrase in phrases { says(phrase, reading.tokens[at]) }
+    }
+  }
+}
+
 pub fn speak(reading: Reading, voice: Voice) -> List<Phrase> {
+  claim says_essentials(result, reading, reading.tokens.size)
+
   var phrases = List<Phrase>()
-  for at in 0..reading.tokens.size { phrases.append(speak_token(reading, at, voice)) }
+  for at in 0..reading.tokens.size {
+    invariant says_essentials(phrases, reading, at)
+
+    phrases.append(speak_token(reading, at, voice))
+  }
 
   // Silence would leave her waiting, so a line of nothing but punctuation is read out.
   if phrases.is_empty() {
@@ -23,6 +52,8 @@ pub fn speak(reading: Reading, voice: Voice) -> List<Phrase> {
 }
 
 fn speak_token(reading: Reading, at: Size, voice: Voice) -> List<Phrase> {
+  claim if is_essential(reading, at) { result.size > 0 and says(result[0], reading.tokens[at]) }
+
   Token { kind, span } = reading.tokens[at]
   is_brief = voice.detail is :brief
   text: Text = match kind {

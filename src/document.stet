@@ -30,6 +30,7 @@ pub data Reading {
 pub fn Document.read(edit self, language: Language, line: Str) -> Reading {
   from line
   claim text_of(result.tokens) == line.bytes
+  claim pairs.are_sound(result.pairings, result.tokens)
 
   scanned = @scanner.scan(language, line)
   indent = indentation.change(line, scanned.tokens, @indent_width, language.tab_width)

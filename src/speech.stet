@@ -8,9 +8,16 @@ import ./token { text_of }
 import ./voice { Voice }
 
 pub fn speak(reading: Reading, voice: Voice) -> List<Phrase> {
+  // At full detail every character is spoken, and so every operator and bracket is.
   claim if voice.detail is :full {
     are_exact(result) and sources(result) == text_of(reading.tokens)
   }
+
+  claim if voice.detail is not :full {
+    concise.says_essentials(result, reading, reading.tokens.size)
+  }
+
+  claim not result.is_empty()
 
   var phrases = List<Phrase>()
   if reading.indent is some(change) {

@@ -147,3 +147,12 @@ test "phrases come in order, point to their source, and have words" (
     expect not text.is_blank() and not text.has_controls()
   }
 }
+
+test "an operator or a bracket at the end of any code changes what is heard" (
+  parts: List<Fragment>,
+  detail: Detail,
+) {
+  line = code(parts).replace("\"", "").replace("'", "").replace("/", "")
+  expect said(detail, "{line} x {each("+", "%", "or", "..", "(", "[", "\{")}")
+    != said(detail, "{line} x ")
+}

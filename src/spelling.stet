@@ -2,8 +2,10 @@
 import unicode
 import ./words
 
+type Name = Text where not it.is_empty()
+
 // No name is another name followed by more words, so a run of them can only be heard one way.
-const symbol_names: Map<Char, Text> = Map.of_pairs([
+const symbol_names: Map<Char, Name> = Map.of_pairs([
   (' ', "space"),
   ('\t', "tab"),
   ('!', "bang"),
@@ -47,6 +49,8 @@ const prefix_words: List<Text> = ["cap", "character", "literal", "number"]
 
 // Outside ASCII, different letters can sound the same, so a character is named by its code.
 pub fn char_name(c: Char) -> Text {
+  claim not result.is_empty()
+
   if symbol_names.get(c) is some(name) { return name }
   if unicode.is_letter(c) { "character {Int(c)} {c}" } else { "character {Int(c)}" }
 }
