@@ -27,3 +27,9 @@ const fragments: List<Text> = "{symbols}|{names}".split('|').map(fragment => "{f
 pub type Fragment = Int where 0 <= it < fragments.size
 
 pub fn code(parts: [Fragment]) -> Text { parts.map(part => fragments[part]).join("") }
+
+// Returns every line of up to three fragments.
+pub fn short_lines() -> List<Text> {
+  choices = fragments + [""]
+  choices.flat_map(a => choices.flat_map(b => choices.map(c => "{a}{b}{c}")))
+}

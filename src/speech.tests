@@ -156,3 +156,24 @@ test "an operator or a bracket at the end of any code changes what is heard" (
   expect said(detail, "{line} x {each("+", "%", "or", "..", "(", "[", "\{")}")
     != said(detail, "{line} x ")
 }
+
+// The proof tells phrases apart by their text. These two tests ask whether an ear could.
+test "at full detail, no two short lines sound alike, even without pauses between phrases" {
+  language = sample_language()
+  voice = voice_at(:full)
+  var lines_by_sound = Map<Text, Text>()
+  for line in samples.short_lines() {
+    var document = Document()
+    sound = speak(document.read(language, line), voice).map(phrase => phrase.text).join(" ")
+    expect lines_by_sound.get_or_insert(sound, line) == line
+  }
+}
+
+test "full detail doesn't rely on capitals or punctuation" (parts: List<Fragment>, tail: Text) {
+  reading = read_last(code(parts) + tail.replace("\n", ""))
+  for phrase in speak(reading, voice_at(:full)) {
+    if phrase.is_note { continue }
+    expect phrase.text.bytes.all(byte => byte is 'a'..='z' | '0'..='9' | ' ' | 128..=255)
+    expect phrase.text.is_ascii() or phrase.text.starts_with("character ")
+  }
+}
