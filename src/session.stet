@@ -22,6 +22,16 @@ pub fn Session.new() -> Session { Session {} }
 
 // Returns the reply that's due at once, if there is one. It goes ahead of any queued phrases.
 pub fn Session.handle(edit self, request: Request) -> Reply? {
+  claim @queue.sent >= old @queue.sent and result is not some(:phrase(_))
+  claim (request is :interrupt) == (result is some(:interrupted(_)))
+
+  // An acknowledgment covers every phrase that has been made so far.
+  claim if result is some(:interrupted(interruption)) {
+    interruption.through == @queue.sent
+      and @queue.sent == old @queue.sent + old @queue.waiting.size
+      and @queue.waiting.is_empty()
+  }
+
   @apply(request) catch refusal { :error(refusal) }
 }
 
@@ -42,8 +52,18 @@ fn Session.apply(edit self, request: Request) -> Reply? fails Refusal {
 
 // Takes the next few phrases that the editor is ready for.
 pub fn Session.next_batch(edit self) -> List<Reply> {
+  claim @queue.sent == old @queue.sent + result.size
+  claim every i, reply in result {
+    reply is :phrase(phrase) and phrase.id == old @queue.sent + 1 + i
+  }
+
   var batch = List<Reply>()
   while batch.size < max_batch_phrases {
+    invariant @queue.sent == old @queue.sent + batch.size
+    invariant every i, reply in batch {
+      reply is :phrase(sent) and sent.id == old @queue.sent + 1 + i
+    }
+
     phrase = @queue.pop() else break
     batch.push(:phrase(phrase))
   }
@@ -66,6 +86,8 @@ fn Session.mark_spoken(edit self, id: Size) {
 }
 
 fn Session.add_line(edit self, line: Line) {
+  claim @queue.sent == old @queue.sent
+
   if @document.open_brackets() > max_open_brackets {
     message = "over {max_open_brackets} brackets are open, so send a restart"
     fail Refusal { code: :too_deep, message, line: line.number }

@@ -21,8 +21,26 @@ pub const options: listener.Options = listener.Options {
 
 // One task both reads and writes, so nothing can be sent between an interrupt and its reply.
 pub fn handle_connection(edit connection: listener.Connection) {
+  // Once an interrupt has been handled, no phrase from before it is sent.
+  claim before send(_, replies) {
+    every Session.handle(_, _) returned answer {
+      if answer is some(:interrupted(interruption)) {
+        every reply in replies {
+          if reply is :phrase(phrase) { phrase.id > interruption.through }
+        }
+      }
+    }
+  }
+
+  claim never uses listener.Connection.send except [send]
+  claim never uses listener.Connection.send_while_reading except [send]
+
   var session = Session()
   loop {
+    invariant every Session.handle(_, _) returned answer {
+      if answer is some(:interrupted(interruption)) { interruption.through <= session.queue.sent }
+    }
+
     // Requests that have arrived come first, since one of them may be an interrupt.
     if session.queue.can_send() and not has_request(edit connection) {
       send(edit connection, session.next_batch())
