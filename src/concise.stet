@@ -61,7 +61,7 @@ fn speak_token(reading: Reading, at: Size, voice: Voice) -> List<Phrase> {
     :name => voice.say_name(span.text)
     :number => say_number(span.text)
     :operator(wording) => wording
-    :separator if is_brief or (span.text == ";" and is_last_code(reading.tokens, at)) => return []
+    :separator if is_silent_separator(reading.tokens, at, voice.detail) => return []
     :open(shape) | :close(shape) if is_silent_bracket(shape, reading.pairings[at], voice.detail) =>
       return []
     :close(shape) if reading.notable_ending(at) is some(ending) =>
@@ -97,8 +97,13 @@ fn speak_ending(shape: Shape, ending: Ending, span: Span, voice: Voice) -> List<
   [Phrase { text, span }] + missing.map(inner => phrase.missing_bracket(inner, span))
 }
 
-fn is_last_code(tokens: [Token], at: Size) -> Bool {
-  tokens[at + 1..].all(token => token.is_filler())
+fn is_silent_separator(tokens: [Token], at: Size, detail: Detail) -> Bool {
+  rest = tokens[at + 1..]
+  match tokens[at].span.text {
+    "." if rest.first()?.kind is some(:number) => false  // `.5` isn't 5.
+    ";" if rest.all(token => token.is_filler()) => true
+    else => detail is :brief
+  }
 }
 
 fn speak_as_symbol(token: Token) -> List<Phrase> {

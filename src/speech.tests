@@ -48,6 +48,10 @@ test "a symbol that the language doesn't describe is spoken by its own name" {
   expect said(each(:brief, :normal), "a % b § c") == "a, percent, b, character 167, c"
 }
 
+test "a dot before a number is never left out" {
+  expect said(:brief, "a.b * .5") == "a, b, times, dot, 5"
+}
+
 test "a semicolon is only worth hearing between statements" {
   expect said(:normal, "a; b; // c") == "a, semicolon, b, comment, c"
 }
