@@ -16,7 +16,11 @@ pub const options: listener.Options = listener.Options {
   read_timeout: 60s,
   shutdown_timeout: 4s,
   files_per_connection: 0,
-  limits: tasks.Limits { cpu: :per_slice(10s), memory: 128 << 20 },
+
+  // A session with a full queue holds about this much. One that's at every limit at once can reach
+  // 100 MB.
+  memory_per_connection: 16 << 20,
+  limits: tasks.Limits { cpu: :per_slice(10s), memory: 256 << 20 },
 }
 
 // One task both reads and writes, so nothing can be sent between an interrupt and its reply.

@@ -1,8 +1,12 @@
-// Checks the built server for what a simulation can't show: real sockets, speed and memory.
+// Checks the built server for what a simulation can't show: real sockets, and the largest sizes.
 import exec
+import json
 import net
 import settings
+import streams { LineReader }
 import unix
+
+const max_line_size = 65_536
 
 fn main() {
   program = Env.get("PROGRAM") else panic("PROGRAM isn't set")
@@ -12,13 +16,82 @@ fn main() {
     else panic("the server didn't start")
   if Exec.stream(server, :output)?.next() is none { panic("the server didn't start") }
 
-  client = net.connect("127.0.0.1", port)
-  client.add(`{"type":"line","number":1,"text":"hello"}` + "\n")
-  if not (client.next() else []).contains(`"text":"hello"`) { panic("the line wasn't spoken") }
+  for level in ["brief", "normal", "full"] { check_longest_lines(port, level) }
+
+  check_long_file(port)
+  check_interrupt_under_load(port)
 
   // On Windows, :term is a kill.
   stopped = exec.stop(server, :term, 10s)
   if stopped is not :exited(0) and Process.system() is not :windows {
     panic("the server didn't stop cleanly")
+  }
+}
+
+// These overfill the queue several times, and none may be refused.
+fn check_longest_lines(port: net.Port, level: Str) {
+  var editor = Editor(port)
+  editor.send(`{"type":"detail","level":"` + level + `"}`)
+  editor.send(`{"type":"abbreviations","words":{"a":"` + "x".repeat(100) + `"}}`)
+  for _ in 0..2 {
+    if editor.receive().at("type").text() != "ok" { panic("a setting was refused") }
+  }
+
+  patterns = ["+-", "a ", "a_", "aB", "é", ";;", "()", `{}`, "))", "(("]
+  for number, pattern in patterns { editor.send(line(number, pattern.repeat(max_line_size / 2))) }
+
+  editor.expect_lines(patterns.size)
+}
+
+// The editor writes all of it before it reads anything.
+fn check_long_file(port: net.Port) {
+  var editor = Editor(port)
+  lines = List.filled_by(50_000, number => line(number, "  total += priceOf(items[i]) * 2;"))
+  editor.send(lines.join("\n"))
+  editor.expect_lines(lines.size)
+}
+
+fn check_interrupt_under_load(port: net.Port) {
+  var editor = Editor(port)
+  editor.send(line(1, "+".repeat(max_line_size)))
+  _ = editor.receive()
+  editor.send(`{"type":"interrupt"}`)
+  editor.send(line(2, "after"))
+
+  var heard = 1, reply = editor.receive()
+  while reply.at("type").text() == "phrase" {
+    heard += 1
+    reply = editor.receive()
+  }
+
+  if heard + reply.at("discarded").int() != max_line_size { panic("phrases went missing") }
+  if editor.receive().at("text").text() != "after" { panic("an old phrase followed the interrupt") }
+}
+
+fn line(number: Int, text: Str) -> Text {
+  json.object().put("type", "line").put("number", number).put("text", text).finish()
+}
+
+type Editor { socket: net.Conn, replies: LineReader }
+
+fn Editor.new(port: net.Port) -> Editor {
+  Editor { socket: net.connect("127.0.0.1", port), replies: LineReader.new_fail_fast(8 << 20) }
+}
+
+fn Editor.send(self, message: Str) { @socket.add("{message}\n") }
+
+fn Editor.receive(edit self) -> json.Doc {
+  if not @socket.next_line(edit @replies) { panic("the server closed the connection") }
+  json.parse(@replies.line())
+}
+
+// Reads the phrases of the lines from 0 up to `count`, and checks that none is lost or misplaced.
+fn Editor.expect_lines(edit self, count: Int) {
+  var number = 0, id = 0
+  while number < count {
+    phrase = @receive()
+    id += 1
+    if phrase.at("id").int() != id or phrase.at("line").int() != number { panic("out of order") }
+    if phrase.at("last").bool() { number += 1 }
   }
 }
