@@ -12,3 +12,17 @@
 4. Once my interrupt is acknowledged, I get no phrase from before it.
 5. Unless I interrupt, I get every phrase once and in order, or I'm told that its line was refused.
 6. Every phrase points to the columns that it came from.
+
+## Other rules
+- Every line that's spoken has at least one phrase. An empty one is "blank", and one with only punctuation is read out.
+- The brackets are `()`, `[]` and `{}` in every language. Inside a comment or a string, they and operators are only text.
+- A symbol that the language doesn't describe is spoken like an operator, by its own name. The exceptions are `,` `.` `:` and `;`, which brief speech leaves out, apart from a dot before a number. Normal speech leaves out a line's final `;`.
+- At full detail, an operator is spelled by its characters, since two could share a wording. An abbreviation is followed by its expansion, and a character outside ASCII is named by its decimal code.
+- A word with no vowel is spelled out, as in "h t t p".
+- Indentation is announced as its new width. Blank lines, and lines that begin inside a comment or a string, don't change it.
+- A block's name is a guess from the keyword or the name before its opening bracket. A block that has no brackets, as in Python, is heard only by its indentation.
+- A `}` also ends any `(` or `[` left open inside it, and each is announced as missing. Any other bracket that doesn't fit is called unmatched, and closes nothing.
+- A string that isn't multiline ends with its line, and is announced as unclosed, unless the line ends in its escape.
+- A line that's discarded by an interrupt, or refused by a full queue, still counts toward open blocks and indentation. A line that's refused for another reason doesn't.
+- Requests are handled in order, so an interrupt waits behind any lines that are waiting for room in the queue.
+- An editor that closes its sending side still gets the phrases that its pace allows. A shutdown drops what's queued.

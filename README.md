@@ -1,3 +1,93 @@
 # Code Made Speakable
 
-A TCP server that rewrites streaming source code as short phrases for a speech synthesizer.
+A TCP server that rewrites streaming source code as short phrases for a speech synthesizer. It splits joined names, expands your abbreviations, announces changes of indentation, and says which block a closing bracket ends.
+
+    stet build
+    tmp/main --listen 127.0.0.1:7070
+
+It has no sign-in or encryption, so keep it on a loopback address. To try it, from bash:
+
+```bash
+exec 3<>/dev/tcp/127.0.0.1/7070
+cat >&3 <<'END'
+{"type":"language","operators":{"!=":"is not"},"blocks":["if"]}
+{"type":"abbreviations","words":{"buf":"buffer"}}
+{"type":"line","number":1,"text":"if bufSize != 0 {"}
+{"type":"line","number":2,"text":"    flushAll();"}
+{"type":"line","number":3,"text":"}"}
+END
+head -n 11 <&3
+```
+```json
+{"type":"ok"}
+{"type":"ok"}
+{"type":"phrase","id":1,"line":1,"start":0,"end":2,"text":"if","last":false}
+{"type":"phrase","id":2,"line":1,"start":3,"end":10,"text":"buffer size","last":false}
+{"type":"phrase","id":3,"line":1,"start":11,"end":13,"text":"is not","last":false}
+{"type":"phrase","id":4,"line":1,"start":14,"end":15,"text":"0","last":false}
+{"type":"phrase","id":5,"line":1,"start":16,"end":17,"text":"open brace","last":true}
+{"type":"phrase","id":6,"line":2,"start":0,"end":4,"text":"indent to 4","last":false}
+{"type":"phrase","id":7,"line":2,"start":4,"end":12,"text":"flush all","last":true}
+{"type":"phrase","id":8,"line":3,"start":0,"end":0,"text":"outdent to 0","last":false}
+{"type":"phrase","id":9,"line":3,"start":0,"end":1,"text":"end if","last":true}
+```
+
+## Levels of detail
+
+| Level | What's spoken | `getX(a, "Hi");` |
+|-|-|-|
+| `brief` | Names, numbers, operators and brackets with no partner on the line. Comments and strings are only mentioned. | get x / a / string |
+| `normal`, the default | Also separators, the text of comments and strings, braces, and brackets around an operator. | get x / a / comma / string / hi / end string |
+| `full` | Every character, with capitals and spaces, so that you could type the line again. | get / cap x / open paren / a / comma / space / quote / cap hi / quote / close paren / semicolon |
+
+## The protocol
+
+Each message is a JSON object on one line, in UTF-8, and its `type` says what it is. Each connection has its own settings, which apply to the lines sent after them.
+
+| The editor sends | Fields | What happens |
+|-|-|-|
+| `language` | See below | Describes the language, and does a `restart`. The reply is `ok`. |
+| `abbreviations` | `words` | Replaces the abbreviations. Each is one lower-case word, and matches in any case. The reply is `ok`. |
+| `detail` | `level` | Sets the level of detail. The reply is `ok`. |
+| `line` | `number`, `text`, optional `quiet` | Queues the phrases for a line, which is sent without its line ending. It follows the last line that was sent, whatever its number. With `"quiet":true` it's only context, and has no phrases. |
+| `restart` | | Forgets open brackets, comments, strings and indentation. The reply is `ok`. |
+| `pace` | optional `ahead` | Lets only that many phrases be sent and not yet spoken, so 0 pauses. With no `ahead`, as at first, there's no limit. The reply is `ok`. |
+| `spoken` | `id` | Reports that this phrase, and all before it, have been spoken. There's no reply. |
+| `interrupt` | | Discards the queued phrases. The reply is `interrupted`. |
+
+| The server sends | Fields |
+|-|-|
+| `phrase` | `text` is what to say. `line`, `start` and `end` are its source, in code points from 0, with `end` left out. `id` counts up from 1, and `last` marks a line's last phrase. |
+| `interrupted` | `through` is the last id from before the interrupt, and `discarded` is how many phrases were never sent. |
+| `ok` | |
+| `error` | `code`, `message`, and `line` if a line was refused. After `invalid`, `queue_full` or `too_deep`, the connection carries on. After `malformed`, `too_long` or `server_full`, it's closed. |
+
+Replies come in the order of their requests, and go ahead of queued phrases. To stop speech, silence the synthesizer, send `interrupt`, and drop any phrases that arrive before its reply. To jump into the middle of a file, then send `restart`, and the earlier lines as quiet ones.
+
+Every field of a language is optional, and where two markers match, the longer wins.
+
+| Field | Example | |
+|-|-|-|
+| `line_comments` | `["//"]` | |
+| `block_comments` | `[{"open":"/*","close":"*/"}]` | Add `"nests":true` if they do. |
+| `strings` | `[{"open":"'","close":"'","escape":"\\"}]` | `escape` is optional, and may be the quote itself. There are also `"multiline":true`, and `"one_character":true` for a quote with other uses, as in Rust. |
+| `operators` | `{"==":"equals"}` | What to say for each. |
+| `blocks` | `["if","else"]` | Keywords that name a block, as in "end else if". |
+| `definitions` | `["class"]` | Keywords that a name follows, as in "end class parser". Leave out C's `struct`, which can also begin a function. |
+| `tab_width` | `8` | The default is 4. |
+
+A message may have 1 MiB, a line 64 KiB, a marker or keyword 32 bytes, and a wording or expansion 100. A line is refused if over 10,000 brackets are open, or if the editor's pace is holding back 8 MiB of phrases. An editor may write 8 MiB before it reads anything.
+
+## What's proved, and what's only tested
+
+These are proved:
+- At full detail, two different lines never have the same phrases, even if columns are ignored. The phrases can be read back to the whole line, so no operator or bracket is missing. To make that so, each piece's usual wording is read back as the server runs, and one that would mislead becomes a literal, as in "literal plus".
+- At the other levels, each operator that's found gets its wording, and each bracket that's found is spoken unless it has a partner of the same shape on its line, which no other bracket shares. Telling operators and brackets from comments and strings is only tested, and so is that pairs don't cross.
+- After an interrupt is handled, no phrase that was queued before it is written to the connection.
+- Phrases leave the queue in the order they joined it, once each.
+
+The rest is only tested: that the phrases also differ to the ear, the columns, splitting names, abbreviations, indentation, the names of blocks, pacing, that all of a line's phrases reach the queue and the socket, and the limits. Freedom from crashes isn't proved. One would end only its own connection.
+
+## The code
+
+A request goes from src/talk.stet to session.stet. There document.stet works out a line's structure (with scanner, pairs, blocks and indentation), speech.stet words it (with concise or exact), and queue.stet holds the phrases until they're sent.
