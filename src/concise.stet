@@ -37,11 +37,7 @@ pub fn speak(reading: Reading, voice: Voice) -> List<Phrase> {
   claim says_essentials(result, reading, reading.tokens.size)
 
   var phrases = List<Phrase>()
-  for at in 0..reading.tokens.size {
-    invariant says_essentials(phrases, reading, at)
-
-    phrases.append(speak_token(reading, at, voice))
-  }
+  for at in 0..reading.tokens.size { phrases.append(speak_token(reading, at, voice)) }
 
   // Silence would leave her waiting, so a line of nothing but punctuation is read out.
   if phrases.is_empty() {

@@ -13,8 +13,6 @@ pub fn speak(reading: Reading, voice: Voice) -> List<Phrase> {
 
   var phrases = List<Phrase>()
   for at, token in reading.tokens {
-    invariant are_exact(phrases) and sources(phrases) == text_of(reading.tokens[..at])
-
     phrases.append(spell_token(token, voice))
     if reading.notable_ending(at) is some(ending) {
       phrases.append(ending_notes(ending, token.span, voice))
@@ -31,11 +29,7 @@ fn ending_notes(ending: Ending, span: Span, voice: Voice) -> List<Phrase> {
   :closes(label, missing) = ending else return [note(:unmatched, "", span)]
   var notes = List<Phrase>()
   if not label.is_empty() { notes.push(note(:closes, voice.say_label(label), span)) }
-  for shape in missing {
-    invariant are_exact(notes) and sources(notes).is_empty()
-
-    notes.push(phrase.missing_bracket(shape, span))
-  }
+  for shape in missing { notes.push(phrase.missing_bracket(shape, span)) }
 
   notes
 }

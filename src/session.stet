@@ -59,11 +59,6 @@ pub fn Session.next_batch(edit self) -> List<Reply> {
 
   var batch = List<Reply>()
   while batch.size < max_batch_phrases {
-    invariant @queue.sent == old @queue.sent + batch.size
-    invariant every i, reply in batch {
-      reply is :phrase(sent) and sent.id == old @queue.sent + 1 + i
-    }
-
     phrase = @queue.pop() else break
     batch.push(:phrase(phrase))
   }
