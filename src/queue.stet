@@ -70,6 +70,8 @@ pub fn Queue.interrupt(edit self) -> Interruption {
 
 // An editor that wasn't pacing owes no reports for what it has been sent.
 pub fn Queue.set_pace(edit self, ahead: Size?) {
+  claim @waiting == old @waiting and @sent == old @sent
+
   if @ahead is none { @spoken = @sent }
   @ahead = ahead
 }
@@ -77,6 +79,8 @@ pub fn Queue.set_pace(edit self, ahead: Size?) {
 // Returns false if there's no such phrase yet. An old id is fine, since a report can cross an
 // interrupt.
 pub fn Queue.mark_spoken(edit self, id: Size) -> Bool {
+  claim @waiting == old @waiting and @sent == old @sent
+
   if id > @sent { return false }
   @spoken = max(@spoken, id)
   true
