@@ -107,6 +107,13 @@ test "a change of indentation is announced first, at every level" {
   expect said(detail, "    a\nb") == "outdent to 0, b"
 }
 
+test "mixed indentation is announced as a whole, and then spelled" {
+  reading = read_last(" \ta")
+  columns = speak(reading, voice_at(:full))
+    .map(phrase => "{phrase.text} {phrase.span.start}-{phrase.span.end()}")
+  expect columns == ["indent to 4 0-2", "space 0-1", "tab 1-2", "a 2-3"]
+}
+
 test "a tab reaches the next tab stop" {
   expect said(:normal, "    a\n{each("\t", "  \t")}b") == "b"
   expect said(:normal, "\t\t b") == "indent to 9, b"
@@ -145,7 +152,17 @@ test "phrases come in order, point to their source, and have words" (
   chars = line.char_list()
   reading = read_last(line)
   phrases = speak(reading, voice_at(detail))
-  expect phrases.size > 0 and phrases.map(phrase => phrase.span.end()).is_sorted()
+  expect phrases.size > 0
+
+  // A change of indentation comes first and covers all of it, even if it's then spelled in pieces.
+  is_announced = reading.indent is not none
+  if is_announced {
+    indent_size = line.size - line.trim_start_chars(ascii_set(" \t")).size
+    expect phrases[0].span.start == 0 and phrases[0].span.end() == indent_size
+  }
+
+  rest = phrases[if is_announced { 1 } else { 0 }..]
+  expect rest.map(phrase => phrase.span.end()).is_sorted()
   for Phrase { text, span, .. } in phrases {
     expect chars[span.start..span.end()] == span.text.char_list()
     expect not text.is_blank() and not text.has_controls()
