@@ -176,6 +176,40 @@ test "a message in some other protocol closes the connection" with scenarios {
   })
 }
 
+test "a message of 1 MiB is read, and a longer one closes only its own connection" with scenarios {
+  with_server(() => {
+    longest = line("fits").pad_end(1 << 20)
+    expect hear("a", [longest]) == "fits"
+
+    reply = write_bytes("b", "{longest} \n{line("x")}\n", 5s)
+    expect summary(reply.bytes().utf8_lossy()) == "<too_long>"
+    expect reply.is_closed()
+    expect hear("a", [line("still")]) == "still"
+  })
+}
+
+// The real limit depends on the machine's memory, and is in the thousands here.
+fn main_for_two() -> u8 {
+  flags = cli.read<Options>("speakable") catch _ { panic("the flags are invalid") }
+  serve(flags.listen, listener.Options { ..talk.options, max_connections: 2 })
+  0
+}
+
+test "a full server turns a newcomer away, and keeps the editors that it has" with scenarios {
+  scenarios.run(main_for_two, settings: ["--listen", "127.0.0.1:8090"], () => {
+    for name in ["a", "b"] { expect hear(name, [quotes]) == "<ok>" }
+
+    scenarios.wait(1h)
+    reply = write_bytes("c", "{line("x")}\n", 10s)
+    expect summary(reply.bytes().utf8_lossy()) == "<server_full>"
+    expect reply.is_closed()
+    for name in ["a", "b"] { expect hear(name, [line("'x'")]) == "string, x, end string" }
+
+    scenarios.close("b")
+    expect hear("d", [line("hello")]) == "hello"
+  })
+}
+
 test "an editor may be silent for hours, and a shutdown doesn't wait for it" with scenarios {
   with_server(() => {
     expect hear("a", [line("before")]) == "before"
