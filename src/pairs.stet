@@ -16,7 +16,7 @@ pub spec fn fit_together(tokens: [Token], open: Int, close: Int) -> Bool {
 }
 
 // True if partners fit together, and no bracket is the partner of two others.
-pub spec fn are_sound(pairings: [Pairing?], tokens: [Token]) -> Bool {
+spec fn are_mutual(pairings: [Pairing?], tokens: [Token]) -> Bool {
   pairings.size == tokens.size and every at in 0..pairings.size {
     if pairings[at] is some(pairing) {
       (fit_together(tokens, at, pairing.partner) or fit_together(tokens, pairing.partner, at))
@@ -26,16 +26,49 @@ pub spec fn are_sound(pairings: [Pairing?], tokens: [Token]) -> Bool {
   }
 }
 
+// True if every bracket inside a pair has its own partner inside that pair, so no pairs cross.
+spec fn are_nested(pairings: [Pairing?], tokens: [Token]) -> Bool {
+  pairings.size == tokens.size and every open in 0..pairings.size {
+    every inner in open + 1..pairings.size {
+      if pairings[open] is some(outer) and inner < outer.partner and tokens[inner].is_bracket() {
+        pairings[inner] is some(pairing) and open < pairing.partner < outer.partner
+      }
+    }
+  }
+}
+
+pub spec fn are_sound(pairings: [Pairing?], tokens: [Token]) -> Bool {
+  are_mutual(pairings, tokens) and are_nested(pairings, tokens)
+}
+
 // Returns an entry for each token. Brackets are paired only if all those between them are too.
 pub fn find(tokens: [Token]) -> List<Pairing?> {
   claim are_sound(result, tokens)
 
   var pairings: List<Pairing?> = List.filled(tokens.size, none), openers = List<Opener>()
   for at, token in tokens {
+    invariant are_mutual(pairings, tokens)
+    invariant are_nested(pairings, tokens)
     invariant every later in at..tokens.size { pairings[later] is none }
     invariant every opener in openers { opener.at < at and pairings[opener.at] is none }
     invariant every i in 0..openers.size {
       every j in 0..i { openers[j].at < openers[i].at }
+    }
+
+    // A bracket after an opener is still waiting too, or has a partner after that opener.
+    invariant every opener in openers {
+      every inner in opener.at + 1..at {
+        if pairings[inner] is some(pairing) { opener.at < pairing.partner }
+      }
+    }
+
+    invariant every inner in 0..at {
+      if openers.size > 0
+          and openers[0].at < inner
+          and tokens[inner].is_bracket()
+          and pairings[inner] is none {
+        any opener in openers { opener.at == inner }
+      }
     }
 
     match token.kind {

@@ -26,3 +26,9 @@ test "the unmatched brackets are those that can't be rubbed out" (symbols: List<
     List.filled_by(line.size, at => Int(at)).filter(at => line[at] != '+' and pairings[at] is none)
   expect unmatched == unmatched_by_rubbing_out(line)
 }
+
+test "brackets that cross have no partners" {
+  var scanner = Scanner()
+  pairings = find(scanner.scan(language.plain(), each("( a [ b ) ]", "( a ] b )")).tokens)
+  expect pairings.all(pairing => pairing is none)
+}

@@ -22,6 +22,8 @@ pub data Token { kind: Kind, span: Span }
 // A symbol that the description leaves out may well be an operator, so it's treated as one.
 pub fn Token.is_operator(self) -> Bool { @kind is :operator(_) | :symbol }
 
+pub fn Token.is_bracket(self) -> Bool { @kind is :open(_) | :close(_) }
+
 // True of spaces and comments, which make no difference to what the code means.
 pub fn Token.is_filler(self) -> Bool {
   @kind is :space | :region_start(:comment) | :region_text(:comment) | :region_end(:comment, _)
