@@ -22,6 +22,8 @@
 - Indentation is announced as its new width. Blank lines, and lines that begin inside a comment or a string, don't change it.
 - A block's name is a guess from the keyword or the name before its opening bracket. A block that has no brackets, as in Python, is heard only by its indentation.
 - A `}` also ends any `(` or `[` left open inside it, and each is announced as missing. Any other bracket that doesn't fit is called unmatched, and closes nothing.
+- A `one_character` string may hold its own quote, as `'''` does in Ada. A quote that is its own escape stands for itself only when all of it is doubled.
+- A marker that ends in a letter, a digit or `_` doesn't open anything or count as an operator if a name carries on after it.
 - A string that isn't multiline ends with its line, and is announced as unclosed, unless the line ends in its escape.
 - A line that's discarded by an interrupt, or refused by a full queue, still counts toward open blocks and indentation. A line that's refused for another reason doesn't.
 - Requests are handled in order, so an interrupt waits behind any lines that are waiting for room in the queue.

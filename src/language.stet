@@ -122,9 +122,10 @@ fn Enclosure.can_hold(self, text: Str) -> Bool {
   @close_size(text[text.first_chars(1).size..]) is not none
 }
 
-// If `text` starts with the closing delimiter, returns its size.
+// If `text` starts with the closing delimiter, and with no longer one, returns its size.
 pub fn Enclosure.close_size(self, text: Str) -> Size? {
   close = try @close
+  if @open.size > close.size and @nests_at(text) { return none }
   if text.starts_with(close) { close.size } else { none }
 }
 
@@ -134,7 +135,11 @@ pub fn Enclosure.escape_size(self, text: Str) -> Size? {
   escaped = try text.strip_prefix(escape)
 
   // In SQL a quote escapes only another quote, and otherwise ends the string.
-  if @close == escape and not escaped.starts_with(escape) { return none }
+  if @close == escape {
+    return if escaped.starts_with(escape) { 2 * escape.size } else { none }
+  }
+
+  if @close_size(text) is some(size) and size > escape.size { return none }
   escape.size + escaped.first_chars(1).size
 }
 

@@ -5,7 +5,12 @@ import ./token { Kind, Token, text_of }
 import ./words
 
 // `depth` counts the comments that are open inside this one.
-data Inside { enclosure: Enclosure, depth: Size = 0, began_earlier: Bool = false }
+data Inside {
+  enclosure: Enclosure,
+  depth: Size = 0,
+  is_empty: Bool = true,
+  began_earlier: Bool = false,
+}
 
 pub type Scanner { inside: Inside? = none }
 
@@ -65,9 +70,11 @@ fn ends_in_escape(enclosure: Enclosure, tokens: [Token]) -> Bool {
 
 fn Inside.next_token(edit self, text: Str) -> (Kind, Size) {
   region = @enclosure.region
+  needs_character = @enclosure.one_character and @is_empty
+  @is_empty = false
   if @enclosure.escape_size(text) is some(size) { return (:region_text(region), size) }
 
-  if @enclosure.close_size(text) is some(size) {
+  if not needs_character and @enclosure.close_size(text) is some(size) {
     if @depth == 0 { return (:region_end(region, @began_earlier), size) }
     @depth -= 1
     return (:region_text(region), size)

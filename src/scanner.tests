@@ -1,4 +1,4 @@
-import ./language { AmbiguousMarker, Description, StringStyle }
+import ./language { AmbiguousMarker, BlockComment, Description, StringStyle }
 import ./samples { sample_language }
 
 // Scans the lines in order, and shows the last one's tokens, apart from spaces.
@@ -56,6 +56,30 @@ test "a quote that escapes itself doesn't continue the string that it opens" {
   language = Language(Description { strings: [StringStyle { open: "'", close: "'", escape: "'" }] })
   var scanner = Scanner()
   expect scanner.scan(language, "x = '").has_unclosed_string
+}
+
+fn scanned_in(description: Description, line: Str) -> Text {
+  var scanner = Scanner()
+  scanner.scan(Language(description), line).tokens.filter_map(shown).join(" ")
+}
+
+test "a character may be the quote itself, as in Ada" {
+  expect scanned([`'''+'('`]) == `' string:' ' <plus> ' string:( '`
+}
+
+test "a quote of several characters escapes the whole of another" {
+  style = StringStyle { open: "$$", close: "$$", escape: "$$" }
+  expect scanned_in(Description { strings: [style] }, "$$a$$$$$$$$b$$(")
+    == "$$ string:a string:$$$$ string:$$$$ string:b $$ bracket:("
+}
+
+test "the longest marker wins inside a string or a comment too" {
+  style = StringStyle { open: `\Q`, close: `\E`, escape: `\` }
+  expect scanned_in(Description { strings: [style] }, `\Q)\E(`) == `\Q string:) \E bracket:(`
+
+  comment = BlockComment { open: "#|", close: "#", nests: true }
+  expect scanned_in(Description { block_comments: [comment] }, "#|#|#)#(")
+    == "#| comment:#| comment:# comment:) # bracket:("
 }
 
 test "a marker can't have two meanings" {
