@@ -17,11 +17,23 @@ pub spec fn is_essential(reading: Reading, at: Int) -> Bool {
   token.kind is :operator(_) | :symbol or (token.kind is :open(_) | :close(_) and not has_partner)
 }
 
-// True if the phrase is about this token, and says something. An operator gets its own wording.
+// True if these are the right words for an operator, a symbol or a bracket.
+pub spec fn are_words_for(text: Str, token: Token) -> Bool {
+  match token.kind {
+    :operator(wording) => text == wording
+    :symbol => any c: Char {
+      utf8_chars(token.span.text).first() == Int(c) and spelling.names(text, c)
+    }
+    :open(shape) => text == "open {shape.name}"
+    :close(shape) => text == "close {shape.name}"
+      or text == "unmatched close {shape.name}"
+      or text.bytes.starts_with(if shape is :brace { "end " } else { "close {shape.name} of " })
+    else => false
+  }
+}
+
 pub spec fn says(phrase: Phrase, token: Token) -> Bool {
-  phrase.span == token.span
-    and not phrase.text.is_empty()
-    and if token.kind is :operator(wording) { phrase.text == wording }
+  phrase.span == token.span and are_words_for(phrase.text, token)
 }
 
 // True if every essential token among the first `count` is spoken.
@@ -62,7 +74,9 @@ fn speak_token(reading: Reading, at: Size, voice: Voice) -> List<Phrase> {
       return []
     :close(shape) if reading.notable_ending(at) is some(ending) =>
       return speak_ending(shape, ending, span, voice)
-    :separator | :symbol | :open(_) | :close(_) => symbol_name(span.text)
+    :open(shape) => "open {shape.name}"
+    :close(shape) => "close {shape.name}"
+    :separator | :symbol => symbol_name(span.text)
     :region_start(region) => region.name
     :region_text(region) if not is_brief => return speak_text(span, region, voice)
     :region_text(region) if at == 0 => region.name

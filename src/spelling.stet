@@ -47,9 +47,15 @@ const symbols_by_name: Map<Text, Char> = Map.of(symbol_names.entry_list(), e => 
 // These words change the meaning of whatever is heard next.
 const prefix_words: List<Text> = ["cap", "character", "literal", "number"]
 
+// True if the text is this character's name, or else gives its code.
+pub spec fn names(text: Str, c: Char) -> Bool {
+  if symbol_names.get(c) is some(name) { return text == name }
+  text == "character {Int(c)}" or text == "character {Int(c)} {c}"
+}
+
 // Outside ASCII, different letters can sound the same, so a character is named by its code.
 pub fn char_name(c: Char) -> Text {
-  claim not result.is_empty()
+  claim not result.is_empty() and names(result, c)
 
   if symbol_names.get(c) is some(name) { return name }
   if unicode.is_letter(c) { "character {Int(c)} {c}" } else { "character {Int(c)}" }

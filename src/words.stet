@@ -20,6 +20,8 @@ fn leading(text: Str, class: Class) -> Str {
 }
 
 pub fn first_char(text: Str) -> Char {
+  claim utf8_chars(text).first() == Int(result)
+
   var rest = text
   rest.next_char() else panic("an empty text has no first character")
 }
