@@ -3,7 +3,7 @@ import ./blocks { Ending }
 import ./document { Reading }
 import ./language { Region }
 import ./pairs { Pairing }
-import ./phrase { Phrase }
+import ./phrase { Phrase, point_into }
 import ./span { Span }
 import ./spelling
 import ./token { Shape, Token }
@@ -47,6 +47,7 @@ pub spec fn says_essentials(phrases: [Phrase], reading: Reading, count: Int) -> 
 
 pub fn speak(reading: Reading, voice: Voice) -> List<Phrase> {
   claim says_essentials(result, reading, reading.tokens.size)
+  claim point_into(result, reading.line)
 
   var phrases = List<Phrase>()
   for at in 0..reading.tokens.size { phrases.append(speak_token(reading, at, voice)) }
@@ -61,6 +62,7 @@ pub fn speak(reading: Reading, voice: Voice) -> List<Phrase> {
 
 fn speak_token(reading: Reading, at: Size, voice: Voice) -> List<Phrase> {
   claim if is_essential(reading, at) { result.size > 0 and says(result[0], reading.tokens[at]) }
+  claim point_into(result, reading.tokens[at].span)
 
   Token { kind, span } = reading.tokens[at]
   is_brief = voice.detail is :brief
@@ -117,6 +119,8 @@ fn is_silent_separator(tokens: [Token], at: Size, detail: Detail) -> Bool {
 }
 
 fn speak_as_symbol(token: Token) -> List<Phrase> {
+  claim point_into(result, token.span)
+
   token.span.split(words.run_size)
     .filter(run => not is_space(run.text))
     .map(run => Phrase { text: say_run(run.text), span: run })
@@ -135,6 +139,8 @@ fn say_number(number: Str) -> Text {
 
 // Speaks the inside of a comment or a string. A comment is prose, and its punctuation is left out.
 fn speak_text(text: Span, region: Region, voice: Voice) -> List<Phrase> {
+  claim point_into(result, text)
+
   var phrases = List<Phrase>()
   for span in text.split(text_piece_size) {
     is_silent = match region {

@@ -17,27 +17,33 @@ pub fn Document.new() -> Document { Document {} }
 
 pub fn Document.open_brackets(self) -> Size { @blocks.depth() }
 
-// What is known about a line, whatever the level of detail. `pairings` and `endings` have an entry
-// for each token.
-pub data Reading {
-  tokens: List<Token>,
-  pairings: List<Pairing?>,
-  endings: List<Ending?>,
-  indent: IndentChange?,
-  has_unclosed_string: Bool,
+// What is known about a line, whatever the level of detail.
+pub type Reading {
+  pub readonly line: Span,
+  pub readonly tokens: List<Token>,
+  pub readonly pairings: List<Pairing?>,
+  pub readonly endings: List<Ending?>,
+  pub readonly indent: IndentChange?,
+  pub readonly has_unclosed_string: Bool,
 }
+  claim text_of(@tokens) == @line.text.bytes
+  claim @pairings.size == @tokens.size and @endings.size == @tokens.size
+  claim pairs.are_sound(@pairings, @tokens)
+  claim every token in @tokens { token.span.is_in(@line) }
+  claim if @indent is some(change) { change.span.is_in(@line) }
 
-pub fn Document.read(edit self, language: Language, line: Str) -> Reading {
-  from line
-  claim text_of(result.tokens) == line.bytes
-  claim pairs.are_sound(result.pairings, result.tokens)
+pub fn Document.read(edit self, language: Language, text: Str) -> Reading {
+  from text
+  claim result.line.text == text and result.line.start == 0
 
-  scanned = @scanner.scan(language, line)
+  line = Span(text)
+  scanned = @scanner.scan(language, text)
   indent = indentation.change(line, scanned.tokens, @indent_width, language.tab_width)
   if indent is some(change) { @indent_width = change.width }
   pairings = pairs.find(scanned.tokens)
   endings = @blocks.follow(language, scanned.tokens, pairings)
   Reading {
+    line,
     tokens: scanned.tokens,
     pairings,
     endings,
@@ -52,6 +58,3 @@ pub fn Reading.notable_ending(self, at: Size) -> Ending? {
   if @pairings[at] is not none and @tokens[at].kind is not :close(:brace) { return none }
   @endings[at]
 }
-
-// Returns an empty span at the end of the line.
-pub fn Reading.end(self) -> Span { Span { text: "", start: @tokens.last()?.span.end() else 0 } }

@@ -1,7 +1,7 @@
 // Speech at full detail, from which a listener could type the line again.
 import ./blocks { Ending }
 import ./document { Reading }
-import ./phrase { Phrase, are_exact, note, sources }
+import ./phrase { Phrase, are_exact, note, point_into, sources }
 import ./span { Span, joined }
 import ./spelling
 import ./token { Token, text_of }
@@ -10,6 +10,7 @@ import ./words
 
 pub fn speak(reading: Reading, voice: Voice) -> List<Phrase> {
   claim are_exact(result) and sources(result) == text_of(reading.tokens)
+  claim point_into(result, reading.line)
 
   var phrases = List<Phrase>()
   for at, token in reading.tokens {
@@ -25,6 +26,7 @@ pub fn speak(reading: Reading, voice: Voice) -> List<Phrase> {
 fn ending_notes(ending: Ending, span: Span, voice: Voice) -> List<Phrase> {
   from span
   claim are_exact(result) and sources(result).is_empty()
+  claim point_into(result, span)
 
   :closes(label, missing) = ending else return [note(:unmatched, "", span)]
   var notes = List<Phrase>()
@@ -37,6 +39,7 @@ fn ending_notes(ending: Ending, span: Span, voice: Voice) -> List<Phrase> {
 // An expansion follows its abbreviation. If it replaced it, `buf` would sound like `buffer`.
 fn spell_token(token: Token, voice: Voice) -> List<Phrase> {
   claim are_exact(result) and sources(result) == token.span.text.bytes
+  claim point_into(result, token.span)
 
   var phrases = List<Phrase>()
   all_words = token.span.split(words.piece_size)
@@ -54,6 +57,7 @@ fn spell_token(token: Token, voice: Voice) -> List<Phrase> {
 
 fn spell_word(word: Span) -> List<Phrase> {
   claim are_exact(result) and sources(result) == word.text.bytes
+  claim point_into(result, word)
 
   var phrases = List<Phrase>()
   pieces = word.split(spelling.piece_size)

@@ -9,17 +9,18 @@ pub data IndentChange { is_deeper: Bool, width: Size, span: Span }
 // Returns how a line's indentation differs from `previous_width`. Blank lines have none to speak
 // of, and nor do lines that begin inside a comment or a string.
 pub fn change(
-  line: Str,
+  line: Span,
   tokens: [Token],
   previous_width: Size,
   tab_width: TabWidth,
 ) -> IndentChange? {
   from line
+  claim if result is some(found) { found.span.is_in(line) }
 
   first = try tokens.find_where(token => token.kind is not :space)
   if tokens[first].kind is :region_text(_) | :region_end(_, _) { return none }
 
-  span = Span { text: line.first_chars(tokens[first].span.start) }
+  span = line.first_chars(tokens[first].span.start)
   width = width_of(span.text, tab_width)
   if width == previous_width { return none }
   IndentChange { is_deeper: width > previous_width, width, span }

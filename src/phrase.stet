@@ -8,13 +8,18 @@ pub data Phrase { text: Text, span: Span, is_note: Bool = false }
 
 pub fn note(topic: Topic, details: Str, span: Span) -> Phrase {
   from span
-  claim result.is_note and are_exact([result])
+  claim result.span == span and result.is_note and are_exact([result])
 
   Phrase { text: spelling.announce(topic, details), span, is_note: true }
 }
 
 pub fn missing_bracket(shape: Shape, span: Span) -> Phrase {
   note(:missing, "close {shape.name}", span)
+}
+
+// True if the line has each phrase's source at that phrase's columns.
+pub spec fn point_into(phrases: [Phrase], line: Span) -> Bool {
+  every phrase in phrases { phrase.span.is_in(line) }
 }
 
 // The source text that the phrase stands for.

@@ -21,10 +21,12 @@ pub data Scanned { tokens: List<Token>, has_unclosed_string: Bool }
 pub fn Scanner.scan(edit self, language: Language, line: Str) -> Scanned {
   from line
   claim text_of(result.tokens) == line.bytes
+  claim every token in result.tokens { token.span.is_in(Span(line)) }
 
-  var tokens = List<Token>(), rest = Span { text: line }
+  var tokens = List<Token>(), rest = Span(line)
   while not rest.text.is_empty() {
     invariant text_of(tokens) + rest.text.bytes == line.bytes
+    invariant rest.is_in(Span(line))
 
     (kind, size) = @next_token(language, rest.text)
     tokens.push(Token { kind, span: rest.take_first(size) })

@@ -1,10 +1,35 @@
 // Stretches of a line that know where they came from.
 
 // Columns count Unicode code points, from 0.
-pub data Span { text: Str, start: Size = 0 }
+pub type Span { pub readonly text: Str, pub readonly start: Size }
+  claim @start + @text.size <= 1 << 56
+
+// Returns the span of a whole line.
+pub fn Span.new(line: Str) -> Span { Span { text: line, start: 0 } }
 
 // Returns the column just after the span.
 pub fn Span.end(self) -> Size { @start + @text.char_count() }
+
+// True if `outer` has this span's text at this span's columns.
+pub spec fn Span.is_in(self, outer: Span) -> Bool {
+  opaque
+  first = @start - outer.start
+  last = first + @text.char_count()
+  0 <= first <= last <= utf8_chars(outer.text).size
+    and utf8_chars(outer.text)[first..last] == utf8_chars(@text)
+}
+
+proof fn is_in_itself(span: Span) {
+  about span.is_in(span)
+  claim span.is_in(span)
+
+  utf8_chars_size(span.text)
+}
+
+proof fn part_of_part(inner: Span, middle: Span, outer: Span) {
+  about inner.is_in(middle), middle.is_in(outer)
+  claim if inner.is_in(middle) and middle.is_in(outer) { inner.is_in(outer) }
+}
 
 pub spec fn joined(spans: [Span]) -> [u8] { spans.flat_map(span => span.text.bytes) }
 
@@ -12,10 +37,12 @@ pub spec fn joined(spans: [Span]) -> [u8] { spans.flat_map(span => span.text.byt
 // its bytes go in the next piece.
 pub fn Span.split(self, first_size: fn(Str) -> Size) -> List<Span> {
   claim joined(result) == @text.bytes
+  claim every piece in result { piece.is_in(self) }
 
   var pieces = List<Span>(), rest = self
   while not rest.text.is_empty() {
     invariant joined(pieces) + rest.text.bytes == @text.bytes
+    invariant rest.is_in(self)
 
     pieces.push(rest.take_first(first_size(rest.text)))
   }
@@ -26,8 +53,29 @@ pub fn Span.split(self, first_size: fn(Str) -> Size) -> List<Span> {
 // Removes the first `size` bytes, and returns them.
 pub fn Span.take_first(edit self, size: Size) -> Span {
   require 0 < size <= @text.size
+  claim result.is_in(old self) and @is_in(old self)
 
   first = Span { text: @text[..size], start: @start }
+  proof utf8_chars_cut(@text, size)
+  proof utf8_chars_size(@text[..size])
+  proof utf8_chars_size(@text[size..])
   self = Span { text: @text[size..], start: first.end() }
   first
+}
+
+pub fn Span.first_chars(self, count: Size) -> Span {
+  claim result.is_in(self)
+
+  text = @text.first_chars(count)
+  proof utf8_chars_cut(@text, text.size)
+  proof utf8_chars_size(text)
+  Span { text, start: @start }
+}
+
+// Returns the empty span that's just after this one.
+pub fn Span.after(self) -> Span {
+  claim result.is_in(self)
+
+  proof utf8_chars_size(@text)
+  Span { text: "", start: @end() }
 }

@@ -2,7 +2,7 @@
 import ./concise
 import ./document { Reading }
 import ./exact
-import ./phrase { Phrase, are_exact, note, sound_alike, sources }
+import ./phrase { Phrase, are_exact, note, point_into, sound_alike, sources }
 import ./spelling { Topic }
 import ./token { text_of }
 import ./voice { Voice }
@@ -18,6 +18,7 @@ pub fn speak(reading: Reading, voice: Voice) -> List<Phrase> {
   }
 
   claim not result.is_empty()
+  claim point_into(result, reading.line)
 
   var phrases = List<Phrase>()
   if reading.indent is some(change) {
@@ -30,8 +31,11 @@ pub fn speak(reading: Reading, voice: Voice) -> List<Phrase> {
     :full => exact.speak(reading, voice)
   })
 
-  if reading.has_unclosed_string { phrases.push(note(:unclosed, "string", reading.end())) }
-  if phrases.is_empty() { phrases.push(note(:blank, "", reading.end())) }
+  if reading.has_unclosed_string {
+    phrases.push(note(:unclosed, "string", reading.line.after()))
+  }
+
+  if phrases.is_empty() { phrases.push(note(:blank, "", reading.line.after())) }
   phrases
 }
 

@@ -50,7 +50,7 @@ pub fn ends_in_name(text: Str) -> Bool {
 // Returns the size of the letters, digits and underscores that `text` starts with.
 pub fn name_size(text: Str) -> Size { unicode.split_prefix_where(text, is_in_name).0.size }
 
-pub fn split(text: Str) -> List<Str> { Span { text }.split(piece_size).map(piece => piece.text) }
+pub fn split(text: Str) -> List<Str> { Span(text).split(piece_size).map(piece => piece.text) }
 
 // Returns the size of the piece that `text` starts with. A piece is one word of a name, a run of
 // digits, of spaces or of tabs, or any other single character.
