@@ -35,6 +35,7 @@ pub type Reading {
 pub fn Document.read(edit self, language: Language, text: Str) -> Reading {
   from text
   claim result.line.text == text and result.line.start == 0
+  claim every token in result.tokens { token.kind.suits(token.span.text, language) }
 
   line = Span(text)
   scanned = @scanner.scan(language, text)

@@ -63,6 +63,9 @@ pub type Language {
   pub readonly definitions: Set<Keyword> = Set(),
   pub readonly tab_width: TabWidth = default_tab_width,
 }
+  claim every marker, _ in @meanings { 1 <= marker.size <= @longest_marker }
+
+pub spec fn Language.meaning_of(self, marker: Str) -> Meaning? { @meanings.get(marker) }
 
 pub data AmbiguousMarker { marker: Text }
 
@@ -94,7 +97,7 @@ pub fn Language.new(description: Description) -> Language fails AmbiguousMarker 
   language
 }
 
-fn Language.add(edit self, marker: Str, take meaning: Meaning) {
+fn Language.add(edit self, marker: Marker, take meaning: Meaning) {
   if @meanings.has(marker) { fail AmbiguousMarker { marker } }
   @meanings[marker] = meaning
   @longest_marker = max(@longest_marker, marker.size)
@@ -102,6 +105,19 @@ fn Language.add(edit self, marker: Str, take meaning: Meaning) {
 
 // Returns the size and meaning of the longest marker that `code` starts with.
 pub fn Language.marker_at(self, code: Str) -> (Size, Meaning)? {
+  claim if result is some((size, meaning)) {
+    size > 0 and code.bytes.is_boundary(size) and @meaning_of(code[..size]) == meaning
+  }
+
+  // An operator that isn't a word loses only to a longer marker.
+  claim every size in 1..=code.size {
+    if code.slice(0, size) is some(marker)
+        and @meaning_of(marker) is some(:operator(_))
+        and not words.ends_in_name(marker) {
+      result is some(found) and found.0 >= size
+    }
+  }
+
   for size in reverse 1..=@longest_marker {
     marker = code.slice(0, size) else continue
     meaning = @meanings.get(marker) else continue

@@ -18,15 +18,26 @@ pub fn Scanner.new() -> Scanner { Scanner {} }
 
 pub data Scanned { tokens: List<Token>, has_unclosed_string: Bool }
 
+spec fn Scanner.is_inside_after(self, tokens: [Token]) -> Bool {
+  if tokens.last() is some(last) { last.kind.encloses_next() } else { @inside is not none }
+}
+
 pub fn Scanner.scan(edit self, language: Language, line: Str) -> Scanned {
   from line
   claim text_of(result.tokens) == line.bytes
   claim every token in result.tokens { token.span.is_in(Span(line)) }
+  claim every token in result.tokens { token.kind.suits(token.span.text, language) }
+
+  // Code is only taken for a comment or a string between a marker that opens one and its end.
+  claim every at, token in result.tokens {
+    token.kind.is_enclosed() == (old self).is_inside_after(result.tokens[..at])
+  }
 
   var tokens = List<Token>(), rest = Span(line)
   while not rest.text.is_empty() {
     invariant text_of(tokens) + rest.text.bytes == line.bytes
     invariant rest.is_in(Span(line))
+    invariant (@inside is not none) == (old self).is_inside_after(tokens)
 
     (kind, size) = @next_token(language, rest.text)
     tokens.push(Token { kind, span: rest.take_first(size) })
@@ -37,6 +48,10 @@ pub fn Scanner.scan(edit self, language: Language, line: Str) -> Scanned {
 }
 
 fn Scanner.next_token(edit self, language: Language, text: Str) -> (Kind, Size) {
+  claim if text.bytes.is_boundary(result.1) { result.0.suits(text[..result.1], language) }
+  claim result.0.is_enclosed() == (old @inside is not none)
+  claim result.0.encloses_next() == (@inside is not none)
+
   if edit @inside is some(inside) {
     (kind, size) = inside.next_token(text)
     if kind is :region_end(_, _) { @inside = none }
@@ -102,6 +117,9 @@ fn plain_text_size(enclosure: Enclosure, text: Str) -> Size {
 
 // Reads a token that is the same in every language.
 fn unmarked_token(text: Str) -> (Kind, Size) {
+  claim result.1 > 0 and text.bytes.is_boundary(result.1)
+  claim every language: Language { result.0.suits(text[..result.1], language) }
+
   match words.first_char(text) {
     ' ' | '\t' => (:space, text.size - text.trim_start_chars(ascii_set(" \t")).size)
     '0'..='9' => (:number, number_size(text))
@@ -119,6 +137,9 @@ fn unmarked_token(text: Str) -> (Kind, Size) {
 
 // A point is part of a number only if a digit follows it, so `0..9` is two numbers.
 fn number_size(text: Str) -> Size {
+  claim result >= words.name_size(text) and text.bytes.is_boundary(result)
+  claim every byte in text.bytes[..result] { words.is_name_code(byte) or byte == '.' }
+
   whole = words.name_size(text)
   has_fraction = text.get(whole) == '.' and text.get(whole + 1) is some('0'..='9')
   if has_fraction { whole + 1 + words.name_size(text[whole + 1..]) } else { whole }

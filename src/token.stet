@@ -1,6 +1,7 @@
 // The parts that a line of code is made of.
-import ./language { Region, Wording }
+import ./language { Language, Region, Wording }
 import ./span { Span }
+import ./words { is_name_code }
 
 pub type Shape = paren | bracket | brace
 
@@ -16,6 +17,36 @@ pub type Kind =
   | region_start(Region)
   | region_text(Region)
   | region_end(region: Region, began_earlier: Bool)
+
+// True if this text could be a token of this kind. So no bracket hides in a name, a number or a
+// space, and only a marker of the language is an operator or opens a comment or a string.
+pub spec fn Kind.suits(self, text: Str, language: Language) -> Bool {
+  match self {
+    :space => every byte in text.bytes { byte is ' ' | '\t' }
+    :name => every byte in text.bytes { is_name_code(byte) }
+    :number => every byte in text.bytes { is_name_code(byte) or byte == '.' }
+    :operator(wording) => language.meaning_of(text) == :operator(wording)
+    :open(:paren) => text == "("
+    :open(:bracket) => text == "["
+    :open(:brace) => text == "\{"
+    :close(:paren) => text == ")"
+    :close(:bracket) => text == "]"
+    :close(:brace) => text == "}"
+    :separator => text is "," | "." | ":" | ";"
+    :symbol => text.size > 0
+      and text.size == utf8_width(text[0])
+      and text[0] is not '(' | '[' | '{' | ')' | ']' | '}'
+    :region_start(region) =>
+      language.meaning_of(text) is some(:opens(enclosure)) and enclosure.region == region
+    :region_text(_) | :region_end(_, _) => true
+  }
+}
+
+// True of what can only come inside a comment or a string.
+pub spec fn Kind.is_enclosed(self) -> Bool { self is :region_text(_) | :region_end(_, _) }
+
+// True if what comes next is inside a comment or a string.
+pub spec fn Kind.encloses_next(self) -> Bool { self is :region_start(_) | :region_text(_) }
 
 pub data Token { kind: Kind, span: Span }
 

@@ -38,7 +38,17 @@ pub fn is_lower_case_word(text: Str) -> Bool {
   not text.is_empty() and leading(text, :lower) == text
 }
 
-fn is_in_name(c: Char) -> Bool { c == '_' or class_of(c) is not :other }
+// False of spaces, brackets and all of ASCII's other symbols.
+pub spec fn is_name_code(code: Int) -> Bool {
+  code >= 128 or 'a' <= code <= 'z' or 'A' <= code <= 'Z' or '0' <= code <= '9' or code == '_'
+}
+
+fn is_in_name(c: Char) -> Bool {
+  claim if Int(c) < 128 { result == is_name_code(Int(c)) }
+
+  if Int(c) < 128 { return c is 'a'..='z' | 'A'..='Z' | '0'..='9' | '_' }
+  class_of(c) is not :other
+}
 
 pub fn starts_in_name(text: Str) -> Bool { not text.is_empty() and is_in_name(first_char(text)) }
 
@@ -48,7 +58,13 @@ pub fn ends_in_name(text: Str) -> Bool {
 }
 
 // Returns the size of the letters, digits and underscores that `text` starts with.
-pub fn name_size(text: Str) -> Size { unicode.split_prefix_where(text, is_in_name).0.size }
+pub fn name_size(text: Str) -> Size {
+  claim text.bytes.is_boundary(result)
+  claim every byte in text.bytes[..result] { is_name_code(byte) }
+  claim if starts_in_name(text) { result > 0 }
+
+  unicode.split_prefix_where(text, is_in_name).0.size
+}
 
 pub fn split(text: Str) -> List<Str> { Span(text).split(piece_size).map(piece => piece.text) }
 
