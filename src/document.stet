@@ -26,7 +26,7 @@ pub type Reading {
   pub readonly indent: IndentChange?,
   pub readonly has_unclosed_string: Bool,
 }
-  claim text_of(@tokens) == @line.text.bytes
+  claim @line.start == 0 and text_of(@tokens) == @line.text.bytes
   claim @pairings.size == @tokens.size and @endings.size == @tokens.size
   claim pairs.are_sound(@pairings, @tokens)
   claim every token in @tokens { token.span.is_in(@line) }
@@ -34,7 +34,7 @@ pub type Reading {
 
 pub fn Document.read(edit self, language: Language, text: Str) -> Reading {
   from text
-  claim result.line.text == text and result.line.start == 0
+  claim result.line.text == text
   claim every token in result.tokens { token.kind.suits(token.span.text, language) }
 
   line = Span(text)

@@ -1,9 +1,9 @@
 // What the server remembers about one editor, and what each of its requests does.
+import ./delivery
 import ./document { Document }
 import ./language { Description, Language }
 import ./protocol { Line, Phrase, Refusal, Reply, Request }
 import ./queue { Queue }
-import ./speech
 import ./voice { Voice }
 
 const max_open_brackets = 10_000
@@ -95,14 +95,5 @@ fn Session.add_line(edit self, line: Line) {
     fail Refusal { code: :queue_full, message: "too many phrases are waiting", line: line.number }
   }
 
-  phrases = speech.speak(reading, @voice)
-  for at, phrase in phrases {
-    @queue.push(Phrase {
-      line: line.number,
-      start: phrase.span.start,
-      end: phrase.span.end(),
-      text: phrase.text,
-      last: at == phrases.size - 1,
-    })
-  }
+  for phrase in take delivery.phrases_for(line.number, reading, @voice) { @queue.push(phrase) }
 }

@@ -10,6 +10,10 @@ pub fn Span.new(line: Str) -> Span { Span { text: line, start: 0 } }
 // Returns the column just after the span.
 pub fn Span.end(self) -> Size { @start + @text.char_count() }
 
+pub spec fn Span.has_columns(self, start: Int, end: Int) -> Bool {
+  start == @start and end == @start + @text.char_count()
+}
+
 // True if `outer` has this span's text at this span's columns.
 pub spec fn Span.is_in(self, outer: Span) -> Bool {
   opaque

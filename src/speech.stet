@@ -39,10 +39,12 @@ pub fn speak(reading: Reading, voice: Voice) -> List<Phrase> {
   phrases
 }
 
-// The readings may come from different languages, and from anywhere in their files.
-pub proof fn different_lines_sound_different(a: Reading, b: Reading, voice: Voice) {
-  require voice.detail is :full, speak(a, voice) returns _, speak(b, voice) returns _
-  claim if sound_alike(speak(a, voice), speak(b, voice)) { text_of(a.tokens) == text_of(b.tokens) }
+// The readings may come from different languages, and from anywhere in their files, and she may
+// have changed her abbreviations between them.
+pub proof fn different_lines_sound_different(a: Reading, b: Reading, first: Voice, second: Voice) {
+  require first.detail is :full, speak(a, first) returns _
+  require second.detail is :full, speak(b, second) returns _
+  claim if sound_alike(speak(a, first), speak(b, second)) { a.line.text == b.line.text }
 
-  phrase.sound_decides_source(speak(a, voice), speak(b, voice))
+  phrase.sound_decides_source(speak(a, first), speak(b, second))
 }
