@@ -63,6 +63,7 @@ pub spec fn are_faithful(
 // The phrases have no ids until they're queued.
 pub fn phrases_for(number: Size, reading: Reading, voice: Voice) -> List<Phrase> {
   claim are_faithful(result, number, reading, voice.detail)
+  claim every sent in result { sent.id == 0 }
   claim result.size == speech.speak(reading, voice).size
     and every at, said in speech.speak(reading, voice) { conveys(result[at], said) }
 

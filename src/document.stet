@@ -53,6 +53,15 @@ pub fn Document.read(edit self, language: Language, text: Str) -> Reading {
   }
 }
 
+// Does what `read` does, to a copy, since a claim can't call a method that edits.
+pub fn Document.after_reading(self, language: Language, text: Str) -> (Document, Reading) {
+  from text
+
+  var document = copy self
+  reading = document.read(language, text)
+  (document, reading)
+}
+
 // Returns what the token ends, if that's worth hearing. It isn't for a parenthesis or a square
 // bracket whose partner she has only just heard.
 pub fn Reading.notable_ending(self, at: Size) -> Ending? {

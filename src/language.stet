@@ -73,6 +73,12 @@ pub data AmbiguousMarker { marker: Text }
 pub fn plain() -> Language { Language {} }
 
 pub fn Language.new(description: Description) -> Language fails AmbiguousMarker {
+  claim if succeeds {
+    every marker, wording in description.operators {
+      result.meaning_of(marker) == :operator(wording)
+    }
+  }
+
   var language = Language {
     blocks: Set.of(description.blocks),
     definitions: Set.of(description.definitions),

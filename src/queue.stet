@@ -23,6 +23,11 @@ pub fn Queue.new() -> Queue { Queue {} }
 
 pub fn Queue.last_id(self) -> Size { @sent + @waiting.size }
 
+// The waiting phrases, as they were before they got their ids.
+pub spec fn Queue.contents(self) -> [Phrase] {
+  @waiting.items().map(phrase => Phrase { ..phrase, id: 0 })
+}
+
 pub fn Queue.is_full(self) -> Bool { @bytes >= max_bytes }
 
 pub fn Queue.can_send(self) -> Bool {
@@ -30,10 +35,18 @@ pub fn Queue.can_send(self) -> Bool {
   not @waiting.is_empty() and not is_held
 }
 
+pub fn Queue.append(edit self, take phrases: List<Phrase>) {
+  proved require every phrase in phrases { phrase.id == 0 }
+  claim @sent == old @sent and @contents() == (old self).contents() + old phrases
+
+  for phrase in take phrases { @push(phrase) }
+}
+
 // Adds a phrase, and gives it the next id.
-pub fn Queue.push(edit self, take phrase: Phrase) {
+fn Queue.push(edit self, take phrase: Phrase) {
   claim @sent == old @sent
   claim @waiting.items() == (old @waiting).items() + [Phrase { ..old phrase, id: @last_id() }]
+  claim @contents() == (old self).contents() + [Phrase { ..old phrase, id: 0 }]
 
   phrase.id = @last_id() + 1
   @bytes += weight(phrase)

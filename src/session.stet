@@ -2,7 +2,7 @@
 import ./delivery
 import ./document { Document }
 import ./language { Description, Language }
-import ./protocol { Line, Phrase, Refusal, Reply, Request }
+import ./protocol { Line, Phrase, Refusal, RefusalCode, Reply, Request }
 import ./queue { Queue }
 import ./voice { Voice }
 
@@ -32,7 +32,56 @@ pub fn Session.handle(edit self, request: Request) -> Reply? {
       and @queue.waiting.is_empty()
   }
 
+  // A line that's accepted adds its own phrases, in her voice, and nothing else adds or drops any.
+  claim match request {
+    :line(line) if result is none and not line.quiet =>
+      @queue.contents() == (old @queue).contents() + (old self).phrases_owed(line)
+    :interrupt => @queue.waiting.is_empty()
+    else => @queue.waiting == old @queue.waiting
+  }
+
+  // A line is refused only at a limit, and then she's told which line it was.
+  claim if request is :line(line) {
+    if (old @document).open_brackets() > max_open_brackets {
+      refuses(result, line, :too_deep)
+    } else if (old @queue).is_full() and not line.quiet {
+      refuses(result, line, :queue_full)
+    } else {
+      result is none
+    }
+  }
+
+  // Each setting is the last one that she chose.
+  claim @voice.detail == if request is :detail(choice) { choice.level } else { old @voice.detail }
+  claim identical(
+    @voice.abbreviations,
+    if request is :abbreviations(list) { list.words } else { old @voice.abbreviations },
+  )
+  claim if request is :language(description) and result == :ok {
+    identical(@language, Language(description))
+  } else {
+    identical(@language, old @language)
+  }
+
+  // Each line is read from where the last one left off, until she starts again.
+  claim match request {
+    :line(line) if not refuses(result, line, :too_deep) =>
+      @document == (old @document).after_reading(@language, line.text).0
+    :restart | :language(_) if result == :ok => @document == Document()
+    else => @document == old @document
+  }
+
   @apply(request) catch refusal { :error(refusal) }
+}
+
+spec fn refuses(reply: Reply?, line: Line, code: RefusalCode) -> Bool {
+  reply is some(:error(refusal)) and refusal.code == code and refusal.line == line.number
+}
+
+// What she should hear if this line comes next. Only claims call this.
+fn Session.phrases_owed(self, line: Line) -> List<Phrase> {
+  (_, reading) = @document.after_reading(@language, line.text)
+  delivery.phrases_for(line.number, reading, @voice)
 }
 
 fn Session.apply(edit self, request: Request) -> Reply? fails Refusal {
@@ -56,6 +105,12 @@ pub fn Session.next_batch(edit self) -> List<Reply> {
   claim every i, reply in result {
     reply is :phrase(phrase) and phrase.id == old @queue.sent + 1 + i
   }
+
+  // The batch is the front of the queue, and is only empty if nothing may be sent.
+  claim result.is_empty() == not (old @queue).can_send()
+  claim result.size <= old @queue.waiting.size
+    and @queue.waiting.items() == (old @queue.waiting).items()[result.size..]
+    and every i, reply in result { reply == :phrase((old @queue.waiting)[i]) }
 
   var batch = List<Reply>()
   while batch.size < max_batch_phrases {
@@ -95,5 +150,5 @@ fn Session.add_line(edit self, line: Line) {
     fail Refusal { code: :queue_full, message: "too many phrases are waiting", line: line.number }
   }
 
-  for phrase in take delivery.phrases_for(line.number, reading, @voice) { @queue.push(phrase) }
+  @queue.append(delivery.phrases_for(line.number, reading, @voice))
 }
