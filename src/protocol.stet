@@ -61,4 +61,22 @@ fn refusal_of(message: [u8], reason: Str) -> Refusal {
   Refusal { code: :invalid, message: reason, line: document.at("number").as_int() }
 }
 
-pub fn Reply.encode(self) -> Text { json.encode(self) + "\n" }
+pub fn Reply.encode(self) -> Text {
+  claim json.means(result, self)
+  claim result.ends_with("\n") and not result.bytes[..result.size - 1].has('\n')
+
+  json.encode(self) + "\n"
+}
+
+pub fn encode_all(replies: [Reply]) -> Text {
+  claim result.bytes == replies.flat_map(reply => reply.encode().bytes)
+
+  var encoded = ""
+  for at, reply in replies {
+    invariant encoded.bytes == replies[..at].flat_map(done => done.encode().bytes)
+
+    encoded += reply.encode()
+  }
+
+  encoded
+}

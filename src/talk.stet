@@ -36,6 +36,46 @@ pub fn handle_connection(edit connection: listener.Connection) {
     }
   }
 
+  // Each message that's read is parsed, and nothing else is.
+  claim after listener.Connection.read_line(_, _) returned line { protocol.parse(line) called }
+  claim before protocol.parse(message) {
+    last listener.Connection.read_line(_, _) returned line and line == message
+  }
+
+  // Each request is handled once, as it was parsed.
+  claim before Session.handle(_, request) {
+    last protocol.parse(_) returned parsed and identical(parsed, request)
+  }
+
+  claim before Session.handle(_, _) { Session.handle.calls.size < protocol.parse.calls.size }
+  claim after protocol.parse(_) returned _ { Session.handle called or send failed _ }
+
+  // What leaves the session is sent, and no other phrase is.
+  claim after Session.next_batch(_) returned batch { send(_, batch) called }
+  claim after Session.handle(_, _) returned some(reply) { send(_, [reply]) called }
+  claim before send(_, replies) {
+    if replies.any(reply => reply is :phrase(_)) {
+      last Session.next_batch(_) returned batch and batch == replies
+    }
+  }
+
+  // No phrase is sent twice, or ahead of an earlier one.
+  claim before send(_, replies) {
+    every send(_, earlier) returned _ {
+      every first in earlier {
+        every second in replies {
+          if first is :phrase(a) and second is :phrase(b) { a.id < b.id }
+        }
+      }
+    }
+  }
+
+  // There's no other way to the socket.
+  claim never uses network.io except [
+    send,
+    listener.Connection.read_line,
+    listener.Connection.wait_for,
+  ]
   claim never uses listener.Connection.send except [send]
   claim never uses listener.Connection.send_while_reading except [send]
 
@@ -43,6 +83,13 @@ pub fn handle_connection(edit connection: listener.Connection) {
   loop {
     invariant every Session.handle(_, _) returned answer {
       if answer is some(:interrupted(interruption)) { interruption.through <= session.queue.sent }
+    }
+
+    invariant Session.handle.calls.size <= protocol.parse.calls.size
+    invariant every send(_, earlier) returned _ {
+      every reply in earlier {
+        if reply is :phrase(phrase) { phrase.id <= session.queue.sent }
+      }
     }
 
     // Requests that have arrived come first, since one of them may be an interrupt.
@@ -78,7 +125,13 @@ fn has_request(edit connection: listener.Connection) -> Bool {
 }
 
 fn send(edit connection: listener.Connection, replies: [Reply]) {
-  connection.send_while_reading(replies.map(reply => reply.encode()).join(""), max_read_ahead)
+  claim before listener.Connection.send_while_reading(_, bytes, _) {
+    bytes == protocol.encode_all(replies).bytes
+  }
+
+  claim listener.Connection.send_while_reading.calls.size == 1
+
+  connection.send_while_reading(protocol.encode_all(replies), max_read_ahead)
 }
 
 // The listener calls this whenever a connection ends, unless handle_connection returned normally.
