@@ -11,7 +11,10 @@ pub type Ending = stray | closes(label: Label, missing: List<Shape>)
 // `outer` is the statement that carries on once the block is closed.
 data Block { shape: Shape, label: Label, outer: Statement, is_in_brace: Bool }
 
+fn Block.has_brace(self) -> Bool { @shape is :brace or @is_in_brace }
+
 pub type Blocks { open: List<Block> = [], statement: Statement = Statement() }
+  claim every at, block in @open { block.is_in_brace == (at > 0 and @open[at - 1].has_brace()) }
 
 pub fn Blocks.new() -> Blocks { Blocks {} }
 
@@ -25,6 +28,8 @@ pub fn Blocks.follow(
   tokens: [Token],
   pairings: [Pairing?],
 ) -> List<Ending?> {
+  require pairings.size == tokens.size
+
   first = tokens.first_where(token => not token.is_filler())
   if first is some(token) and not @statement.continues_with(token) { @statement = Statement() }
 
@@ -41,7 +46,7 @@ pub fn Blocks.follow(
 
 fn Blocks.enter(edit self, shape: Shape) {
   label = @statement.label_for(shape)
-  is_in_brace = @open.last() is some(outer) and (outer.shape is :brace or outer.is_in_brace)
+  is_in_brace = @open.last() is some(outer) and outer.has_brace()
   @open.push(Block { shape, label, outer: replace(edit @statement, Statement()), is_in_brace })
 }
 
@@ -53,7 +58,10 @@ fn Blocks.leave(edit self, shape: Shape, is_on_one_line: Bool) -> Ending {
 
   var missing = List<Shape>()
   loop {
-    block = @open.pop() else panic("a bracket of this shape is open")
+    invariant @open.last() is some(last)
+      and (last.shape == shape or (shape is :brace and last.is_in_brace))
+
+    block = @open.pop() else never
     if block.shape == shape {
       @statement = block.outer
       if shape is :brace { @statement.close_brace(is_on_one_line) }

@@ -4,7 +4,7 @@ import ./document { Reading }
 import ./language { Region }
 import ./pairs { Pairing }
 import ./phrase { Phrase, point_into }
-import ./span { Span }
+import ./span { Span, is_cut }
 import ./spelling
 import ./token { Shape, Token }
 import ./voice { Detail, Voice }
@@ -61,6 +61,7 @@ pub fn speak(reading: Reading, voice: Voice) -> List<Phrase> {
 }
 
 fn speak_token(reading: Reading, at: Size, voice: Voice) -> List<Phrase> {
+  require at < reading.tokens.size
   claim if is_essential(reading, at) { result.size > 0 and says(result[0], reading.tokens[at]) }
   claim point_into(result, reading.tokens[at].span)
 
@@ -110,6 +111,8 @@ fn speak_ending(shape: Shape, ending: Ending, span: Span, voice: Voice) -> List<
 }
 
 fn is_silent_separator(tokens: [Token], at: Size, detail: Detail) -> Bool {
+  require at < tokens.size
+
   rest = tokens[at + 1..]
   match tokens[at].span.text {
     "." if rest.first()?.kind is some(:number) => false  // `.5` isn't 5.
@@ -126,7 +129,11 @@ fn speak_as_symbol(token: Token) -> List<Phrase> {
     .map(run => Phrase { text: say_run(run.text), span: run })
 }
 
-fn symbol_name(text: Str) -> Text { spelling.char_name(words.first_char(text)) }
+fn symbol_name(text: Str) -> Text {
+  require not text.is_empty()
+
+  spelling.char_name(words.first_char(text))
+}
 
 // A synthesizer knows how to read 1000.5, but not 0xFF.
 fn say_number(number: Str) -> Text {
@@ -155,10 +162,17 @@ fn speak_text(text: Span, region: Region, voice: Voice) -> List<Phrase> {
   phrases
 }
 
-fn is_space(run: Str) -> Bool { words.first_char(run) is ' ' | '\t' }
+fn is_space(run: Str) -> Bool {
+  require not run.is_empty()
+
+  words.first_char(run) is ' ' | '\t'
+}
 
 // A piece of text is a name, a contraction such as `don't`, or a run of one symbol.
 fn text_piece_size(text: Str) -> Size {
+  require not text.is_empty()
+  claim is_cut(text, result)
+
   size = words.name_size(text)
   if size == 0 { return words.run_size(text) }
   ending = words.name_size(text[size..].strip_prefix("'") else return size)
@@ -166,12 +180,16 @@ fn text_piece_size(text: Str) -> Size {
 }
 
 fn say_text_piece(piece: Str, voice: Voice) -> Text {
+  require not piece.is_empty()
+
   if not words.starts_in_name(piece) { return say_run(piece) }
   if piece.has('\'') { words.pronounceable(piece) } else { voice.say_name(piece) }
 }
 
 // A ruled line is "70 minus", and not seventy phrases.
 fn say_run(run: Str) -> Text {
+  require not run.is_empty()
+
   count = run.char_count()
   if count == 1 { symbol_name(run) } else { "{count} {symbol_name(run)}" }
 }

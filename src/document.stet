@@ -7,11 +7,7 @@ import ./scanner { Scanner }
 import ./span { Span }
 import ./token { Token, text_of }
 
-pub type Document {
-  scanner: Scanner = Scanner(),
-  blocks: Blocks = Blocks(),
-  indent_width: Size = 0,
-}
+pub type Document { scanner: Scanner = Scanner(), blocks: Blocks = Blocks(), indent_width: Int = 0 }
 
 pub fn Document.new() -> Document { Document {} }
 
@@ -29,7 +25,7 @@ pub type Reading {
   claim @line.start == 0 and text_of(@tokens) == @line.text.bytes
   claim @pairings.size == @tokens.size and @endings.size == @tokens.size
   claim pairs.are_sound(@pairings, @tokens)
-  claim every token in @tokens { token.span.is_in(@line) }
+  claim every token in @tokens { token.span.is_in(@line) and not token.span.text.is_empty() }
   claim if @indent is some(change) { change.span.is_in(@line) }
 
 pub fn Document.read(edit self, language: Language, text: Str) -> Reading {
@@ -65,6 +61,8 @@ pub fn Document.after_reading(self, language: Language, text: Str) -> (Document,
 // Returns what the token ends, if that's worth hearing. It isn't for a parenthesis or a square
 // bracket whose partner she has only just heard.
 pub fn Reading.notable_ending(self, at: Size) -> Ending? {
+  require at < @tokens.size
+
   if @pairings[at] is not none and @tokens[at].kind is not :close(:brace) { return none }
   @endings[at]
 }

@@ -1,17 +1,17 @@
 // Measures indentation, and notices when it changes.
-import ./language { TabWidth }
+import ./language { TabWidth, max_tab_width }
 import ./span { Span }
 import ./token { Token }
 
 // `span` is the line's leading spaces and tabs, and `width` is how far they reach on a screen.
-pub data IndentChange { is_deeper: Bool, width: Size, span: Span }
+pub data IndentChange { is_deeper: Bool, width: Int, span: Span }
 
 // Returns how a line's indentation differs from `previous_width`. Blank lines have none to speak
 // of, and nor do lines that begin inside a comment or a string.
 pub fn change(
   line: Span,
   tokens: [Token],
-  previous_width: Size,
+  previous_width: Int,
   tab_width: TabWidth,
 ) -> IndentChange? {
   from line
@@ -26,9 +26,11 @@ pub fn change(
   IndentChange { is_deeper: width > previous_width, width, span }
 }
 
-fn width_of(indent: Str, tab_width: TabWidth) -> Size {
+fn width_of(indent: Str, tab_width: TabWidth) -> Int {
   var width = 0
-  for byte in indent.bytes {
+  for at, byte in indent.bytes {
+    invariant 0 <= width <= at * max_tab_width
+
     width += if byte == '\t' { tab_width - width % tab_width } else { 1 }
   }
 

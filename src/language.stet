@@ -1,9 +1,11 @@
 // What an editor tells the server about a programming language.
 import json { Json }
+import ./span { is_cut }
 import ./words
 
 const max_marker_size = 32
 const default_tab_width = 4
+pub const max_tab_width = 1000
 
 // The characters of an operator or a delimiter.
 pub type Marker = Text
@@ -19,7 +21,7 @@ pub type Keyword = Text
   where 1 <= it.size <= max_marker_size, "must be 1 to 32 bytes",
     words.name_size(it) == it.size, "must be a name"
 
-pub type TabWidth = Int where 1 <= it <= 1000
+pub type TabWidth = Int where 1 <= it <= max_tab_width
 
 pub data BlockComment { open: Marker, close: Marker, nests: Bool = false }
 
@@ -112,7 +114,7 @@ fn Language.add(edit self, marker: Marker, take meaning: Meaning) {
 // Returns the size and meaning of the longest marker that `code` starts with.
 pub fn Language.marker_at(self, code: Str) -> (Size, Meaning)? {
   claim if result is some((size, meaning)) {
-    size > 0 and code.bytes.is_boundary(size) and @meaning_of(code[..size]) == meaning
+    is_cut(code, size) and @meaning_of(code[..size]) == meaning
   }
 
   // An operator that isn't a word loses only to a longer marker.
@@ -146,6 +148,8 @@ fn Enclosure.can_hold(self, text: Str) -> Bool {
 
 // If `text` starts with the closing delimiter, and with no longer one, returns its size.
 pub fn Enclosure.close_size(self, text: Str) -> Size? {
+  claim if result is some(cut) { is_cut(text, cut) }
+
   close = try @close
   if @open.size > close.size and @nests_at(text) { return none }
   if text.starts_with(close) { close.size } else { none }
@@ -153,6 +157,8 @@ pub fn Enclosure.close_size(self, text: Str) -> Size? {
 
 // If `text` starts with an escape, returns its size together with the character that it escapes.
 pub fn Enclosure.escape_size(self, text: Str) -> Size? {
+  claim if result is some(cut) { is_cut(text, cut) }
+
   escape = try @escape
   escaped = try text.strip_prefix(escape)
 

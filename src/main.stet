@@ -2,10 +2,13 @@
 //
 // Rewrites the lines of code that an editor sends as phrases for a speech synthesizer.
 
+must only panic explicitly
+
 import cli
 import net
 import tasks
 import server/listener
+import ./counter
 import ./talk
 
 data Options is cli.Cli {
@@ -13,7 +16,11 @@ data Options is cli.Cli {
 }
 
 // The exit code is 2 for a bad option, and 1 for any other failure.
-fn main() { serve(cli.read<Options>("speakable").listen, talk.options) }
+fn main() {
+  claim never panics except [counter.add]
+
+  serve(cli.read<Options>("speakable").listen, talk.options)
+}
 
 fn serve(address: net.Address, options: listener.Options) {
   has_listened = listener.serve(

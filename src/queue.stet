@@ -1,4 +1,5 @@
 // The phrases that are waiting to be sent to one editor. Their ids count up from 1.
+import ./counter
 import ./protocol { Interruption, Phrase }
 
 // A queue this large is full. It can go over by one line, since a line is never cut short.
@@ -14,10 +15,11 @@ pub type Queue {
   pub readonly sent: Size = 0,
   spoken: Size = 0,
   ahead: Size? = none,
-  bytes: Int = 0,
+  bytes: Size = 0,
 }
   claim every i in 0..@waiting.size { @waiting[i].id == @sent + 1 + i }
   claim @spoken <= @sent
+  claim @bytes == @waiting.items().sum(phrase => weight(phrase))
 
 pub fn Queue.new() -> Queue { Queue {} }
 
@@ -48,8 +50,8 @@ fn Queue.push(edit self, take phrase: Phrase) {
   claim @waiting.items() == (old @waiting).items() + [Phrase { ..old phrase, id: @last_id() }]
   claim @contents() == (old self).contents() + [Phrase { ..old phrase, id: 0 }]
 
-  phrase.id = @last_id() + 1
-  @bytes += weight(phrase)
+  phrase.id = counter.add(@last_id(), 1)
+  @bytes = counter.add(@bytes, weight(phrase))
   @waiting.push_back(phrase)
 }
 
@@ -99,4 +101,4 @@ pub fn Queue.mark_spoken(edit self, id: Size) -> Bool {
   true
 }
 
-fn weight(phrase: Phrase) -> Int { phrase.text.size + phrase_overhead }
+fn weight(phrase: Phrase) -> Size { phrase.text.size + phrase_overhead }

@@ -1,6 +1,7 @@
 // Cuts lines into tokens, and follows comments and strings from one line to the next.
+import ./counter
 import ./language { Enclosure, Language }
-import ./span { Span }
+import ./span { Span, is_cut }
 import ./token { Kind, Token, text_of }
 import ./words
 
@@ -25,7 +26,10 @@ spec fn Scanner.is_inside_after(self, tokens: [Token]) -> Bool {
 pub fn Scanner.scan(edit self, language: Language, line: Str) -> Scanned {
   from line
   claim text_of(result.tokens) == line.bytes
-  claim every token in result.tokens { token.span.is_in(Span(line)) }
+  claim every token in result.tokens {
+    token.span.is_in(Span(line)) and not token.span.text.is_empty()
+  }
+
   claim every token in result.tokens { token.kind.suits(token.span.text, language) }
 
   // Code is only taken for a comment or a string between a marker that opens one and its end.
@@ -48,7 +52,8 @@ pub fn Scanner.scan(edit self, language: Language, line: Str) -> Scanned {
 }
 
 fn Scanner.next_token(edit self, language: Language, text: Str) -> (Kind, Size) {
-  claim if text.bytes.is_boundary(result.1) { result.0.suits(text[..result.1], language) }
+  require not text.is_empty()
+  claim is_cut(text, result.1) and result.0.suits(text[..result.1], language)
   claim result.0.is_enclosed() == (old @inside is not none)
   claim result.0.encloses_next() == (@inside is not none)
 
@@ -86,6 +91,9 @@ fn ends_in_escape(enclosure: Enclosure, tokens: [Token]) -> Bool {
 }
 
 fn Inside.next_token(edit self, text: Str) -> (Kind, Size) {
+  require not text.is_empty()
+  claim is_cut(text, result.1)
+
   region = @enclosure.region
   needs_character = @enclosure.one_character and @is_empty
   @is_empty = false
@@ -98,7 +106,7 @@ fn Inside.next_token(edit self, text: Str) -> (Kind, Size) {
   }
 
   if @enclosure.nests_at(text) {
-    @depth += 1
+    @depth = counter.add(@depth, 1)
     return (:region_text(region), @enclosure.open.size)
   }
 
@@ -106,6 +114,9 @@ fn Inside.next_token(edit self, text: Str) -> (Kind, Size) {
 }
 
 fn plain_text_size(enclosure: Enclosure, text: Str) -> Size {
+  require not text.is_empty()
+  claim is_cut(text, result)
+
   var rest = text
   while rest.next_char() is not none {
     if enclosure.nests_at(rest) { break }
@@ -117,7 +128,8 @@ fn plain_text_size(enclosure: Enclosure, text: Str) -> Size {
 
 // Reads a token that is the same in every language.
 fn unmarked_token(text: Str) -> (Kind, Size) {
-  claim result.1 > 0 and text.bytes.is_boundary(result.1)
+  require not text.is_empty()
+  claim is_cut(text, result.1)
   claim every language: Language { result.0.suits(text[..result.1], language) }
 
   match words.first_char(text) {

@@ -22,6 +22,7 @@ pub fn Session.new() -> Session { Session {} }
 
 // Returns the reply that's due at once, if there is one. It goes ahead of any queued phrases.
 pub fn Session.handle(edit self, request: Request) -> Reply? {
+  claim terminates
   claim @queue.sent >= old @queue.sent and result is not some(:phrase(_))
   claim (request is :interrupt) == (result is some(:interrupted(_)))
 

@@ -37,11 +37,14 @@ proof fn part_of_part(inner: Span, middle: Span, outer: Span) {
 
 pub spec fn joined(spans: [Span]) -> [u8] { spans.flat_map(span => span.text.bytes) }
 
+// True if the first `size` bytes are one or more whole characters.
+pub spec fn is_cut(text: Str, size: Int) -> Bool { size > 0 and text.bytes.is_boundary(size) }
+
 // Cuts the span into pieces. `first_size` is given the text that's left, and returns how many of
 // its bytes go in the next piece.
-pub fn Span.split(self, first_size: fn(Str) -> Size) -> List<Span> {
+pub inline fn Span.split(self, first_size: fn(Str) -> Size) -> List<Span> {
   claim joined(result) == @text.bytes
-  claim every piece in result { piece.is_in(self) }
+  claim every piece in result { piece.is_in(self) and not piece.text.is_empty() }
 
   var pieces = List<Span>(), rest = self
   while not rest.text.is_empty() {
@@ -56,7 +59,7 @@ pub fn Span.split(self, first_size: fn(Str) -> Size) -> List<Span> {
 
 // Removes the first `size` bytes, and returns them.
 pub fn Span.take_first(edit self, size: Size) -> Span {
-  require 0 < size <= @text.size
+  require size > 0 and @text.slice(0, size) is not none
   claim result.is_in(old self) and @is_in(old self)
 
   first = Span { text: @text[..size], start: @start }

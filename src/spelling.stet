@@ -1,5 +1,6 @@
 // The exact way to say each piece of a line, and the way to get the piece back from what was said.
 import unicode
+import ./span { is_cut }
 import ./words
 
 type Name = Text where not it.is_empty()
@@ -64,6 +65,9 @@ pub fn char_name(c: Char) -> Text {
 // Returns how much of a word can be spelled in one phrase, which is a run of ASCII or else one
 // character.
 pub fn piece_size(word: Str) -> Size {
+  require not word.is_empty()
+  claim is_cut(word, result)
+
   ascii_size = word.bytes.find_where(byte => byte >= 128) else word.size
   if ascii_size > 0 { ascii_size } else { words.first_char(word).utf8_size() }
 }
@@ -71,6 +75,7 @@ pub fn piece_size(word: Str) -> Size {
 // Returns a phrase that stands for this piece and no other. If the usual one would be taken for
 // something else, as the name `plus` would, the piece is marked as literal.
 pub fn spell(piece: Str) -> Text {
+  require not piece.is_empty()
   claim read_back(result) == piece
 
   usual = usual_spelling(piece)
@@ -78,6 +83,8 @@ pub fn spell(piece: Str) -> Text {
 }
 
 fn usual_spelling(piece: Str) -> Text {
+  require not piece.is_empty()
+
   first = words.first_char(piece)
   match first {
     ' ' | '\t' if piece.size > 1 => "{piece.size} {char_name(first)}s"

@@ -1,6 +1,6 @@
 // Finds the words in joined names, and makes them pronounceable.
 import unicode
-import ./span { Span }
+import ./span { Span, is_cut }
 
 type Class = upper | lower | digit | other
 
@@ -20,14 +20,19 @@ fn leading(text: Str, class: Class) -> Str {
 }
 
 pub fn first_char(text: Str) -> Char {
+  require not text.is_empty()
   claim utf8_chars(text).first() == Int(result)
+  claim is_cut(text, result.utf8_size())
 
   var rest = text
-  rest.next_char() else panic("an empty text has no first character")
+  rest.next_char() else never
 }
 
 // Returns the size of the run of one character that `text` starts with.
 pub fn run_size(text: Str) -> Size {
+  require not text.is_empty()
+  claim is_cut(text, result)
+
   first = first_char(text)
   unicode.split_prefix_where(text, c => c == first).0.size
 }
@@ -71,6 +76,9 @@ pub fn split(text: Str) -> List<Str> { Span(text).split(piece_size).map(piece =>
 // Returns the size of the piece that `text` starts with. A piece is one word of a name, a run of
 // digits, of spaces or of tabs, or any other single character.
 pub fn piece_size(text: Str) -> Size {
+  require not text.is_empty()
+  claim is_cut(text, result)
+
   first = first_char(text)
   match class_of(first) {
     :upper => capitalized_size(text)
