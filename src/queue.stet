@@ -33,6 +33,11 @@ pub spec fn Queue.contents(self) -> [Phrase] {
 pub fn Queue.is_full(self) -> Bool { @bytes >= max_bytes }
 
 pub fn Queue.can_send(self) -> Bool {
+  // She's never left in silence with phrases waiting, unless she has paused.
+  claim if not @waiting.is_empty() and (@ahead is none or (@spoken == @sent and @ahead != 0)) {
+    result
+  }
+
   is_held = @ahead is some(limit) and @sent - @spoken >= limit
   not @waiting.is_empty() and not is_held
 }
@@ -77,6 +82,7 @@ pub fn Queue.pop(edit self) -> Phrase? {
 pub fn Queue.interrupt(edit self) -> Interruption {
   claim @waiting.is_empty() and result.discarded == old @waiting.size
   claim result.through == @sent and @sent == old @sent + old @waiting.size
+  claim @spoken == @sent and @ahead == old @ahead
 
   interruption = Interruption { through: @last_id(), discarded: @waiting.size }
   self = Queue { sent: interruption.through, spoken: interruption.through, ahead: @ahead }
@@ -86,6 +92,7 @@ pub fn Queue.interrupt(edit self) -> Interruption {
 // An editor that wasn't pacing owes no reports for what it has been sent.
 pub fn Queue.set_pace(edit self, ahead: Size?) {
   claim @waiting == old @waiting and @sent == old @sent
+  claim @ahead == ahead
 
   if @ahead is none { @spoken = @sent }
   @ahead = ahead
@@ -95,6 +102,7 @@ pub fn Queue.set_pace(edit self, ahead: Size?) {
 // interrupt.
 pub fn Queue.mark_spoken(edit self, id: Size) -> Bool {
   claim @waiting == old @waiting and @sent == old @sent
+  claim result == (id <= @sent) and @spoken >= old @spoken and if result { @spoken >= id }
 
   if id > @sent { return false }
   @spoken = max(@spoken, id)

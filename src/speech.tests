@@ -1,4 +1,6 @@
 import ./document { Document }
+import ./drawn { Part, Rule }
+import ./language { Language }
 import ./samples { Fragment, code, sample_language }
 import ./voice { Detail }
 
@@ -167,6 +169,37 @@ test "phrases come in order, point to their source, and have words" (
     expect chars[span.start..span.end()] == span.text.char_list()
     expect not text.is_blank() and not text.has_controls()
   }
+}
+
+test "every phrase has words, in any language and anywhere in a file" (
+  rules: List<Rule>,
+  lines: List<(List<Part>, Text)>,
+  detail: Detail,
+) {
+  description = drawn.description_of(rules)
+  language = Language(description)
+  var document = Document()
+  for (parts, tail) in lines {
+    line = drawn.line_of(description, parts) + tail.replace("\n", "")
+    for Phrase { text, .. } in speak(document.read(language, line), voice_at(detail)) {
+      expect not text.is_blank() and not text.has_controls()
+    }
+  }
+}
+
+// The claims only say that these columns are somewhere in the right token or line.
+test "each word of a string, and each announcement, points to its own columns" {
+  columns = speak(read_last("if f \{(\n} \"é buf--"), voice_at(:normal))
+    .map(phrase => "{phrase.text} {phrase.span.start}-{phrase.span.end()}")
+  expect columns == [
+    "end if 0-1",
+    "missing close paren 0-1",
+    "string 2-3",
+    "é 3-4",
+    "buffer 5-8",
+    "2 minus 8-10",
+    "unclosed string 10-10",
+  ]
 }
 
 test "an operator or a bracket at the end of any code changes what is heard" (

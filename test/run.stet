@@ -16,10 +16,14 @@ fn main() {
     else panic("the server didn't start")
   if Exec.stream(server, :output)?.next() is none { panic("the server didn't start") }
 
-  for level in ["brief", "normal", "full"] { check_longest_lines(port, level) }
+  for level in ["brief", "normal", "full"] {
+    check_longest_lines(port, level)
+    check_longest_comments_and_strings(port, level)
+  }
 
   check_long_file(port)
   check_interrupt_under_load(port)
+  check_closed_sending_side(port)
 
   // On Windows, :term is a kill.
   stopped = exec.stop(server, :term, 10s)
@@ -31,16 +35,30 @@ fn main() {
 // These overfill the queue several times, and none may be refused.
 fn check_longest_lines(port: net.Port, level: Str) {
   var editor = Editor(port)
-  editor.send(`{"type":"detail","level":"` + level + `"}`)
-  editor.send(`{"type":"abbreviations","words":{"a":"` + "x".repeat(100) + `"}}`)
-  for _ in 0..2 {
-    if editor.receive().at("type").text() != "ok" { panic("a setting was refused") }
-  }
+  editor.choose(`{"type":"detail","level":"` + level + `"}`)
+  editor.choose(`{"type":"abbreviations","words":{"a":"` + "x".repeat(100) + `"}}`)
 
   patterns = ["+-", "a ", "a_", "aB", "é", ";;", "()", `{}`, "))", "(("]
   for number, pattern in patterns { editor.send(line(number, pattern.repeat(max_line_size / 2))) }
 
   editor.expect_lines(patterns.size)
+}
+
+// No proof covers a connection's limits on time and memory, which would end it as a panic would.
+fn check_longest_comments_and_strings(port: net.Port, level: Str) {
+  var editor = Editor(port)
+  editor.choose(`{"type":"detail","level":"` + level + `"}`)
+  editor.choose(
+    `{"type":"language","block_comments":[{"open":"/*","close":"*/","nests":true}],`
+      + `"strings":[{"open":"'","close":"'","escape":"^","multiline":true}]}`
+  )
+
+  in_comment = ["/* ", "a'b ", "é-+", "*/ "].map(pattern => pattern.repeat(max_line_size / 4))
+  in_string = ["^'", "aB", " \t", "''"].map(pattern => pattern.repeat(max_line_size / 2))
+  lines = in_comment + ["'"] + in_string
+  for number, text in lines { editor.send(line(number, text)) }
+
+  editor.expect_lines(lines.size)
 }
 
 // The editor writes all of it before it reads anything.
@@ -68,6 +86,13 @@ fn check_interrupt_under_load(port: net.Port) {
   if editor.receive().at("text").text() != "after" { panic("an old phrase followed the interrupt") }
 }
 
+fn check_closed_sending_side(port: net.Port) {
+  var editor = Editor(port)
+  editor.send(line(0, "+".repeat(max_line_size)))
+  Net.shutdown(editor.socket)
+  editor.expect_lines(1)
+}
+
 fn line(number: Int, text: Str) -> Text {
   json.object().put("type", "line").put("number", number).put("text", text).finish()
 }
@@ -79,6 +104,11 @@ fn Editor.new(port: net.Port) -> Editor {
 }
 
 fn Editor.send(self, message: Str) { @socket.add("{message}\n") }
+
+fn Editor.choose(edit self, setting: Str) {
+  @send(setting)
+  if @receive().at("type").text() != "ok" { panic("a setting was refused") }
+}
 
 fn Editor.receive(edit self) -> json.Doc {
   if not @socket.next_line(edit @replies) { panic("the server closed the connection") }
