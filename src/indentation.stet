@@ -29,6 +29,7 @@ pub fn change(
 fn width_of(indent: Str, tab_width: TabWidth) -> Int {
   var width = 0
   for at, byte in indent.bytes {
+    // This is why the width can't overflow.
     invariant 0 <= width <= at * max_tab_width
 
     width += if byte == '\t' { tab_width - width % tab_width } else { 1 }

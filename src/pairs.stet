@@ -47,8 +47,6 @@ pub fn find(tokens: [Token]) -> List<Pairing?> {
 
   var pairings: List<Pairing?> = List.filled(tokens.size, none), openers = List<Opener>()
   for at, token in tokens {
-    invariant are_mutual(pairings, tokens)
-    invariant are_nested(pairings, tokens)
     invariant every later in at..tokens.size { pairings[later] is none }
     invariant every opener in openers { opener.at < at and pairings[opener.at] is none }
     invariant every i in 0..openers.size {

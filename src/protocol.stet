@@ -73,6 +73,7 @@ pub fn encode_all(replies: [Reply]) -> Text {
 
   var encoded = ""
   for at, reply in replies {
+    // Without this, the proof takes a long search.
     invariant encoded.bytes == replies[..at].flat_map(done => done.encode().bytes)
 
     encoded += reply.encode()

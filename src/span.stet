@@ -26,8 +26,6 @@ pub spec fn Span.is_in(self, outer: Span) -> Bool {
 proof fn is_in_itself(span: Span) {
   about span.is_in(span)
   claim span.is_in(span)
-
-  utf8_chars_size(span.text)
 }
 
 proof fn part_of_part(inner: Span, middle: Span, outer: Span) {
@@ -64,8 +62,6 @@ pub fn Span.take_first(edit self, size: Size) -> Span {
 
   first = Span { text: @text[..size], start: @start }
   proof utf8_chars_cut(@text, size)
-  proof utf8_chars_size(@text[..size])
-  proof utf8_chars_size(@text[size..])
   self = Span { text: @text[size..], start: first.end() }
   first
 }
@@ -75,7 +71,6 @@ pub fn Span.first_chars(self, count: Size) -> Span {
 
   text = @text.first_chars(count)
   proof utf8_chars_cut(@text, text.size)
-  proof utf8_chars_size(text)
   Span { text, start: @start }
 }
 
@@ -83,6 +78,5 @@ pub fn Span.first_chars(self, count: Size) -> Span {
 pub fn Span.after(self) -> Span {
   claim result.is_in(self)
 
-  proof utf8_chars_size(@text)
   Span { text: "", start: @end() }
 }
