@@ -12,6 +12,7 @@
 4. Once my interrupt is acknowledged, I get no phrase from before it.
 5. Unless I interrupt, I get every phrase once and in order, or I'm told that its line was refused.
 6. Every phrase points to the columns that it came from.
+7. No line, however odd, costs me my connection and its settings, as long as its message is well formed and within 1 MiB.
 
 ## Other rules
 - Every line that's spoken has at least one phrase. An empty one is "blank", and one with only punctuation is read out.
@@ -27,4 +28,4 @@
 - A string that isn't multiline ends with its line, and is announced as unclosed, unless the line ends in its escape.
 - A line that's discarded by an interrupt, or refused by a full queue, still counts toward open blocks and indentation. A line that's refused for another reason doesn't.
 - Requests are handled in order, so an interrupt waits behind any lines that are waiting for room in the queue.
-- An editor that closes its sending side still gets the phrases that its pace allows. A shutdown drops what's queued.
+- An editor that closes its sending side still gets the phrases that its pace allows. A shutdown drops what's queued, and so does an error that closes the connection.

@@ -80,14 +80,23 @@ A message may have 1 MiB, a line 64 KiB, a marker or keyword 32 bytes, and a wor
 
 ## What's proved, and what's only tested
 
-These are proved:
-- At full detail, two different lines never have the same phrases, even if columns are ignored. The phrases can be read back to the whole line, so no operator or bracket is missing. To make that so, each piece's usual wording is read back as the server runs, and one that would mislead becomes a literal, as in "literal plus".
-- At the other levels, each operator that's found gets its wording, and each bracket that's found is spoken unless it has a partner of the same shape on its line, which no other bracket shares. Telling operators and brackets from comments and strings is only tested, and so is that pairs don't cross.
-- After an interrupt is handled, no phrase that was queued before it is written to the connection.
-- Phrases leave the queue in the order they joined it, once each.
+Each of these is proved for every line and every description of a language.
 
-The rest is only tested: that the phrases also differ to the ear, the columns, splitting names, abbreviations, indentation, the names of blocks, pacing, that all of a line's phrases reach the queue and the socket, and the limits. Freedom from crashes isn't proved. One would end only its own connection.
+| What's proved | Where the proof stops |
+|-|-|
+| **Full detail.** Two different lines never have the same phrases, even if columns are ignored. The phrases can be read back to the whole line, so no operator or bracket is missing. | Each piece's usual wording is checked on every call, by reading it back, and one that would mislead becomes a literal, as in "literal plus". That phrases also differ to the ear is only tested. |
+| **Operators and brackets.** At the other levels, each operator that's found gets its wording, and an undescribed symbol gets its name or code. Each bracket that's found is spoken, as opening or closing and by its shape, unless it has a partner on its line. A closing brace may be "end" and a name instead. Partners have the same shape, aren't shared and never cross. | The table of symbols' names and the names of blocks are only tested, and so is that matched brackets are left out. |
+| **Finding them.** A bracket is always found, unless it's part of one of the language's markers, or in a comment or a string. Those begin only at a marker that opens one. An operator's wording is the one that the language has for its text. | Where a comment or a string ends, and which marker is chosen where several could be, are tested against a separate model on generated languages. So that no operator is missed is in part only tested. |
+| **Columns.** Every phrase's columns are within its line. At full detail they hold just the text that its words spell, and at the other levels those of an operator or an unmatched bracket hold just that. The rest of what's said of a name, a number or a piece of a comment or a string points inside it. | The exact columns of those other phrases, and of announcements, are only tested. |
+| **Lines and settings.** A line that's accepted, and isn't quiet, queues all of its own phrases and no others, with your latest language, level and abbreviations. There's at least one, each has the line's number, and only the last is marked as last. A valid line is refused only if the queue is full or too many brackets are open, and the refusal names it. | Reading a request from its JSON, that valid settings are accepted, and the sizes of the limits are only tested. |
+| **Sending.** Phrases leave the queue in order, and only by being sent or by an interrupt. Each is handed to the connection once, as one line of JSON that means it. | That the server goes on sending while phrases wait, and at your pace, is only tested. |
+| **Interrupts.** After an interrupt is handled, no phrase that was queued before it is written to the connection. | That an interrupt is noticed promptly is only tested. |
+| **Crashes.** Nothing that an editor sends makes the server panic, or loop forever over a request, short of a count that passes 2^56. | Running out of memory or time isn't covered. Either would end that connection, so test/run.stet sends the longest lines through the built server. |
+
+The proofs rely on the claims of Stet's own libraries. Splitting names, expanding abbreviations, indentation, the `too_long` and `server_full` replies, keeping editors apart and shutting down are only tested.
 
 ## The code
 
-A request goes from src/talk.stet to session.stet. There document.stet works out a line's structure (with scanner, pairs, blocks and indentation), speech.stet words it (with concise or exact), and queue.stet holds the phrases until they're sent.
+A request goes from src/talk.stet to session.stet. There document.stet works out a line's structure (with scanner, pairs, blocks and indentation), speech.stet words it (with concise or exact), delivery.stet gives the phrases their columns, and queue.stet holds them until they're sent.
+
+To read the main claims, start with `delivery.are_faithful`, and then `Session.handle` and `talk.handle_connection`.
