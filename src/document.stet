@@ -32,6 +32,7 @@ pub fn Document.read(edit self, language: Language, text: Str) -> Reading {
   from text
   claim result.line.text == text
   claim every token in result.tokens { token.kind.suits(token.span.text, language) }
+  claim scanner.keeps_to_markers(old @scanner, result.tokens, @scanner)
 
   line = Span(text)
   scanned = @scanner.scan(language, text)

@@ -23,6 +23,14 @@ spec fn Scanner.is_inside_after(self, tokens: [Token]) -> Bool {
   if tokens.last() is some(last) { last.kind.encloses_next() } else { @inside is not none }
 }
 
+// True if code is taken for a comment or a string only between a marker that opens one and its
+// end, on this line or the next.
+pub spec fn keeps_to_markers(earlier: Scanner, tokens: [Token], later: Scanner) -> Bool {
+  every at, token in tokens {
+    token.kind.is_enclosed() == earlier.is_inside_after(tokens[..at])
+  } and if later.inside is not none { earlier.is_inside_after(tokens) }
+}
+
 pub fn Scanner.scan(edit self, language: Language, line: Str) -> Scanned {
   from line
   claim text_of(result.tokens) == line.bytes
@@ -31,11 +39,7 @@ pub fn Scanner.scan(edit self, language: Language, line: Str) -> Scanned {
   }
 
   claim every token in result.tokens { token.kind.suits(token.span.text, language) }
-
-  // Code is only taken for a comment or a string between a marker that opens one and its end.
-  claim every at, token in result.tokens {
-    token.kind.is_enclosed() == (old self).is_inside_after(result.tokens[..at])
-  }
+  claim keeps_to_markers(old self, result.tokens, self)
 
   var tokens = List<Token>(), rest = Span(line)
   while not rest.text.is_empty() {
