@@ -115,6 +115,16 @@ test "an interrupt overtakes the phrases that a slow reader hasn't been sent" wi
   })
 }
 
+test "an editor that's slow to read keeps its connection, and gets every phrase" with scenarios {
+  with_server(() => {
+    first = write_bytes("a", line("word ".repeat(5000)) + "\n", 0s)
+    scenarios.wait(2m)  // The connection is full, while she listens to what she has been sent.
+    rest = write_bytes("a", "", 1s)
+    expect not rest.is_closed()
+    expect concat([first.bytes(), rest.bytes()]).utf8_lossy().lines().size == 5000
+  })
+}
+
 test "half a request doesn't hold up the phrases before it" with scenarios {
   with_server(() => {
     expect summary(write_bytes("a", line("x") + "\n\{", 1s).bytes().utf8_lossy()) == "x"
