@@ -125,6 +125,30 @@ test "an editor that's slow to read keeps its connection, and gets every phrase"
   })
 }
 
+type Minutes = Int where 0 <= it <= 600
+
+// After a long line, there are more phrases than a connection holds unread.
+data Turn { is_long: Bool, pause: Minutes, reads: Bool }
+
+test "however an editor spaces out its lines and its reading, it gets every phrase in order" (
+  turns: [Turn; 3],
+) with scenarios {
+  with_server(() => {
+    var owed = List<Text>(), received = List<u8>()
+    for at, turn in turns {
+      words = List.filled_by(if turn.is_long { 1000 } else { 1 }, word => "{at * 1000 + word}")
+      owed.extend(words)
+      received.extend(write_bytes("a", line(words.join(" ")) + "\n", 0s).bytes())
+      scenarios.wait(1m * turn.pause)
+      if turn.reads { received.extend(write_bytes("a", "", 1s).bytes()) }
+    }
+
+    received.extend(write_bytes("a", "", 1s).bytes())
+    expect received.utf8_lossy().lines().size == owed.size
+    expect received.utf8_lossy().lines().map(reply => summary(reply)) == owed
+  })
+}
+
 test "half a request doesn't hold up the phrases before it" with scenarios {
   with_server(() => {
     expect summary(write_bytes("a", line("x") + "\n\{", 1s).bytes().utf8_lossy()) == "x"
