@@ -76,7 +76,7 @@ Every field of a language is optional, and where two markers match, the longer w
 | `definitions` | `["class"]` | Keywords that a name follows, as in "end class parser". Leave out C's `struct`, which can also begin a function. |
 | `tab_width` | `8` | The default is 4. |
 
-A message may have 1 MiB, a line 64 KiB, a marker or keyword 32 bytes, and a wording or expansion 100. A line is refused if over 10,000 brackets are open, or if the editor's pace is holding back 8 MiB of phrases. An editor may write 8 MiB before it reads anything.
+A message may have 1 MiB, a line 64 KiB, a marker or keyword 32 bytes, and a wording or expansion 100. A line is refused if over 10,000 brackets are open, or if the editor's pace is holding back 8 MiB of phrases. An editor may write 8 MiB before it reads anything, and after that its writes wait until it reads. It may take as long as it likes over reading.
 
 ## What's proved, and what's only tested
 

@@ -259,3 +259,15 @@ test "an editor may be silent for hours, and a shutdown doesn't wait for it" wit
     expect checkpoint().at - since.at < 1000
   })
 }
+
+test "a shutdown doesn't wait long for an editor that has stopped reading" with scenarios {
+  with_server(() => {
+    _ = write_bytes("a", line("word ".repeat(5000)) + "\n", 0s)
+    scenarios.wait(2h)
+
+    since = checkpoint()
+    send_sigterm()
+    expect since.exit_codes() == [0]
+    expect checkpoint().at - since.at <= 4000
+  })
+}

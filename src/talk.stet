@@ -14,6 +14,10 @@ pub const options: listener.Options = listener.Options {
   // An editor may be silent for hours, but not in the middle of a message.
   idle_timeout: forever,
   read_timeout: 60s,
+
+  // One that reads at the speed of speech seems not to be reading at all, since its system reports
+  // progress only every few thousand phrases.
+  write_timeout: forever,
   shutdown_timeout: 4s,
   files_per_connection: 0,
 
