@@ -184,7 +184,9 @@ test "an invalid request is refused, and the connection carries on" with scenari
       `{"type":"language","line_comments":[""]}`,
       `{"type":"language","operators":{"+":" "}}`,
       `{"type":"language","line_comments":["#"],"operators":{"#":"length"}}`,
+      `{"type":"language","operators":{"+":"plus","+":"add"}}`,
       `{"type":"abbreviations","words":{"my_buf":"my buffer"}}`,
+      `{"type":"abbreviations","words":{"buf":"buffer","buf":"buffer"}}`,
       `{"type":"abbreviations","words":{"buf":"` + "x".repeat(101) + `"}}`,
       `{"type":"language","line_comments":["` + "#".repeat(33) + `"]}`,
       `{"type":"language","tab_width":0}`,
