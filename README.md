@@ -60,7 +60,7 @@ Each message is a JSON object on one line, in UTF-8, and its `type` says what it
 | `phrase` | `text` is what to say. `line`, `start` and `end` are its source, in code points from 0, with `end` left out. `id` counts up from 1, and `last` marks a line's last phrase. |
 | `interrupted` | `through` is the last id from before the interrupt, and `discarded` is how many phrases were never sent. |
 | `ok` | |
-| `error` | `code`, `message`, and `line` if a line was refused. After `invalid`, `queue_full` or `too_deep`, the connection carries on. After `malformed`, `too_long` or `server_full`, it's closed. |
+| `error` | `code`, `message`, and `line` if a line was refused. After `invalid`, `queue_full` or `too_deep`, the connection carries on. After `malformed`, which is for anything but a JSON object with a `type`, or after `too_long` or `server_full`, it's closed. |
 
 Replies come in the order of their requests, and go ahead of queued phrases. To stop speech, silence the synthesizer, send `interrupt`, and drop any phrases that arrive before its reply. To jump into the middle of a file, then send `restart`, and the earlier lines as quiet ones.
 

@@ -56,7 +56,8 @@ pub fn parse(message: [u8]) -> Request fails Refusal {
 // A message with a type is a mistake in this protocol. Anything else isn't this protocol at all.
 fn refusal_of(message: [u8], reason: Str) -> Refusal {
   malformed = Refusal { code: :malformed, message: reason }
-  document = json.parse(message) catch _ { return malformed }
+  any_json = json.Options { allow_duplicates: true, keep_deeper_raw: true }
+  document = json.parse_with(message, any_json) catch _ { return malformed }
   if document.at("type").as_text() is none { return malformed }
   Refusal { code: :invalid, message: reason, line: document.at("number").as_int() }
 }
