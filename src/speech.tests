@@ -52,6 +52,7 @@ test "a symbol that the language doesn't describe is spoken by its own name" {
 
 test "a dot before a number is never left out" {
   expect said(:brief, "a.b * .5") == "a, b, times, dot, 5"
+  expect said(:normal, "// Wait 0.5 or .25.") == "comment, wait, 0, dot, 5, or, dot, 25"
 }
 
 test "a semicolon is only worth hearing between statements" {
