@@ -212,6 +212,19 @@ test "an operator or a bracket at the end of any code changes what is heard" (
     != said(detail, "{line} x ")
 }
 
+test "at normal detail, all of a number is spoken, wherever it's written" (
+  parts: List<Fragment>,
+  whole: u8?,
+  fraction: u8,
+) {
+  before = each("", "// ", "/* ", `"`) + code(parts) + " "
+  number = (whole.map(digits => "{digits}") else "") + ".{fraction}"
+  phrases = speak(read_last(before + number), voice_at(:normal))
+  for column in before.char_count()..before.char_count() + number.size {
+    expect phrases.any(phrase => phrase.span.start <= column < phrase.span.end())
+  }
+}
+
 // The proof tells phrases apart by their text. These two tests ask whether an ear could.
 test "at full detail, no two short lines sound alike, even without pauses between phrases" {
   language = sample_language()
