@@ -149,8 +149,11 @@ fn speak_text(text: Span, region: Region, voice: Voice) -> List<Phrase> {
   claim point_into(result, text)
 
   var phrases = List<Phrase>()
-  for span in text.split(text_piece_size) {
+  pieces = text.split(text_piece_size)
+  for at, span in pieces {
+    is_point = span.text == "." and pieces.get(at + 1)?.text.get(0) is some('0'..='9')
     is_silent = match region {
+      :comment if is_point => false  // `.5` isn't 5 here either.
       :comment => is_space(span.text) or span.text is "," | "." | ":" | ";" | "`"
       :string => span.text == " " and text.text != " "
     }
