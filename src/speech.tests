@@ -41,6 +41,10 @@ test "abbreviations are expanded as whole words, in any case" {
   expect said(:normal, "// the buf") == "comment, the, buffer"
 }
 
+test "a name before an apostrophe is still split and expanded" {
+  expect said(:normal, "// readBuf's HTTP_PORT's") == "comment, read buffer's, h t t p port's"
+}
+
 test "at full detail, an abbreviation is told from its expansion" {
   expect said(:full, "Buf") == "cap buf, meaning buffer"
   expect said(:full, "Buffer") == "cap buffer"
