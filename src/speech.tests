@@ -229,6 +229,20 @@ test "at normal detail, all of a number is spoken, wherever it's written" (
   }
 }
 
+const name_parts: List<Text> = ["buf", "Buf", "read", "HTTP", "É", "x", "_", "2"]
+
+type NamePart = Int where 0 <= it < name_parts.size
+
+test "a name has the same words in a comment or a string as in code, whatever follows it" (
+  parts: List<NamePart>,
+  following: List<Fragment>,
+) {
+  name = "a" + parts.map(part => name_parts[part]).join("")
+  text = "{each("//", "/*", `"`)}{name}{each(" ", ".", "(", "'", "'s", "'ll")}{code(following)}"
+  phrases = speak(read_last(text), voice_at(:normal))
+  expect phrases[1].text.cut('\'').0 == said(:normal, name)
+}
+
 // The proof tells phrases apart by their text. These two tests ask whether an ear could.
 test "at full detail, no two short lines sound alike, even without pauses between phrases" {
   language = sample_language()
