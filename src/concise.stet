@@ -1,4 +1,5 @@
 // Speech that leaves out what a listener can do without.
+import unicode
 import ./blocks { Ending }
 import ./document { Reading }
 import ./language { Region }
@@ -186,7 +187,8 @@ fn say_text_piece(piece: Str, voice: Voice) -> Text {
   require not piece.is_empty()
 
   if not words.starts_in_name(piece) { return say_run(piece) }
-  if piece.has('\'') { words.pronounceable(piece) } else { voice.say_name(piece) }
+  (name, ending) = piece.cut('\'')
+  voice.say_name(name) + if ending is some(letters) { "'{unicode.lower(letters)}" } else { "" }
 }
 
 // A ruled line is "70 minus", and not seventy phrases.
