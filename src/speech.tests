@@ -54,6 +54,13 @@ test "a symbol that the language doesn't describe is spoken by its own name" {
   expect said(each(:brief, :normal), "a % b § c") == "a, percent, b, character 167, c"
 }
 
+// U+0338 draws a stroke through what's before it, so this line shows "≠".
+test "an accent that isn't on a letter is spoken as a symbol" {
+  expect said(each(:brief, :normal), "a =\u{338} b") == "a, gets, character 824, b"
+  expect said(:normal, "a=\u{338}buf") == "a, gets, character 824 buffer"
+  expect said(:normal, "cafe\u{301}") == "cafe\u{301}"
+}
+
 test "a dot before a number is never left out" {
   expect said(:brief, "a.b * .5") == "a, b, times, dot, 5"
   expect said(:normal, "// Wait 0.5 or .25.") == "comment, wait, 0, dot, 5, or, dot, 25"
