@@ -22,7 +22,8 @@ pub fn sample_language() -> Language {
 // These are chosen to be mistaken for each other.
 const symbols = `(|)|[|]|{|}| |+|=|*|/|<|.|,|;|_|"|'|\|≠|/*|*/|r"`
 const names = "\t| or |if |fn |a|A|s|x|2|é|plus|cap|literal|number|space|spaces|buf|buffer|blank"
-const fragments: List<Text> = "{symbols}|{names}".split('|').map(fragment => "{fragment}")
+const accent = "\u{338}"
+const fragments: List<Text> = "{symbols}|{names}|{accent}".split('|').map(fragment => "{fragment}")
 
 pub type Fragment = Int where 0 <= it < fragments.size
 

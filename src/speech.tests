@@ -1,3 +1,4 @@
+import unicode
 import ./document { Document }
 import ./drawn { Part, Rule }
 import ./language { Language }
@@ -157,6 +158,14 @@ test "an unclosed string is announced at every level" {
   expect said(each(Detail.all), `"oops`).ends_with(", unclosed string")
 }
 
+// A synthesizer may say nothing for a word that doesn't begin with a letter or a digit.
+fn can_be_said(text: Str) -> Bool {
+  not text.is_blank() and not text.has_controls() and text.words().all(word => {
+    first = word.char_list()[0]
+    unicode.is_letter(first) or unicode.category(first) is :decimal_number
+  })
+}
+
 test "phrases come in order, point to their source, and have words" (
   parts: List<Fragment>,
   tail: Text,
@@ -179,7 +188,7 @@ test "phrases come in order, point to their source, and have words" (
   expect rest.map(phrase => phrase.span.end()).is_sorted()
   for Phrase { text, span, .. } in phrases {
     expect chars[span.start..span.end()] == span.text.char_list()
-    expect not text.is_blank() and not text.has_controls()
+    expect can_be_said(text)
   }
 }
 
@@ -194,7 +203,7 @@ test "every phrase has words, in any language and anywhere in a file" (
   for (parts, tail) in lines {
     line = drawn.line_of(description, parts) + tail.replace("\n", "")
     for Phrase { text, .. } in speak(document.read(language, line), voice_at(detail)) {
-      expect not text.is_blank() and not text.has_controls()
+      expect can_be_said(text)
     }
   }
 }
