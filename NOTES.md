@@ -20,6 +20,7 @@
 - A symbol that the language doesn't describe is spoken like an operator, by its own name. The exceptions are `,` `.` `:` and `;`, which brief speech leaves out, apart from a dot before a number. Normal speech leaves out a line's final `;`.
 - At normal detail, a comment's `,` `.` `:` `;` and backticks are left out, apart from a dot before a number.
 - At full detail, an operator is spelled by its characters, since two could share a wording. An abbreviation is followed by its expansion, and a character outside ASCII is named by its decimal code.
+- An accent that isn't on a letter, such as a stroke through `=`, is named by its decimal code at every level.
 - A word with no vowel is spelled out, as in "h t t p".
 - Indentation is announced as its new width. Blank lines, and lines that begin inside a comment or a string, don't change it.
 - A block's name is a guess from the keyword or the name before its opening bracket. A block that has no brackets, as in Python, is heard only by its indentation.

@@ -141,7 +141,7 @@ fn say_number(number: Str) -> Text {
   bare = number.replace("_", "")
   if bare.bytes.all(byte => byte is '0'..='9' | '.') { return bare }
   words.split(bare)
-    .map(part => if part == "." { "point" } else { words.pronounceable(part) })
+    .map(part => if part == "." { "point" } else { spelling.say_word(part) })
     .join(" ")
 }
 

@@ -62,6 +62,12 @@ pub fn char_name(c: Char) -> Text {
   if unicode.is_letter(c) { "character {Int(c)} {c}" } else { "character {Int(c)}" }
 }
 
+// Returns how to say a piece of a name or a number, below full detail.
+pub fn say_word(word: Str) -> Text {
+  if words.stray_accent(word) is some(accent) { return char_name(accent) }
+  words.pronounceable(word)
+}
+
 // Returns how much of a word can be spelled in one phrase, which is a run of ASCII or else one
 // character.
 pub fn piece_size(word: Str) -> Size {

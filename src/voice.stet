@@ -1,6 +1,7 @@
 // How the listener has chosen to hear her code.
 import unicode
 import ./language { Wording }
+import ./spelling
 import ./statement { Label }
 import ./words
 
@@ -20,7 +21,7 @@ pub fn Voice.expansion(self, word: Str) -> Text? { try @abbreviations.get(unicod
 pub fn Voice.say_name(self, name: Str) -> Text {
   parts = words.split(name).filter(part => part != "_")
   if parts.is_empty() { return "underscore" }
-  parts.map(part => @expansion(part) else words.pronounceable(part)).join(" ")
+  parts.map(part => @expansion(part) else spelling.say_word(part)).join(" ")
 }
 
 pub fn Voice.say_label(self, label: Label) -> Text {

@@ -15,6 +15,13 @@ fn class_of(c: Char) -> Class {
   }
 }
 
+// Returns the accent that `text` starts with, which has no letter to be pronounced with.
+pub fn stray_accent(text: Str) -> Char? {
+  var rest = text
+  first = try rest.next_char()
+  if unicode.category(first) is :nonspacing_mark | :spacing_mark { first } else { none }
+}
+
 fn leading(text: Str, class: Class) -> Str {
   unicode.split_prefix_where(text, c => class_of(c) == class).0
 }
@@ -82,6 +89,7 @@ pub fn piece_size(text: Str) -> Size {
   first = first_char(text)
   match class_of(first) {
     :upper => capitalized_size(text)
+    :lower if stray_accent(text) is not none => first.utf8_size()
     :lower => leading(text, :lower).size
     :digit => leading(text, :digit).size
     :other if first is ' ' | '\t' => run_size(text)
