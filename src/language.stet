@@ -74,11 +74,28 @@ pub data AmbiguousMarker { marker: Text }
 // A language with no comments, strings or named operators.
 pub fn plain() -> Language { Language {} }
 
+// True if the description makes this marker that operator, or the start of that kind of text.
+spec fn Description.gives(self, marker: Str, meaning: Meaning) -> Bool {
+  match meaning {
+    :operator(wording) => @operators.get(marker) == wording
+    :opens(enclosure) => match enclosure.region {
+      :comment => any open in @line_comments { open == marker }
+        or any comment in @block_comments { comment.open == marker }
+      :string => any style in @strings { style.open == marker }
+    }
+  }
+}
+
 pub fn Language.new(description: Description) -> Language fails AmbiguousMarker {
   claim if succeeds {
     every marker, wording in description.operators {
       result.meaning_of(marker) == :operator(wording)
     }
+  }
+
+  // No marker has a meaning that she didn't give it.
+  claim if succeeds {
+    every marker, meaning in result.meanings { description.gives(marker, meaning) }
   }
 
   var language = Language {

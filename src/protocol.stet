@@ -50,6 +50,8 @@ pub type RefusalCode = malformed | invalid | too_long | too_deep | queue_full | 
 pub data Refusal { code: RefusalCode, message: Text, line: Int? = none }
 
 pub fn parse(message: [u8]) -> Request fails Refusal {
+  claim terminates
+
   json.decode_strict<Request>(message) catch e { fail refusal_of(message, "{e}") }
 }
 
@@ -70,6 +72,7 @@ pub fn Reply.encode(self) -> Text {
 }
 
 pub fn encode_all(replies: [Reply]) -> Text {
+  claim terminates
   claim result.bytes == replies.flat_map(reply => reply.encode().bytes)
 
   var encoded = ""

@@ -102,6 +102,7 @@ fn Session.apply(edit self, request: Request) -> Reply? fails Refusal {
 
 // Takes the next few phrases that the editor is ready for.
 pub fn Session.next_batch(edit self) -> List<Reply> {
+  claim terminates
   claim @queue.sent == old @queue.sent + result.size
   claim every i, reply in result {
     reply is :phrase(phrase) and phrase.id == old @queue.sent + 1 + i
