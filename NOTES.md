@@ -4,6 +4,15 @@
 - **What is an "unmatched" bracket in a stream?** A line is spoken before the next one arrives, so the server can't know whether an opening bracket will ever be closed. It takes the safe reading: every bracket without a partner on its own line is spoken.
 - **Do "the same phrases" include their columns?** She can't hear columns, so the phrases' words alone have to differ. Words that are spelled differently but sound alike, such as `sum` and `some`, count as different.
 - **What is "still queued"?** The spec doesn't say how phrases are paced. An editor may ask to be sent only a few phrases ahead of its synthesizer. If it doesn't, they go as fast as it reads them.
+- **Should a bracket inside an operator count as a bracket?** It doesn't. If `#{` is described as an operator, the `}` of `#{1}` ends the block around it, and that block's own `}` is called unmatched. The server could count such brackets, or refuse such operators, which would also refuse pairs that work today, like `[|` and `|]`.
+- **Is an undescribed `:` or `..` an operator?** It's taken for a separator, so brief speech drops the `:` of `a ? b : c` and the dots of `...rest`, and says `0..9` as "0 dot 9". Speaking them all would put every `.` and `:` in brief speech.
+- **Is code inside a string still code?** It's taken for text, so brief speech says only "string" for a template that holds `${a + b}`. A language would need a way to describe that.
+- **Is a word operator that touches a name or a number an operator?** It's read as part of them, so `1or 2`, `λx` and `Aᵀ` are spoken as written, without the operator's wording. Splitting them would need a rule that leaves `order` and `floor` whole.
+- **Should a line that's too long still count?** It's refused and skipped, so if it opens a block, the closing brackets after it get the wrong names. It could be read as a quiet line instead.
+- **Should a change of indentation that an interrupt discards be announced again?** It isn't, so she may never hear it. The next line could always give its indentation.
+- **Should an interrupt overtake lines that are waiting?** It doesn't. After 50,000 lines with no pace set, the editor had to read and drop 300,000 phrases to reach the reply. Overtaking would mean handling requests out of order.
+- **Should half a message get an error?** A message without its newline is dropped, and the connection closed with no reply, when the editor closes its sending side or is silent for 60 seconds. It could be answered with `malformed`.
+- **How good must the guesses be?** A block whose `class A` is followed by `extends B {` on the next line ends as "end b", and `XMLIsValid` is split as `APIsFor` is, into "xmlis valid". Doing better needs a grammar, or a dictionary.
 
 ## Rules that must always hold
 1. At full detail, two different lines never give me the same phrases.
@@ -15,7 +24,7 @@
 7. No line, however odd, costs me my connection and its settings, as long as its message is well formed and within 1 MiB.
 
 ## Other rules
-- Every line that's spoken has at least one phrase. An empty one is "blank", and one with only punctuation is read out.
+- Every line that's spoken has at least one phrase. An empty one is "blank", and one whose punctuation would all be left out is read out in full.
 - The brackets are `()`, `[]` and `{}` in every language. Inside a comment or a string, they and operators are only text.
 - A symbol that the language doesn't describe is spoken like an operator, by its own name. The exceptions are `,` `.` `:` and `;`, which brief speech leaves out, apart from a dot before a number. Normal speech leaves out a line's final `;`.
 - At normal detail, a comment's `,` `.` `:` `;` and backticks are left out, apart from a dot before a number.
@@ -26,7 +35,7 @@
 - A block's name is a guess from the keyword or the name before its opening bracket. A block that has no brackets, as in Python, is heard only by its indentation.
 - A `}` also ends any `(` or `[` left open inside it, and each is announced as missing. Any other bracket that doesn't fit is called unmatched, and closes nothing.
 - A `one_character` string may hold its own quote, as `'''` does in Ada. A quote that is its own escape stands for itself only when all of it is doubled.
-- A marker that ends in a letter, a digit or `_` doesn't open anything or count as an operator if a name carries on after it.
+- A marker that ends in a letter, a digit or `_` doesn't open anything or count as an operator if a name carries on after it. No marker is found inside a name or a number.
 - A string that isn't multiline ends with its line, and is announced as unclosed, unless the line ends in its escape.
 - A line that's discarded by an interrupt, or refused by a full queue, still counts toward open blocks and indentation. A line that's refused for another reason doesn't.
 - Requests are handled in order, so an interrupt waits behind any lines that are waiting for room in the queue.

@@ -42,7 +42,7 @@ head -n 11 <&3
 
 ## The protocol
 
-Each message is a JSON object on one line, in UTF-8, and its `type` says what it is. Each connection has its own settings, which apply to the lines sent after them.
+Each message is a JSON object on one line, in UTF-8 and ending in a newline, and its `type` says what it is. Each connection has its own settings, which apply to the lines sent after them.
 
 | The editor sends | Fields | What happens |
 |-|-|-|
@@ -71,7 +71,7 @@ Every field of a language is optional, and where two markers match, the longer w
 | `line_comments` | `["//"]` | |
 | `block_comments` | `[{"open":"/*","close":"*/"}]` | Add `"nests":true` if they do. |
 | `strings` | `[{"open":"'","close":"'","escape":"\\"}]` | `escape` is optional, and may be the quote itself. There are also `"multiline":true`, and `"one_character":true` for a quote with other uses, as in Rust. |
-| `operators` | `{"==":"equals"}` | What to say for each. |
+| `operators` | `{"==":"equals"}` | What to say for each. A bracket that's part of an operator no longer counts as a bracket. |
 | `blocks` | `["if","else"]` | Keywords that name a block, as in "end else if". |
 | `definitions` | `["class"]` | Keywords that a name follows, as in "end class parser". Leave out C's `struct`, which can also begin a function. |
 | `tab_width` | `8` | The default is 4. |
@@ -85,11 +85,11 @@ Each of these is proved for every line and every description of a language.
 | What's proved | Where the proof stops |
 |-|-|
 | **Full detail.** Two different lines never have the same phrases, even if columns are ignored. The phrases can be read back to the whole line, so no operator or bracket is missing. | Each piece's usual wording is checked on every call, by reading it back, and one that would mislead becomes a literal, as in "literal plus". That phrases also differ to the ear is only tested. |
-| **Operators and brackets.** At the other levels, each operator that's found gets its wording, and an undescribed symbol gets its name or code. Each bracket that's found is spoken, as opening or closing and by its shape, unless it has a partner on its line. A closing brace may be "end" and a name instead. Partners have the same shape, aren't shared and never cross. | The table of symbols' names and the names of blocks are only tested, and so is that matched brackets are left out. |
-| **Finding them.** A bracket is always found, unless it's part of one of the language's markers, or in a comment or a string. Those begin only at a marker that opens one. An operator's wording is the one that the language has for its text. | Where a comment or a string ends, and which marker is chosen where several could be, are tested against a separate model on generated languages. So that no operator is missed is in part only tested. |
+| **Operators and brackets.** At the other levels, each operator that's found gets its wording, and an undescribed symbol gets its name or code. Each bracket that's found is spoken, as opening or closing and by its shape, unless it has a partner on its line. A closing brace may be "end" and a name instead. Partners have the same shape, aren't shared and never cross. | The table of symbols' names, the names of blocks and which brackets are called unmatched are only tested. So is that matched brackets are left out, that phrases follow the line's order, and that names, numbers and text are spoken at all. |
+| **Finding them.** A bracket is always found, unless it's part of one of the language's markers, or in a comment or a string. Those begin only at a marker that you described as opening one. An operator's wording is the one that you gave for its text. | Where a comment or a string ends, and which marker is chosen where several could be, are tested against a separate model on generated languages. So that no operator is missed is in part only tested. |
 | **Columns.** Every phrase's columns are within its line. At full detail they hold just the text that its words spell, and at the other levels those of an operator or an unmatched bracket hold just that. | The exact columns of the other phrases, such as names and announcements, are only tested. |
 | **Lines and settings.** A line that's accepted, and isn't quiet, queues all of its own phrases and no others, with your latest language, level and abbreviations. There's at least one, each has the line's number, and only the last is marked as last. A valid line is refused only if the queue is full or too many brackets are open, and the refusal names it. | Reading a request from its JSON, that valid settings are accepted, and the sizes of the limits are only tested. |
-| **Sending.** Phrases leave the queue in order, and only by being sent or by an interrupt. Each is handed to the connection once, as one line of JSON that means it. | That the server goes on sending while phrases wait, and at your pace, is only tested. |
+| **Sending.** Phrases leave the queue in order, and only by being sent or by an interrupt. Each is handed to the connection once, as one line of JSON that means it. | That the server goes on sending while phrases wait, at your pace and however slowly you read, is only tested. |
 | **Interrupts.** After an interrupt is handled, no phrase that was queued before it is written to the connection. | That an interrupt is noticed promptly is only tested. |
 | **Crashes.** Nothing that an editor sends makes the server panic, or loop forever over a request, short of a count that passes 2^56. | Running out of memory or time isn't covered. Either would end that connection, so test/run.stet sends the longest lines through the built server. |
 
