@@ -33,6 +33,10 @@ fn line(text: Str, number: Int = 1) -> Text {
   json.object().put("type", "line").put("number", number).put("text", text).finish()
 }
 
+fn quiet_line(text: Str) -> Text {
+  json.object().put("type", "line").put("number", 1).put("text", text).put("quiet", true).finish()
+}
+
 fn pace(ahead: Int) -> Text {
   json.object().put("type", "pace").put("ahead", ahead).finish()
 }
@@ -40,6 +44,8 @@ fn pace(ahead: Int) -> Text {
 fn spoken(id: Int) -> Text { json.object().put("type", "spoken").put("id", id).finish() }
 
 const interrupt = `{"type":"interrupt"}`
+const restart = `{"type":"restart"}`
+const no_pace = `{"type":"pace"}`
 const quotes = `{"type":"language","strings":[{"open":"'","close":"'","escape":"^"}]}`
 
 test "a line comes back as phrases, tied to their columns" with scenarios {
@@ -78,9 +84,9 @@ test "a list of abbreviations replaces the one before" with scenarios {
 
 test "a quiet line counts as context, until a restart" with scenarios {
   with_server(() => {
-    quiet = `{"type":"line","number":1,"text":"'^","quiet":true}`
+    quiet = quiet_line("'^")
     expect hear("a", [quotes, quiet, line("x")]) == "<ok>, x, unclosed string"
-    expect hear("a", [quiet, `{"type":"restart"}`, line("x")]) == "<ok>, x"
+    expect hear("a", [quiet, restart, line("x")]) == "<ok>, x"
   })
 }
 
@@ -90,7 +96,7 @@ test "a paced editor is sent phrases as it speaks them" with scenarios {
     expect hear("a", [spoken(1)]) == "c"
     expect hear("a", [spoken(1)]) == ""
     expect hear("a", [spoken(3)]) == "d, e"
-    expect hear("a", [`{"type":"pace"}`]) == "<ok>, f, g"
+    expect hear("a", [no_pace]) == "<ok>, f, g"
   })
 }
 
@@ -100,6 +106,57 @@ test "an interrupt discards the queue, and a late report doesn't bring it back" 
     expect send("a", [interrupt]).lines() == [`{"type":"interrupted","through":3,"discarded":2}`]
     expect hear("a", [spoken(1)]) == ""
     expect hear("a", [line("x y")]) == "x"
+  })
+}
+
+// Connection "a" is at brief detail, in a language with brackets in its operators.
+fn with_brief_editor(scenario: fn()) {
+  with_server(() => {
+    language = `{"type":"language","blocks":["if"],`
+      + `"operators":{"=":"gets","#{":"set","[|":"open array","|]":"close array"}}`
+    expect hear("a", [language, `{"type":"detail","level":"brief"}`]) == "<ok>, <ok>"
+    scenario()
+  })
+}
+
+test "indentation that an interrupt discards is given by the next line with any" with scenarios {
+  with_brief_editor(() => {
+    expect hear("a", [line("        a")]) == "indent to 8, a"
+    expect hear("a", [pace(0), line("    b"), interrupt]) == "<ok>, <discarded 2>"
+    expect hear("a", [no_pace, line("")]) == "<ok>, blank"
+    expect send("a", [line("    c")]).lines() == [
+      `{"type":"phrase","id":6,"line":1,"start":0,"end":4,"text":"indent at 4","last":false}`,
+      `{"type":"phrase","id":7,"line":1,"start":4,"end":5,"text":"c","last":true}`,
+    ]
+    expect hear("a", [line("    d")]) == "d"
+  })
+}
+
+test "a paced editor is owed its indentation until it reports it as spoken" with scenarios {
+  with_brief_editor(() => {
+    expect hear("a", [pace(5), line("    a")]) == "<ok>, indent to 4, a"
+    expect hear("a", [interrupt, line("b")]) == "<discarded 0>, indent at 0, b"
+    expect hear("a", [interrupt]) == "<discarded 0>"
+    expect send("a", [line("c")]).lines() == [
+      `{"type":"phrase","id":5,"line":1,"start":0,"end":0,"text":"indent at 0","last":false}`,
+      `{"type":"phrase","id":6,"line":1,"start":0,"end":1,"text":"c","last":true}`,
+    ]
+    expect hear("a", [spoken(5), interrupt, line("d")]) == "<discarded 0>, d"
+  })
+}
+
+test "with no pace, indentation that was sent counts as heard" with scenarios {
+  with_brief_editor(() => {
+    expect hear("a", [line("    a")]) == "indent to 4, a"
+    expect hear("a", [interrupt, line("    b")]) == "<discarded 0>, b"
+  })
+}
+
+test "indentation that a quiet line changes is owed, until a restart" with scenarios {
+  with_brief_editor(() => {
+    expect hear("a", [quiet_line(`if a {`), quiet_line("    b"), line("    c")]) == "indent at 4, c"
+    expect hear("a", [line("}")]) == "outdent to 0, end if"
+    expect hear("a", [quiet_line("    d"), restart, line("e")]) == "<ok>, e"
   })
 }
 
@@ -171,7 +228,7 @@ test "too many open brackets are refused, until a restart" with scenarios {
     deep = `{"type":"line","number":1,"quiet":true,"text":"` + "(".repeat(10_000) + `"}`
     expect hear("a", [deep, line("(")]) == "open paren"
     expect hear("a", [line("x")]) == "<too_deep>"
-    expect hear("a", [`{"type":"restart"}`, line("x")]) == "<ok>, x"
+    expect hear("a", [restart, line("x")]) == "<ok>, x"
   })
 }
 

@@ -57,3 +57,17 @@ test "a full queue refuses a line, but still follows its brackets" {
   expect session.handle(:line(Line { number: 4, text: "}" })) is none
   expect phrases_in(session.next_batch()).map(phrase => phrase.text) == ["end colors"]
 }
+
+test "indentation that a full queue refuses is given by the next line" {
+  var session = Session()
+  for number in 1..=2 {
+    expect session.handle(:line(Line { number, text: "+".repeat(65_536) })) is none
+  }
+
+  reply = session.handle(:line(Line { number: 3, text: "  a" }))
+  expect reply is some(:error(Refusal { code: :queue_full, .. }))
+
+  _ = session.handle(:interrupt)
+  expect session.handle(:line(Line { number: 4, text: "  b" })) is none
+  expect phrases_in(session.next_batch()).map(phrase => phrase.text) == ["indent at 2", "b"]
+}
