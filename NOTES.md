@@ -9,7 +9,6 @@
 - **Is code inside a string still code?** It's taken for text, so brief speech says only "string" for a template that holds `${a + b}`. A language would need a way to describe that.
 - **Is a word operator that touches a name or a number an operator?** It's read as part of them, so `1or 2`, `λx` and `Aᵀ` are spoken as written, without the operator's wording. Splitting them would need a rule that leaves `order` and `floor` whole.
 - **Should a line that's too long still count?** It's refused and skipped, so if it opens a block, the closing brackets after it get the wrong names. It could be read as a quiet line instead.
-- **Should a change of indentation that an interrupt discards be announced again?** It isn't, so she may never hear it. The next line could always give its indentation.
 - **Should an interrupt overtake lines that are waiting?** It doesn't. After 50,000 lines with no pace set, the editor had to read and drop 300,000 phrases to reach the reply. Overtaking would mean handling requests out of order.
 - **Should half a message get an error?** A message without its newline is dropped, and the connection closed with no reply, when the editor closes its sending side or is silent for 60 seconds. It could be answered with `malformed`.
 - **How good must the guesses be?** A block whose `class A` is followed by `extends B {` on the next line ends as "end b", and `XMLIsValid` is split as `APIsFor` is, into "xmlis valid". Doing better needs a grammar, or a dictionary.
@@ -22,6 +21,7 @@
 5. Unless I interrupt, I get every phrase once and in order, or I'm told that its line was refused.
 6. Every phrase points to the columns that it came from.
 7. No line, however odd, costs me my connection and its settings, as long as its message is well formed and within 1 MiB.
+8. After an unheard change of indentation, and no restart, the next spoken line that has an indentation gives its width.
 
 ## Other rules
 - Every line that's spoken has at least one phrase. An empty one is "blank", and one whose punctuation would all be left out is read out in full.
@@ -31,7 +31,9 @@
 - At full detail, an operator is spelled by its characters, since two could share a wording. An abbreviation is followed by its expansion, and a character outside ASCII is named by its decimal code.
 - An accent that isn't on a letter, such as a stroke through `=`, is named by its decimal code at every level.
 - A word with no vowel is spelled out, as in "h t t p".
-- Indentation is announced as its new width. Blank lines, and lines that begin inside a comment or a string, don't change it.
+- Indentation is announced as its new width. Blank lines, and lines that begin inside a comment or a string, don't change it, and leave an "indent at" that's owed for the next line.
+- Only `spoken` confirms an announcement. So one that was sent with no pace is still unheard if a pace is set and an interrupt then comes.
+- After a `restart` or a new language, nothing is owed for an earlier announcement, even if an interrupt then discards it.
 - A block's name is a guess from the keyword or the name before its opening bracket. A block that has no brackets, as in Python, is heard only by its indentation.
 - A `}` also ends any `(` or `[` left open inside it, and each is announced as missing. Any other bracket that doesn't fit is called unmatched, and closes nothing.
 - A `one_character` string may hold its own quote, as `'''` does in Ada. A quote that is its own escape stands for itself only when all of it is doubled.

@@ -64,6 +64,8 @@ Each message is a JSON object on one line, in UTF-8 and ending in a newline, and
 
 Replies come in the order of their requests, and go ahead of queued phrases. To stop speech, silence the synthesizer, send `interrupt`, and drop any phrases that arrive before its reply. To jump into the middle of a file, then send `restart`, and the earlier lines as quiet ones.
 
+A change of indentation is unheard if its line is quiet or refused by a full queue, or if an interrupt discards its announcement. With a pace set, it's also unheard if an interrupt comes before a `spoken` has covered it. The next spoken line that has an indentation then begins with its width, as in "indent at 4", in place of "indent to" or "outdent to". A `restart` cancels that.
+
 Every field of a language is optional, and where two markers match, the longer wins.
 
 | Field | Example | |
@@ -87,13 +89,14 @@ Each of these is proved for every line and every description of a language.
 | **Full detail.** Two different lines never have the same phrases, even if columns are ignored. The phrases can be read back to the whole line, so no operator or bracket is missing. | Each piece's usual wording is checked on every call, by reading it back, and one that would mislead becomes a literal, as in "literal plus". That phrases also differ to the ear is only tested. |
 | **Operators and brackets.** At the other levels, each operator that's found gets its wording, and an undescribed symbol gets its name or code. Each bracket that's found is spoken, as opening or closing and by its shape, unless it has a partner on its line. A closing brace may be "end" and a name instead. Partners have the same shape, aren't shared and never cross. | The table of symbols' names, the names of blocks and which brackets are called unmatched are only tested. So is that matched brackets are left out, that phrases follow the line's order, and that names, numbers and text are spoken at all. |
 | **Finding them.** A bracket is always found, unless it's part of one of the language's markers, or in a comment or a string. Those begin only at a marker that you described as opening one. An operator's wording is the one that you gave for its text. | Where a comment or a string ends, and which marker is chosen where several could be, are tested against a separate model on generated languages. So that no operator is missed is in part only tested. |
+| **Indentation.** After an unheard change, and no restart, the next line that's queued and has an indentation begins with "indent at" and a width, at every level. If that goes unheard too, it's owed again. | Measuring a line's width, noticing that it has changed, and saying nothing when it hasn't are only tested. |
 | **Columns.** Every phrase's columns are within its line. At full detail they hold just the text that its words spell, and at the other levels those of an operator or an unmatched bracket hold just that. | The exact columns of the other phrases, such as names and announcements, are only tested. |
 | **Lines and settings.** A line that's accepted, and isn't quiet, queues all of its own phrases and no others, with your latest language, level and abbreviations. There's at least one, each has the line's number, and only the last is marked as last. A valid line is refused only if the queue is full or too many brackets are open, and the refusal names it. | Reading a request from its JSON, that valid settings are accepted, and the sizes of the limits are only tested. |
 | **Sending.** Phrases leave the queue in order, and only by being sent or by an interrupt. Each is handed to the connection once, as one line of JSON that means it. | That the server goes on sending while phrases wait, at your pace and however slowly you read, is only tested. |
 | **Interrupts.** After an interrupt is handled, no phrase that was queued before it is written to the connection. | That an interrupt is noticed promptly is only tested. |
 | **Crashes.** Nothing that an editor sends makes the server panic, or loop forever over a request, short of a count that passes 2^56. | Running out of memory or time isn't covered. Either would end that connection, so test/run.stet sends the longest lines through the built server. |
 
-The proofs rely on the claims of Stet's own libraries. Splitting names, expanding abbreviations, indentation, the `too_long` and `server_full` replies, keeping editors apart and shutting down are only tested.
+The proofs rely on the claims of Stet's own libraries. Splitting names, expanding abbreviations, the `too_long` and `server_full` replies, keeping editors apart and shutting down are only tested.
 
 ## The code
 

@@ -54,6 +54,10 @@ pub spec fn are_faithful(
   opaque
   are_labeled(phrases, number)
     and every sent in phrases { sent.start <= sent.end <= utf8_chars(reading.line.text).size }
+    and if reading.indent is some(change) {
+      change.is_given_by(phrases[0].text)
+        and change.span.has_columns(phrases[0].start, phrases[0].end)
+    }
     and match detail {
       :full => spell_out(phrases, reading.line.text)
       :brief | :normal => say_essentials(phrases, reading)

@@ -28,15 +28,28 @@ pub type Reading {
   claim every token in @tokens { token.span.is_in(@line) and not token.span.text.is_empty() }
   claim if @indent is some(change) { change.span.is_in(@line) }
 
-pub fn Document.read(edit self, language: Language, text: Str) -> Reading {
+// With `owes_indent`, the line's indentation counts as a change whatever its width.
+pub fn Document.read(
+  edit self,
+  language: Language,
+  text: Str,
+  owes_indent: Bool = false,
+) -> Reading {
   from text
   claim result.line.text == text
   claim every token in result.tokens { token.kind.suits(token.span.text, language) }
   claim scanner.keeps_to_markers(old @scanner, result.tokens, @scanner)
 
+  // A new width is always reported, and one that's owed is reported by any line that has one.
+  claim @indent_width == (result.indent?.width else old @indent_width)
+  claim if owes_indent and indentation.is_present(result.tokens) {
+    result.indent?.direction is some(:unknown)
+  }
+
   line = Span(text)
   scanned = @scanner.scan(language, text)
-  indent = indentation.change(line, scanned.tokens, @indent_width, language.tab_width)
+  known_width: Int? = if owes_indent { none } else { @indent_width }
+  indent = indentation.change(line, scanned.tokens, known_width, language.tab_width)
   if indent is some(change) { @indent_width = change.width }
   pairings = pairs.find(scanned.tokens)
   endings = @blocks.follow(language, scanned.tokens, pairings)
@@ -51,11 +64,16 @@ pub fn Document.read(edit self, language: Language, text: Str) -> Reading {
 }
 
 // Does what `read` does, to a copy, since a claim can't call a method that edits.
-pub fn Document.after_reading(self, language: Language, text: Str) -> (Document, Reading) {
+pub fn Document.after_reading(
+  self,
+  language: Language,
+  text: Str,
+  owes_indent: Bool,
+) -> (Document, Reading) {
   from text
 
   var document = copy self
-  reading = document.read(language, text)
+  reading = document.read(language, text, owes_indent)
   (document, reading)
 }
 

@@ -3,15 +3,39 @@ import ./language { TabWidth, max_tab_width }
 import ./span { Span }
 import ./token { Token }
 
-// `span` is the line's leading spaces and tabs, and `width` is how far they reach on a screen.
-pub data IndentChange { is_deeper: Bool, width: Int, span: Span }
+// It's `unknown` if she missed a change, since the width that she last heard may be any other.
+pub type Direction = deeper | shallower | unknown
 
-// Returns how a line's indentation differs from `previous_width`. Blank lines have none to speak
-// of, and nor do lines that begin inside a comment or a string.
+// `span` is the line's leading spaces and tabs, and `width` is how far they reach on a screen.
+pub data IndentChange { direction: Direction, width: Int, span: Span }
+
+pub spec fn IndentChange.is_given_by(self, words: Str) -> Bool {
+  match @direction {
+    :deeper => words == "indent to {@width}"
+    :shallower => words == "outdent to {@width}"
+    :unknown => words == "indent at {@width}"
+  }
+}
+
+// What became of the latest change. It's `unconfirmed` from when its announcement is queued, with
+// that id, until the editor reports it as spoken.
+pub type Hearing = heard | unconfirmed(id: Size) | unheard
+
+// Blank lines have no indentation of their own, and nor do lines that begin inside a comment or a
+// string.
+pub spec fn is_present(tokens: [Token]) -> Bool {
+  any at, token in tokens {
+    token.kind is not :space
+      and not token.kind.is_enclosed()
+      and every earlier in 0..at { tokens[earlier].kind is :space }
+  }
+}
+
+// Returns how a line's indentation differs from `previous_width`, which is none if she missed it.
 pub fn change(
   line: Span,
   tokens: [Token],
-  previous_width: Int,
+  previous_width: Int?,
   tab_width: TabWidth,
 ) -> IndentChange? {
   from line
@@ -22,8 +46,9 @@ pub fn change(
 
   span = line.first_chars(tokens[first].span.start)
   width = width_of(span.text, tab_width)
-  if width == previous_width { return none }
-  IndentChange { is_deeper: width > previous_width, width, span }
+  previous = previous_width else return IndentChange { direction: :unknown, width, span }
+  if width == previous { return none }
+  IndentChange { direction: if width > previous { :deeper } else { :shallower }, width, span }
 }
 
 fn width_of(indent: Str, tab_width: TabWidth) -> Int {

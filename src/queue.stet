@@ -30,6 +30,8 @@ pub spec fn Queue.contents(self) -> [Phrase] {
   @waiting.items().map(phrase => Phrase { ..phrase, id: 0 })
 }
 
+pub fn Queue.is_paced(self) -> Bool { @ahead is not none }
+
 pub fn Queue.is_full(self) -> Bool { @bytes >= max_bytes }
 
 pub fn Queue.can_send(self) -> Bool {

@@ -1,8 +1,10 @@
 // What the server remembers about one editor, and what each of its requests does.
+import ./counter
 import ./delivery
-import ./document { Document }
+import ./document { Document, Reading }
+import ./indentation { Hearing }
 import ./language { Description, Language }
-import ./protocol { Line, Phrase, Refusal, RefusalCode, Reply, Request }
+import ./protocol { Interruption, Line, Phrase, Refusal, RefusalCode, Reply, Request }
 import ./queue { Queue }
 import ./voice { Voice }
 
@@ -15,6 +17,7 @@ pub type Session {
   language: Language = language.plain(),
   voice: Voice = Voice {},
   document: Document = Document(),
+  indent: Hearing = :heard,
   pub readonly queue: Queue = Queue(),
 }
 
@@ -67,9 +70,28 @@ pub fn Session.handle(edit self, request: Request) -> Reply? {
   // Each line is read from where the last one left off, until she starts again.
   claim match request {
     :line(line) if not refuses(result, line, :too_deep) =>
-      @document == (old @document).after_reading(@language, line.text).0
+      @document == (old self).after_reading(line).0
     :restart | :language(_) if result == :ok => @document == Document()
     else => @document == old @document
+  }
+
+  // A change of indentation is owed once it goes unheard, until it's announced or she starts again.
+  claim match request {
+    :line(line)
+      if not refuses(result, line, :too_deep)
+        and (old self).after_reading(line).1.indent is not none => if result is none
+            and not line.quiet {
+              @indent is :unconfirmed(id) and id == (old @queue).last_id() + 1
+            } else {
+              @indent is :unheard
+            }
+    :interrupt
+      if old @indent is :unconfirmed(id) and (id > old @queue.sent or (old @queue).is_paced()) =>
+        @indent is :unheard
+    :spoken(report) if old @indent is :unconfirmed(id) and id <= report.id <= old @queue.sent =>
+      @indent is :heard
+    :restart | :language(_) if result == :ok => @indent is :heard
+    else => @indent == old @indent
   }
 
   @apply(request) catch refusal { :error(refusal) }
@@ -81,8 +103,13 @@ spec fn refuses(reply: Reply?, line: Line, code: RefusalCode) -> Bool {
 
 // What she should hear if this line comes next. Only claims call this.
 fn Session.phrases_owed(self, line: Line) -> List<Phrase> {
-  (_, reading) = @document.after_reading(@language, line.text)
-  delivery.phrases_for(line.number, reading, @voice)
+  delivery.phrases_for(line.number, @after_reading(line).1, @voice)
+}
+
+fn Session.after_reading(self, line: Line) -> (Document, Reading) {
+  from line
+
+  @document.after_reading(@language, line.text, @indent is :unheard)
 }
 
 fn Session.apply(edit self, request: Request) -> Reply? fails Refusal {
@@ -91,10 +118,10 @@ fn Session.apply(edit self, request: Request) -> Reply? fails Refusal {
     :abbreviations(list) => @voice.abbreviations = list.words
     :detail(choice) => @voice.detail = choice.level
     :pace(pace) => @queue.set_pace(pace.ahead)
-    :restart => @document = Document()
+    :restart => @restart()
     :line(line) => @add_line(line)
     :spoken(report) => @mark_spoken(report.id)
-    :interrupt => return :interrupted(@queue.interrupt())
+    :interrupt => return :interrupted(@interrupt())
   }
 
   if request is :line(_) | :spoken(_) { none } else { :ok }
@@ -128,13 +155,26 @@ fn Session.set_language(edit self, description: Description) {
     fail Refusal { code: :invalid, message: "{e.marker} has two meanings" }
   }
 
+  @restart()
+}
+
+fn Session.restart(edit self) {
   @document = Document()
+  @indent = :heard
+}
+
+// With no pace, an editor needn't report what it has spoken, so what it was sent counts as heard.
+fn Session.interrupt(edit self) -> Interruption {
+  if @indent is :unconfirmed(id) and (id > @queue.sent or @queue.is_paced()) { @indent = :unheard }
+  @queue.interrupt()
 }
 
 fn Session.mark_spoken(edit self, id: Size) {
   if not @queue.mark_spoken(id) {
     fail Refusal { code: :invalid, message: "phrase {id} hasn't been sent" }
   }
+
+  if @indent is :unconfirmed(announcement) and announcement <= id { @indent = :heard }
 }
 
 fn Session.add_line(edit self, line: Line) {
@@ -146,11 +186,14 @@ fn Session.add_line(edit self, line: Line) {
   }
 
   // A line is read even if there's no room to speak it, so that later blocks get the right names.
-  reading = @document.read(@language, line.text)
+  reading = @document.read(@language, line.text, owes_indent: @indent is :unheard)
+  if reading.indent is not none { @indent = :unheard }
   if line.quiet { return }
   if @queue.is_full() {
     fail Refusal { code: :queue_full, message: "too many phrases are waiting", line: line.number }
   }
 
+  // The announcement is its line's first phrase.
+  if reading.indent is not none { @indent = :unconfirmed(counter.add(@queue.last_id(), 1)) }
   @queue.append(delivery.phrases_for(line.number, reading, @voice))
 }

@@ -3,7 +3,6 @@ import ./concise
 import ./document { Reading }
 import ./exact
 import ./phrase { Phrase, are_exact, note, point_into, sound_alike, sources }
-import ./spelling { Topic }
 import ./token { text_of }
 import ./voice { Voice }
 
@@ -18,12 +17,19 @@ pub fn speak(reading: Reading, voice: Voice) -> List<Phrase> {
   }
 
   claim not result.is_empty()
+  claim if reading.indent is some(change) {
+    change.is_given_by(result[0].text) and result[0].span == change.span
+  }
+
   claim point_into(result, reading.line)
 
   var phrases = List<Phrase>()
   if reading.indent is some(change) {
-    topic: Topic = if change.is_deeper { :indent } else { :outdent }
-    phrases.push(note(topic, "to {change.width}", change.span))
+    phrases.push(match change.direction {
+      :deeper => note(:indent, "to {change.width}", change.span)
+      :shallower => note(:outdent, "to {change.width}", change.span)
+      :unknown => note(:indent, "at {change.width}", change.span)
+    })
   }
 
   phrases.append(match voice.detail {
