@@ -160,6 +160,22 @@ test "indentation that a quiet line changes is owed, until a restart" with scena
   })
 }
 
+test "a bracket in an operator doesn't make the wrong block end" with scenarios {
+  with_brief_editor(() => {
+    expect hear("a", [line(`if (a) {`)]) == "if, a, open brace"
+    expect hear("a", [line(`  x = #{1}`)]) == "indent to 2, x, gets, set, 1"
+    expect hear("a", [line("}")]) == "outdent to 0, end if"
+  })
+}
+
+test "a bracket in an operator is spoken after it, unless it has a partner" with scenarios {
+  with_brief_editor(() => {
+    expect hear("a", [line("|]")]) == "close array, unmatched close bracket"
+    expect hear("a", [line("x = [| 1 |]")]) == "x, gets, open array, 1, close array"
+    expect hear("a", [line("[|")]) == "open array, open bracket"
+  })
+}
+
 test "an interrupt overtakes the phrases that a slow reader hasn't been sent" with scenarios {
   with_server(() => {
     first = write_bytes("a", line("old ".repeat(5000)) + "\n", 0s)
