@@ -5,7 +5,7 @@ import ./language { Language }
 import ./pairs { Pairing }
 import ./scanner { Scanner }
 import ./span { Span }
-import ./token { Token, text_of }
+import ./token { Token, hide_no_bracket, text_of }
 
 pub type Document { scanner: Scanner = Scanner(), blocks: Blocks = Blocks(), indent_width: Int = 0 }
 
@@ -24,7 +24,7 @@ pub type Reading {
 }
   claim @line.start == 0 and text_of(@tokens) == @line.text.bytes
   claim @pairings.size == @tokens.size and @endings.size == @tokens.size
-  claim pairs.are_sound(@pairings, @tokens)
+  claim hide_no_bracket(@tokens) and pairs.are_sound(@pairings, @tokens)
   claim every token in @tokens { token.span.is_in(@line) and not token.span.text.is_empty() }
   claim if @indent is some(change) { change.span.is_in(@line) }
 

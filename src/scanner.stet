@@ -2,7 +2,7 @@
 import ./counter
 import ./language { Enclosure, Language }
 import ./span { Span, is_cut }
-import ./token { Kind, Token, text_of }
+import ./token { Kind, Token, hide_no_bracket, text_of }
 import ./words
 
 // `depth` counts the comments that are open inside this one.
@@ -39,6 +39,7 @@ pub fn Scanner.scan(edit self, language: Language, line: Str) -> Scanned {
   }
 
   claim every token in result.tokens { token.kind.suits(token.span.text, language) }
+  claim hide_no_bracket(result.tokens)
   claim keeps_to_markers(old self, result.tokens, self)
 
   var tokens = List<Token>(), rest = Span(line)

@@ -60,4 +60,20 @@ pub fn Token.is_filler(self) -> Bool {
   @kind is :space | :region_start(:comment) | :region_text(:comment) | :region_end(:comment, _)
 }
 
+// True if each bracket among the operator's characters is one of these tokens.
+pub spec fn has_brackets_of(tokens: [Token], operator: Span) -> Bool {
+  every at, code in utf8_chars(operator.text) {
+    if code is '(' | '[' | '{' | ')' | ']' | '}' {
+      any token in tokens { token.is_bracket() and token.span.start == operator.start + at }
+    }
+  }
+}
+
+// `suits` rules out a bracket in the rest of the code, and this leaves none hidden in an operator.
+pub spec fn hide_no_bracket(tokens: [Token]) -> Bool {
+  every token in tokens {
+    if token.kind is :operator(_) { has_brackets_of(tokens, token.span) }
+  }
+}
+
 pub spec fn text_of(tokens: [Token]) -> [u8] { tokens.flat_map(token => token.span.text.bytes) }

@@ -1,0 +1,126 @@
+// Compares brackets that are inside operators with the same brackets standing alone.
+import ./delivery
+import ./document { Document }
+import ./language { Description, Language }
+import ./protocol { Phrase }
+import ./voice { Detail, Voice }
+
+type Bracket = Int where 0 <= it < 6
+type Filling = bracket(Bracket) | pipe | section | letter
+
+// An operator has a bracket, and anything on either side of it.
+data Operator { before: [Filling?; 2], bracket: Bracket, after: [Filling?; 2] }
+type Piece = operator(Operator) | bracket(Bracket) | keyword | name | gets
+
+fn Filling.text(self) -> Text {
+  match self {
+    :bracket(at) => `([{)]}`[at..at + 1]
+    :pipe => "|"
+    :section => "§"
+    :letter => "q"
+  }
+}
+
+fn Piece.text(self) -> Text {
+  match self {
+    :operator(Operator { before, bracket, after }) => [
+      before[0],
+      before[1],
+      :bracket(bracket),
+      after[0],
+      after[1],
+    ]
+      .filter_map(filling => filling?.text())
+      .join("")
+    :bracket(at) => Filling.bracket(at).text()
+    :keyword => "if"
+    :name => "a"
+    :gets => "="
+  }
+}
+
+fn is_bracket(c: Char) -> Bool { c is '(' | '[' | '{' | ')' | ']' | '}' }
+
+// Rubs out all of an operator but its brackets, which stay in their columns.
+fn Piece.brackets_alone(self) -> Text {
+  if self is not :operator(_) { return @text() }
+  @text().char_list().map(c => if is_bracket(c) { "{c}" } else { " " }).join("")
+}
+
+fn language_with(operators: [Text]) -> Language {
+  var description = Description { blocks: ["if"], line_comments: ["//"] }
+  description.operators["="] = "gets"
+  for marker in operators { description.operators[marker] = "wording" }
+
+  Language(description)
+}
+
+fn operators_in(lines: [List<Piece>]) -> List<Text> {
+  lines.flat_map(pieces => pieces.filter(piece => piece is :operator(_)).map(piece => piece.text()))
+}
+
+// The comment keeps a line of nothing but brackets from being read out in full.
+fn phrases_of(language: Language, lines: [List<Text>], detail: Detail) -> List<List<Phrase>> {
+  var document = Document(), phrases = List<List<Phrase>>()
+  for words in lines {
+    text = words.join(" ") + " //"
+    phrases.push(delivery.phrases_for(0, document.read(language, text), Voice { detail }))
+  }
+
+  phrases
+}
+
+fn with_operators(lines: [List<Piece>], detail: Detail) -> List<List<Phrase>> {
+  texts = lines.map(pieces => pieces.map(piece => piece.text()))
+  phrases_of(language_with(operators_in(lines)), texts, detail)
+}
+
+fn alone(lines: [List<Piece>], detail: Detail) -> List<List<Phrase>> {
+  texts = lines.map(pieces => pieces.map(piece => piece.brackets_alone()))
+  phrases_of(language_with([]), texts, detail)
+}
+
+fn said_within(phrases: [Phrase], start: Int, end: Int) -> List<Text> {
+  phrases
+    .filter(phrase => start <= phrase.start < end and not phrase.text.starts_with("indent"))
+    .filter(phrase => not phrase.text.starts_with("outdent"))
+    .map(phrase => "{phrase.text} {phrase.start}-{phrase.end}")
+}
+
+// Brief speech has just the brackets that have no partner on their line.
+test "an operator's wording is followed by its unmatched brackets, as they would be alone" (
+  lines: List<List<Piece>>,
+) {
+  detail: Detail = each(:brief, :normal)
+  operators = operators_in(lines)
+  (heard, plain) = (with_operators(lines, detail), alone(lines, :brief))
+  for number, pieces in lines {
+    var start = 0
+    for piece in pieces {
+      end = start + piece.text().char_count()
+      (actual, expected) =
+        (said_within(heard[number], start, end), said_within(plain[number], start, end))
+      if operators.has(piece.text()) {
+        expect actual == ["wording {start}-{end}"] + expected
+      } else if detail is :brief {
+        expect actual == expected
+      }
+
+      start = end + 1
+    }
+  }
+}
+
+test "at full detail, each bracket is spelled and says what it closes as it would alone" (
+  lines: List<List<Piece>>,
+) {
+  (heard, plain) = (with_operators(lines, :full), alone(lines, :full))
+  for number, pieces in lines {
+    for at, c in pieces.map(piece => piece.text()).join(" ").char_list() {
+      if not is_bracket(c) { continue }
+      expect said_within(heard[number], at, at + 1) == said_within(plain[number], at, at + 1)
+    }
+
+    expect heard[number].map(phrase => phrase.start).is_sorted()
+  }
+}
