@@ -73,7 +73,7 @@ Every field of a language is optional, and where two markers match, the longer w
 | `line_comments` | `["//"]` | |
 | `block_comments` | `[{"open":"/*","close":"*/"}]` | Add `"nests":true` if they do. |
 | `strings` | `[{"open":"'","close":"'","escape":"\\"}]` | `escape` is optional, and may be the quote itself. There are also `"multiline":true`, and `"one_character":true` for a quote with other uses, as in Rust. |
-| `operators` | `{"==":"equals"}` | What to say for each. A bracket that's part of an operator no longer counts as a bracket. |
+| `operators` | `{"==":"equals"}` | What to say for each. A bracket in an operator opens, closes and finds a partner as it would alone. Below full detail, it's spoken after the wording if it has no partner on its line, as in "open array / open bracket" for `[|`. |
 | `blocks` | `["if","else"]` | Keywords that name a block, as in "end else if". |
 | `definitions` | `["class"]` | Keywords that a name follows, as in "end class parser". Leave out C's `struct`, which can also begin a function. |
 | `tab_width` | `8` | The default is 4. |
@@ -88,7 +88,7 @@ Each of these is proved for every line and every description of a language.
 |-|-|
 | **Full detail.** Two different lines never have the same phrases, even if columns are ignored. The phrases can be read back to the whole line, so no operator or bracket is missing. | Each piece's usual wording is checked on every call, by reading it back, and one that would mislead becomes a literal, as in "literal plus". That phrases also differ to the ear is only tested. |
 | **Operators and brackets.** At the other levels, each operator that's found gets its wording, and an undescribed symbol gets its name or code. Each bracket that's found is spoken, as opening or closing and by its shape, unless it has a partner on its line. A closing brace may be "end" and a name instead. Partners have the same shape, aren't shared and never cross. | The table of symbols' names, the names of blocks and which brackets are called unmatched are only tested. So is that matched brackets are left out, that phrases follow the line's order, and that names, numbers and text are spoken at all. |
-| **Finding them.** A bracket is always found, unless it's part of one of the language's markers, or in a comment or a string. Those begin only at a marker that you described as opening one. An operator's wording is the one that you gave for its text. | Where a comment or a string ends, and which marker is chosen where several could be, are tested against a separate model on generated languages. So that no operator is missed is in part only tested. |
+| **Finding them.** A bracket is always found, even inside an operator, unless it's in a comment or a string, or in one of their markers. Those begin only at a marker that you described as opening one. An operator's wording is the one that you gave for its text. | Where a comment or a string ends, and which marker is chosen where several could be, are tested against a separate model on generated languages. So that no operator is missed is in part only tested. |
 | **Indentation.** After an unheard change, and no restart, the next line that's queued and has an indentation begins with "indent at" and a width, at every level. If that goes unheard too, it's owed again. | Measuring a line's width, noticing that it has changed, and saying nothing when it hasn't are only tested. |
 | **Columns.** Every phrase's columns are within its line. At full detail they hold just the text that its words spell, and at the other levels those of an operator or an unmatched bracket hold just that. | The exact columns of the other phrases, such as names and announcements, are only tested. |
 | **Lines and settings.** A line that's accepted, and isn't quiet, queues all of its own phrases and no others, with your latest language, level and abbreviations. There's at least one, each has the line's number, and only the last is marked as last. A valid line is refused only if the queue is full or too many brackets are open, and the refusal names it. | Reading a request from its JSON, that valid settings are accepted, and the sizes of the limits are only tested. |

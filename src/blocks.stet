@@ -30,12 +30,12 @@ pub fn Blocks.follow(
 ) -> List<Ending?> {
   require pairings.size == tokens.size
 
-  first = tokens.first_where(token => not token.is_filler())
+  first = tokens.first_where(token => not is_passed_over(token))
   if first is some(token) and not @statement.continues_with(token) { @statement = Statement() }
 
   var endings: List<Ending?> = List.filled(tokens.size, none)
   for at, token in tokens {
-    if token.is_filler() { continue }
+    if is_passed_over(token) { continue }
     @statement.add(language, token)
     if token.kind is :open(shape) { @enter(shape) }
     if token.kind is :close(shape) { endings[at] = @leave(shape, pairings[at] is not none) }
@@ -43,6 +43,10 @@ pub fn Blocks.follow(
 
   endings
 }
+
+// An operator with brackets counts as just those, so that blocks get the names that they would
+// alone.
+fn is_passed_over(token: Token) -> Bool { token.is_filler() or token.holds_brackets() }
 
 fn Blocks.enter(edit self, shape: Shape) {
   label = @statement.label_for(shape)

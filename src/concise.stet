@@ -66,7 +66,7 @@ fn speak_token(reading: Reading, at: Size, voice: Voice) -> List<Phrase> {
   claim if is_essential(reading, at) { result.size > 0 and says(result[0], reading.tokens[at]) }
   claim point_into(result, reading.tokens[at].span)
 
-  Token { kind, span } = reading.tokens[at]
+  Token { kind, span, is_in_operator } = reading.tokens[at]
   is_brief = voice.detail is :brief
   text: Text = match kind {
     :space => return []
@@ -74,6 +74,7 @@ fn speak_token(reading: Reading, at: Size, voice: Voice) -> List<Phrase> {
     :number => say_number(span.text)
     :operator(wording) => wording
     :separator if is_silent_separator(reading.tokens, at, voice.detail) => return []
+    :open(_) | :close(_) if is_in_operator and reading.pairings[at] is not none => return []
     :open(shape) | :close(shape) if is_silent_bracket(shape, reading.pairings[at], voice.detail) =>
       return []
     :close(shape) if reading.notable_ending(at) is some(ending) =>

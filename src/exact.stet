@@ -14,9 +14,14 @@ pub fn speak(reading: Reading, voice: Voice) -> List<Phrase> {
 
   var phrases = List<Phrase>()
   for at, token in reading.tokens {
-    phrases.append(spell_token(token, voice))
+    invariant are_exact(phrases) and sources(phrases) == text_of(reading.tokens[..at])
+
+    if not token.is_in_operator { phrases.append(spell_token(token, voice)) }
     if reading.notable_ending(at) is some(ending) {
-      phrases.append(ending_notes(ending, token.span, voice))
+      // These come straight after their bracket, even in the middle of an operator.
+      later =
+        phrases.split_off(phrases.partition_point(said => said.span.start <= token.span.start))
+      phrases.append(ending_notes(ending, token.span, voice) + later)
     }
   }
 

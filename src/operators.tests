@@ -124,3 +124,34 @@ test "at full detail, each bracket is spelled and says what it closes as it woul
     expect heard[number].map(phrase => phrase.start).is_sorted()
   }
 }
+
+// Returns the phrases of the last line.
+fn said(detail: Detail, lines: [Text]) -> Text {
+  language = language_with([`#{`, "[|", "|]", "[]", "))", `}|}`])
+  var document = Document(), phrases = List<Phrase>()
+  for line in lines {
+    phrases = delivery.phrases_for(0, document.read(language, line), Voice { detail })
+  }
+
+  phrases.map(phrase => phrase.text).join(", ")
+}
+
+test "at normal detail, a plain partner is spoken as if the operator's bracket stood alone" {
+  expect said(:normal, [`x = #{1}`]) == "x, gets, wording, 1, end x"
+  expect said(:normal, ["[| a ]"]) == "wording, a"
+  expect said(:normal, ["[| a = b ]"]) == "wording, a, gets, b, close bracket"
+  expect said(:normal, ["f(g(a))"]) == "f, g, a, wording"
+}
+
+test "at normal detail, the pair that's around all of an operator is spoken" {
+  expect said(:normal, ["(a [] b)"]) == "open paren, a, wording, b, close paren"
+  expect said(:normal, ["([| a |])"]) == "open paren, wording, a, wording, close paren"
+  expect said(:normal, ["([ a |])"]) == "open paren, a, wording, close paren"
+}
+
+test "one operator may end several blocks" {
+  lines: List<Text> = [`if a {`, `b = #{ f(`, `}|}`]
+  expect said(each(:brief, :normal), lines) == "wording, end b, missing close paren, end if"
+  expect said(:full, lines)
+    == "close brace, closes b, missing close paren, pipe, close brace, closes if"
+}

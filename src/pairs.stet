@@ -46,6 +46,7 @@ pub fn find(tokens: [Token]) -> List<Pairing?> {
   claim are_sound(result, tokens)
 
   var pairings: List<Pairing?> = List.filled(tokens.size, none), openers = List<Opener>()
+  var operator_at = 0
   for at, token in tokens {
     invariant every later in at..tokens.size { pairings[later] is none }
     invariant every opener in openers { opener.at < at and pairings[opener.at] is none }
@@ -81,9 +82,16 @@ pub fn find(tokens: [Token]) -> List<Pairing?> {
         pairings[opener.at] = Pairing { partner: at, holds_operator: opener.holds_operator }
         pairings[at] = Pairing { partner: opener.at, holds_operator: opener.holds_operator }
       }
-      else => if token.is_operator() and edit openers.last() is some(opener) {
-        opener.holds_operator = true
-      }
+      else => if token.is_operator() { operator_at = at }
+    }
+
+    // An operator is held by the pair that's around all of it, and not by one that it opens or
+    // ends.
+    ends_operator = (token.is_operator() or token.is_in_operator)
+      and tokens.get(at + 1)?.is_in_operator is not some(true)
+    if ends_operator
+        and edit openers.last_where(opener => opener.at < operator_at) is some(holder) {
+      holder.holds_operator = true
     }
   }
 

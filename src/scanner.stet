@@ -2,7 +2,7 @@
 import ./counter
 import ./language { Enclosure, Language }
 import ./span { Span, is_cut }
-import ./token { Kind, Token, hide_no_bracket, text_of }
+import ./token { Kind, Token, bracket_kind, has_brackets_of, hide_no_bracket, text_of }
 import ./words
 
 // `depth` counts the comments that are open inside this one.
@@ -49,11 +49,42 @@ pub fn Scanner.scan(edit self, language: Language, line: Str) -> Scanned {
     invariant (@inside is not none) == (old self).is_inside_after(tokens)
 
     (kind, size) = @next_token(language, rest.text)
-    tokens.push(Token { kind, span: rest.take_first(size) })
+    span = rest.take_first(size)
+    is_operator = kind is :operator(_)
+    tokens.push(Token { kind, span })
+    if is_operator { tokens.append(brackets_in(span)) }
   }
 
   has_unclosed_string = @end_line(tokens)
   Scanned { tokens, has_unclosed_string }
+}
+
+fn brackets_in(operator: Span) -> List<Token> {
+  claim has_brackets_of(result, operator)
+  claim every token in result {
+    token.is_bracket()
+      and token.is_in_operator
+      and token.span.is_in(operator)
+      and every language: Language { token.kind.suits(token.span.text, language) }
+  }
+
+  var brackets = List<Token>(), rest = operator
+  while not rest.text.is_empty() {
+    invariant rest.is_in(operator) and rest.end() == operator.end()
+    invariant every at in 0..rest.start - operator.start {
+      if utf8_chars(operator.text)[at] is '(' | '[' | '{' | ')' | ']' | '}' {
+        any token in brackets { token.span.start == operator.start + at }
+      }
+    }
+
+    first = words.first_char(rest.text)
+    span = rest.take_first(first.utf8_size())
+    if bracket_kind(first) is some(kind) {
+      brackets.push(Token { kind, span, is_in_operator: true })
+    }
+  }
+
+  brackets
 }
 
 fn Scanner.next_token(edit self, language: Language, text: Str) -> (Kind, Size) {
@@ -137,18 +168,14 @@ fn unmarked_token(text: Str) -> (Kind, Size) {
   claim is_cut(text, result.1)
   claim every language: Language { result.0.suits(text[..result.1], language) }
 
-  match words.first_char(text) {
+  first = words.first_char(text)
+  if bracket_kind(first) is some(kind) { return (kind, 1) }
+  match first {
     ' ' | '\t' => (:space, text.size - text.trim_start_chars(ascii_set(" \t")).size)
     '0'..='9' => (:number, number_size(text))
-    '(' => (:open(:paren), 1)
-    '[' => (:open(:bracket), 1)
-    '{' => (:open(:brace), 1)
-    ')' => (:close(:paren), 1)
-    ']' => (:close(:bracket), 1)
-    '}' => (:close(:brace), 1)
     ',' | '.' | ':' | ';' => (:separator, 1)
     _ if words.starts_in_name(text) => (:name, words.name_size(text))
-    other => (:symbol, other.utf8_size())
+    else => (:symbol, first.utf8_size())
   }
 }
 

@@ -54,7 +54,13 @@ fn Model.step_in_code(edit self) {
   fitting = @effects.filter(((marker, effect)) => fits(marker, effect, @rest))
   (marker, effect) = fitting.max_by(entry => entry.0.size) else return @step_without_marker()
   match effect {
-    :says(wording) => @report(wording, marker)
+    :says(wording) => {
+      start = @column
+      @report(wording, marker)
+      for at, c in marker.char_list() {
+        if `()[]{}`.contains("{c}") { @found.push("{c} at {start + at}-{start + at + 1}") }
+      }
+    }
     :enters(place) => {
       @report(if place is :string(_) { "string" } else { "comment" }, marker)
       @place = place

@@ -48,12 +48,28 @@ pub spec fn Kind.is_enclosed(self) -> Bool { self is :region_text(_) | :region_e
 // True if what comes next is inside a comment or a string.
 pub spec fn Kind.encloses_next(self) -> Bool { self is :region_start(_) | :region_text(_) }
 
-pub data Token { kind: Kind, span: Span }
+// Returns the kind of a bracket, or none for any other character.
+pub table bracket_kind(c: Char) -> Kind? {
+  '('  => :open(:paren)
+  '['  => :open(:bracket)
+  '{'  => :open(:brace)
+  ')'  => :close(:paren)
+  ']'  => :close(:bracket)
+  '}'  => :close(:brace)
+  else => none
+}
+
+// An operator is followed by a token for each bracket in it, so those overlap it.
+pub data Token { kind: Kind, span: Span, is_in_operator: Bool = false }
 
 // A symbol that the description leaves out may well be an operator, so it's treated as one.
 pub fn Token.is_operator(self) -> Bool { @kind is :operator(_) | :symbol }
 
 pub fn Token.is_bracket(self) -> Bool { @kind is :open(_) | :close(_) }
+
+pub fn Token.holds_brackets(self) -> Bool {
+  @kind is :operator(_) and @span.text.bytes.any(byte => bracket_kind(Char(byte)) is not none)
+}
 
 // True of spaces and comments, which make no difference to what the code means.
 pub fn Token.is_filler(self) -> Bool {
@@ -64,7 +80,9 @@ pub fn Token.is_filler(self) -> Bool {
 pub spec fn has_brackets_of(tokens: [Token], operator: Span) -> Bool {
   every at, code in utf8_chars(operator.text) {
     if code is '(' | '[' | '{' | ')' | ']' | '}' {
-      any token in tokens { token.is_bracket() and token.span.start == operator.start + at }
+      any token in tokens {
+        token.is_bracket() and token.span.start == operator.start + at
+      }
     }
   }
 }
@@ -76,4 +94,9 @@ pub spec fn hide_no_bracket(tokens: [Token]) -> Bool {
   }
 }
 
-pub spec fn text_of(tokens: [Token]) -> [u8] { tokens.flat_map(token => token.span.text.bytes) }
+// The text that the token adds to its line.
+pub spec fn Token.own_text(self) -> [u8] {
+  if @is_in_operator { [] } else { @span.text.bytes }
+}
+
+pub spec fn text_of(tokens: [Token]) -> [u8] { tokens.flat_map(token => token.own_text()) }

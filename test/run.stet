@@ -19,6 +19,7 @@ fn main() {
   for level in ["brief", "normal", "full"] {
     check_longest_lines(port, level)
     check_longest_comments_and_strings(port, level)
+    check_longest_lines_of_operators(port, level)
   }
 
   check_long_file(port)
@@ -59,6 +60,20 @@ fn check_longest_comments_and_strings(port: net.Port, level: Str) {
   for number, text in lines { editor.send(line(number, text)) }
 
   editor.expect_lines(lines.size)
+}
+
+// Each character is both an operator and a bracket, and so may have two phrases.
+fn check_longest_lines_of_operators(port: net.Port, level: Str) {
+  var editor = Editor(port)
+  editor.choose(`{"type":"detail","level":"` + level + `"}`)
+  operators =
+    ["\{", "}", "()".repeat(16)].map(marker => "{json.quote(marker)}:{json.quote("x".repeat(100))}")
+  editor.choose(`{"type":"language","operators":{` + operators.join(",") + "}}")
+
+  patterns = ["}}", `{}`, "()", `{{`]
+  for number, pattern in patterns { editor.send(line(number, pattern.repeat(max_line_size / 2))) }
+
+  editor.expect_lines(patterns.size)
 }
 
 // The editor writes all of it before it reads anything.
