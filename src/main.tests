@@ -176,6 +176,15 @@ test "a bracket in an operator is spoken after it, unless it has a partner" with
   })
 }
 
+test "brief speech keeps a dot that's next to another" with scenarios {
+  with_brief_editor(() => {
+    expect hear("a", [line("f(...rest)")]) == "f, dot, dot, dot, rest"
+    expect hear("a", [line("x = ...")]) == "x, gets, dot, dot, dot"
+    expect hear("a", [line("0..9")]) == "0, dot, dot, 9"
+    expect hear("a", [line("a.b")]) == "a, b"
+  })
+}
+
 test "an interrupt overtakes the phrases that a slow reader hasn't been sent" with scenarios {
   with_server(() => {
     first = write_bytes("a", line("old ".repeat(5000)) + "\n", 0s)
