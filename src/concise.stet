@@ -7,22 +7,29 @@ import ./pairs { Pairing }
 import ./phrase { Phrase, point_into }
 import ./span { Span, is_cut }
 import ./spelling
-import ./token { Shape, Token }
+import ./token { Shape, Token, text_of }
 import ./voice { Detail, Voice }
 import ./words
 
-// True of an operator, and of a bracket with no partner on its line.
+// True of an operator, a bracket with no partner on its line, and a dot that's next to another.
 pub spec fn is_essential(reading: Reading, at: Int) -> Bool {
   token = reading.tokens.get(at) else return false
   has_partner = reading.pairings.get(at) is some(some(_))
-  token.kind is :operator(_) | :symbol or (token.kind is :open(_) | :close(_) and not has_partner)
+  touches_dot =
+    text_of(reading.tokens[..at]).last() == '.' or text_of(reading.tokens[at + 1..]).first() == '.'
+  match token.kind {
+    :operator(_) | :symbol => true
+    :open(_) | :close(_) => not has_partner
+    :separator => token.span.text == "." and touches_dot
+    else => false
+  }
 }
 
-// True if these are the right words for an operator, a symbol or a bracket.
+// True if these are the right words for an operator, a symbol, a separator or a bracket.
 pub spec fn are_words_for(text: Str, token: Token) -> Bool {
   match token.kind {
     :operator(wording) => text == wording
-    :symbol => any c: Char {
+    :symbol | :separator => any c: Char {
       utf8_chars(token.span.text).first() == Int(c) and spelling.names(text, c)
     }
     :open(shape) => text == "open {shape.name}"

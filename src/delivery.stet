@@ -33,7 +33,7 @@ spec fn spell_out(phrases: [Phrase], line: Str) -> Bool {
   }
 }
 
-// True if every operator and unmatched bracket has a phrase with its words, at its columns.
+// True if every essential token has a phrase with its words, at its columns.
 spec fn say_essentials(phrases: [Phrase], reading: Reading) -> Bool {
   every at, token in reading.tokens {
     if concise.is_essential(reading, at) {

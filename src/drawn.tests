@@ -3,7 +3,7 @@ import ./language { BlockComment, Description, Marker, StringStyle }
 
 // These begin with each other, and overlap with brackets, separators, names and numbers.
 const markers: List<Text> =
-  `' '' ''' \ \) + ++ ( (* *) [] . .. or r' 2> ≠ é`.words().list().map(marker => "{marker}")
+  `' '' ''' \ \) + ++ ( (* *) [] . .. [. or r' 2> ≠ é`.words().list().map(marker => "{marker}")
 
 const fillers: List<Text> = [" ", "\t", "(", ")", "[", "]", "\{", "}", "a", "_", "2", ";", "%", "§"]
 

@@ -245,6 +245,27 @@ test "at normal detail, all of a number is spoken, wherever it's written" (
   }
 }
 
+// The first name keeps a line of nothing but punctuation from being read out in full.
+test "in any language, brief speech has just the dots that are by a dot or before a number" (
+  rules: List<Rule>,
+  pieces: [List<Part>; 3],
+) {
+  description = drawn.description_of(rules)
+  line = "a " + pieces.map(parts => drawn.line_of(description, parts)).join(each(".", "..", "..."))
+  chars = line.char_list()
+  var document = Document()
+  reading = document.read(Language(description), line)
+  phrases = speak(reading, voice_at(:brief))
+  for at, token in reading.tokens {
+    if token.kind is not :separator or token.span.text != "." { continue }
+    column = token.span.start
+    is_before_number = reading.tokens.get(at + 1)?.kind is some(:number)
+    matters = chars[column - 1] == '.' or chars.get(column + 1) == '.' or is_before_number
+    said_there = phrases.filter(phrase => phrase.span.start == column).map(phrase => phrase.text)
+    expect said_there == if matters { ["dot"] } else { [] }
+  }
+}
+
 const name_parts: List<Text> = ["buf", "Buf", "read", "HTTP", "É", "x", "_", "2"]
 
 type NamePart = Int where 0 <= it < name_parts.size
