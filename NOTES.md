@@ -4,7 +4,6 @@
 - **What is an "unmatched" bracket in a stream?** A line is spoken before the next one arrives, so the server can't know whether an opening bracket will ever be closed. It takes the safe reading: every bracket without a partner on its own line is spoken.
 - **Do "the same phrases" include their columns?** She can't hear columns, so the phrases' words alone have to differ. Words that are spelled differently but sound alike, such as `sum` and `some`, count as different.
 - **What is "still queued"?** The spec doesn't say how phrases are paced. An editor may ask to be sent only a few phrases ahead of its synthesizer. If it doesn't, they go as fast as it reads them.
-- **Is an undescribed `:` or `..` an operator?** It's taken for a separator, so brief speech drops the `:` of `a ? b : c` and the dots of `...rest`, and says `0..9` as "0 dot 9". Speaking them all would put every `.` and `:` in brief speech.
 - **Is code inside a string still code?** It's taken for text, so brief speech says only "string" for a template that holds `${a + b}`. A language would need a way to describe that.
 - **Is a word operator that touches a name or a number an operator?** It's read as part of them, so `1or 2`, `λx` and `Aᵀ` are spoken as written, without the operator's wording. Splitting them would need a rule that leaves `order` and `floor` whole.
 - **Should a line that's too long still count?** It's refused and skipped, so if it opens a block, the closing brackets after it get the wrong names. It could be read as a quiet line instead.
@@ -28,7 +27,7 @@
 - A bracket in an operator is spoken at its own column, and the wording at all of the operator's. At full detail, what it closes comes straight after it, even in the middle of the operator.
 - At normal detail, a pair is around an operator only if it's around all of it. So with `[|` described, the `]` of `[| a ]` is left out.
 - For naming blocks, an operator that has brackets counts as just those brackets. So it doesn't carry a heading on to the next line, as other operators do.
-- A symbol that the language doesn't describe is spoken like an operator, by its own name. The exceptions are `,` `.` `:` and `;`, which brief speech leaves out, apart from a dot before a number. Normal speech leaves out a line's final `;`.
+- A symbol that the language doesn't describe is spoken like an operator, by its own name. The exceptions are `,` `.` `:` and `;`, which brief speech leaves out, apart from a dot before a number or next to another dot, even one that's part of a marker. Normal speech leaves out a line's final `;`.
 - At normal detail, a comment's `,` `.` `:` `;` and backticks are left out, apart from a dot before a number.
 - At full detail, an operator is spelled by its characters, since two could share a wording. An abbreviation is followed by its expansion, and a character outside ASCII is named by its decimal code.
 - An accent that isn't on a letter, such as a stroke through `=`, is named by its decimal code at every level.

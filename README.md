@@ -36,7 +36,7 @@ head -n 11 <&3
 
 | Level | What's spoken | `getX(a, "Hi");` |
 |-|-|-|
-| `brief` | Names, numbers, operators and brackets with no partner on the line. Comments and strings are only mentioned. | get x / a / string |
+| `brief` | Names, numbers, operators, runs of dots, and brackets with no partner on the line. Comments and strings are only mentioned. | get x / a / string |
 | `normal`, the default | Also separators, the text of comments and strings, braces, and brackets around an operator. | get x / a / comma / string / hi / end string |
 | `full` | Every character, with capitals and spaces, so that you could type the line again. | get / cap x / open paren / a / comma / space / quote / cap hi / quote / close paren / semicolon |
 
@@ -87,7 +87,7 @@ Each of these is proved for every line and every description of a language.
 | What's proved | Where the proof stops |
 |-|-|
 | **Full detail.** Two different lines never have the same phrases, even if columns are ignored. The phrases can be read back to the whole line, so no operator or bracket is missing. | Each piece's usual wording is checked on every call, by reading it back, and one that would mislead becomes a literal, as in "literal plus". That phrases also differ to the ear is only tested. |
-| **Operators and brackets.** At the other levels, each operator that's found gets its wording, and an undescribed symbol gets its name or code. Each bracket that's found is spoken, as opening or closing and by its shape, unless it has a partner on its line. A closing brace may be "end" and a name instead. Partners have the same shape, aren't shared and never cross. | The table of symbols' names, the names of blocks and which brackets are called unmatched are only tested. So is that matched brackets are left out, that phrases follow the line's order, and that names, numbers and text are spoken at all. |
+| **Operators and brackets.** At the other levels, each operator that's found gets its wording, and an undescribed symbol gets its name or code, as does a separating dot that's next to another dot. Each bracket that's found is spoken, as opening or closing and by its shape, unless it has a partner on its line. A closing brace may be "end" and a name instead. Partners have the same shape, aren't shared and never cross. | The table of symbols' names, the names of blocks and which brackets are called unmatched are only tested. So is that matched brackets are left out, that phrases follow the line's order, and that names, numbers and text are spoken at all. |
 | **Finding them.** A bracket is always found, even inside an operator, unless it's in a comment or a string, or in one of their markers. Those begin only at a marker that you described as opening one. An operator's wording is the one that you gave for its text. | Where a comment or a string ends, and which marker is chosen where several could be, are tested against a separate model on generated languages. So that no operator is missed is in part only tested. |
 | **Indentation.** After an unheard change, and no restart, the next line that's queued and has an indentation begins with "indent at" and a width, at every level. If that goes unheard too, it's owed again. | Measuring a line's width, noticing that it has changed, and saying nothing when it hasn't are only tested. |
 | **Columns.** Every phrase's columns are within its line. At full detail they hold just the text that its words spell, and at the other levels those of an operator or an unmatched bracket hold just that. | The exact columns of the other phrases, such as names and announcements, are only tested. |

@@ -121,13 +121,32 @@ fn speak_ending(shape: Shape, ending: Ending, span: Span, voice: Voice) -> List<
 
 fn is_silent_separator(tokens: [Token], at: Size, detail: Detail) -> Bool {
   require at < tokens.size
+  proved require every token in tokens { not token.span.text.is_empty() }
 
   rest = tokens[at + 1..]
   match tokens[at].span.text {
     "." if rest.first()?.kind is some(:number) => false  // `.5` isn't 5.
+    "." if ends_in_dot(tokens[..at]) or starts_with_dot(rest) => false
     ";" if rest.all(token => token.is_filler()) => true
     else => detail is :brief
   }
+}
+
+// The dot may be part of a marker, as when `..` is an operator and the code has `...`.
+fn ends_in_dot(tokens: [Token]) -> Bool {
+  claim result == (text_of(tokens).last() == '.')
+  proved require every token in tokens { not token.span.text.is_empty() }
+
+  tokens.last_where(token => not token.is_in_operator) is some(last)
+    and last.span.text.ends_with(".")
+}
+
+fn starts_with_dot(tokens: [Token]) -> Bool {
+  claim result == (text_of(tokens).first() == '.')
+  proved require every token in tokens { not token.span.text.is_empty() }
+
+  tokens.first_where(token => not token.is_in_operator) is some(first)
+    and first.span.text.starts_with(".")
 }
 
 fn speak_as_symbol(token: Token) -> List<Phrase> {

@@ -67,6 +67,12 @@ test "a dot before a number is never left out" {
   expect said(:normal, "// Wait 0.5 or .25.") == "comment, wait, 0, dot, 5, or, dot, 25"
 }
 
+test "a described operator keeps its wording, and a dot that's left beside it is spoken" {
+  expect said(each(:brief, :normal), "0..9") == "0, up to, 9"
+  expect said(:brief, "f(...rest)") == "f, up to, dot, rest"
+  expect said(:normal, "f(...rest)") == "f, open paren, up to, dot, rest, close paren"
+}
+
 test "a semicolon is only worth hearing between statements" {
   expect said(:normal, "a; b; // c") == "a, semicolon, b, comment, c"
 }
