@@ -1,16 +1,5 @@
 # Notes
 
-## Open questions
-- **What is an "unmatched" bracket in a stream?** A line is spoken before the next one arrives, so the server can't know whether an opening bracket will ever be closed. It takes the safe reading: every bracket without a partner on its own line is spoken.
-- **Do "the same phrases" include their columns?** She can't hear columns, so the phrases' words alone have to differ. Words that are spelled differently but sound alike, such as `sum` and `some`, count as different.
-- **What is "still queued"?** The spec doesn't say how phrases are paced. An editor may ask to be sent only a few phrases ahead of its synthesizer. If it doesn't, they go as fast as it reads them.
-- **Is code inside a string still code?** It's taken for text, so brief speech says only "string" for a template that holds `${a + b}`. A language would need a way to describe that.
-- **Is a word operator that touches a name or a number an operator?** It's read as part of them, so `1or 2`, `λx` and `Aᵀ` are spoken as written, without the operator's wording. Splitting them would need a rule that leaves `order` and `floor` whole.
-- **Should a line that's too long still count?** It's refused and skipped, so if it opens a block, the closing brackets after it get the wrong names. It could be read as a quiet line instead.
-- **Should an interrupt overtake lines that are waiting?** It doesn't. After 50,000 lines with no pace set, the editor had to read and drop 300,000 phrases to reach the reply. Overtaking would mean handling requests out of order.
-- **Should half a message get an error?** A message without its newline is dropped, and the connection closed with no reply, when the editor closes its sending side or is silent for 60 seconds. It could be answered with `malformed`.
-- **How good must the guesses be?** A block whose `class A` is followed by `extends B {` on the next line ends as "end b", and `XMLIsValid` is split as `APIsFor` is, into "xmlis valid". Doing better needs a grammar, or a dictionary.
-
 ## Rules that must always hold
 1. At full detail, two different lines never give me the same phrases.
 2. I hear every operator, at every level of detail.
@@ -23,7 +12,7 @@
 
 ## Other rules
 - Every line that's spoken has at least one phrase. An empty one is "blank", and one whose punctuation would all be left out is read out in full.
-- The brackets are `()`, `[]` and `{}` in every language. Inside a comment or a string, they and operators are only text.
+- The brackets are `()`, `[]` and `{}` in every language.
 - A bracket in an operator is spoken at its own column, and the wording at all of the operator's. At full detail, what it closes comes straight after it, even in the middle of the operator.
 - At normal detail, a pair is around an operator only if it's around all of it. So with `[|` described, the `]` of `[| a ]` is left out.
 - For naming blocks, an operator that has brackets counts as just those brackets. So it doesn't carry a heading on to the next line, as other operators do.
@@ -35,11 +24,10 @@
 - Indentation is announced as its new width. Blank lines, and lines that begin inside a comment or a string, don't change it, and leave an "indent at" that's owed for the next line.
 - Only `spoken` confirms an announcement. So one that was sent with no pace is still unheard if a pace is set and an interrupt then comes.
 - After a `restart` or a new language, nothing is owed for an earlier announcement, even if an interrupt then discards it.
-- A block's name is a guess from the keyword or the name before its opening bracket. A block that has no brackets, as in Python, is heard only by its indentation.
+- A block's name comes from the keyword or the name before its opening bracket. A block that has no brackets, as in Python, is heard only by its indentation.
 - A `}` also ends any `(` or `[` left open inside it, and each is announced as missing. Any other bracket that doesn't fit is called unmatched, and closes nothing.
 - A `one_character` string may hold its own quote, as `'''` does in Ada. A quote that is its own escape stands for itself only when all of it is doubled.
 - A marker that ends in a letter, a digit or `_` doesn't open anything or count as an operator if a name carries on after it. No marker is found inside a name or a number.
 - A string that isn't multiline ends with its line, and is announced as unclosed, unless the line ends in its escape.
 - A line that's discarded by an interrupt, or refused by a full queue, still counts toward open blocks and indentation. A line that's refused for another reason doesn't.
-- Requests are handled in order, so an interrupt waits behind any lines that are waiting for room in the queue.
 - An editor that closes its sending side still gets the phrases that its pace allows. A shutdown drops what's queued, and so does an error that closes the connection.

@@ -80,6 +80,18 @@ Every field of a language is optional, and where two markers match, the longer w
 
 A message may have 1 MiB, a line 64 KiB, a marker or keyword 32 bytes, and a wording or expansion 100. A line is refused if over 10,000 brackets are open, or if the editor's pace is holding back 8 MiB of phrases. An editor may write 8 MiB before it reads anything, and after that its writes wait until it reads. It may take as long as it likes over reading.
 
+## Limits
+
+- A line is spoken before the next arrives, so every bracket with no partner on its own line is spoken, even if a later line closes it.
+- Phrases differ by their words alone. Words that only sound alike, such as `sum` and `some`, count as different.
+- An undescribed `:` is a separator, which brief speech leaves out. To hear it, describe it as an operator.
+- Code inside a string or a comment is text, including a template's `${a + b}`.
+- A word operator that touches a name or a number, as in `1or 2`, is part of it.
+- A line over 64 KiB is refused and skipped, so the blocks after it may get the wrong names.
+- Requests are handled in order, so an interrupt waits behind earlier lines.
+- A message without its newline gets no reply. The connection closes when the editor closes its sending side, or after 60 seconds of silence.
+- The names of blocks and the splitting of names are guesses, made with no grammar or dictionary.
+
 ## What's proved, and what's only tested
 
 Each of these is proved for every line and every description of a language.
