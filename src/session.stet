@@ -56,6 +56,8 @@ pub fn Session.handle(edit self, request: Request) -> Reply? {
   }
 
   // Each setting is the last one that she chose.
+  spec was_paced = (old @queue).is_paced()
+  claim @queue.is_paced() == if request is :pace(pace) { pace.ahead is not none } else { was_paced }
   claim @voice.detail == if request is :detail(choice) { choice.level } else { old @voice.detail }
   claim identical(
     @voice.abbreviations,
@@ -76,18 +78,15 @@ pub fn Session.handle(edit self, request: Request) -> Reply? {
   }
 
   // A change of indentation is owed once it goes unheard, until it's announced or she starts again.
+  spec changes_indent = request is :line(line)
+    and (old @document).open_brackets() <= max_open_brackets
+    and (old self).after_reading(line).1.indent is not none
   claim match request {
-    :line(line)
-      if not refuses(result, line, :too_deep)
-        and (old self).after_reading(line).1.indent is not none => if result is none
-            and not line.quiet {
-              @indent is :unconfirmed(id) and id == (old @queue).last_id() + 1
-            } else {
-              @indent is :unheard
-            }
-    :interrupt
-      if old @indent is :unconfirmed(id) and (id > old @queue.sent or (old @queue).is_paced()) =>
-        @indent is :unheard
+    :line(line) if changes_indent and result is none and not line.quiet =>
+      @indent is :unconfirmed(id) and id == (old @queue).last_id() + 1
+    :line(_) if changes_indent => @indent is :unheard
+    :interrupt if old @indent is :unconfirmed(id) and (id > old @queue.sent or was_paced) =>
+      @indent is :unheard
     :spoken(report) if old @indent is :unconfirmed(id) and id <= report.id <= old @queue.sent =>
       @indent is :heard
     :restart | :language(_) if result == :ok => @indent is :heard
@@ -130,6 +129,7 @@ fn Session.apply(edit self, request: Request) -> Reply? fails Refusal {
 // Takes the next few phrases that the editor is ready for.
 pub fn Session.next_batch(edit self) -> List<Reply> {
   claim terminates
+  claim @indent == old @indent and @queue.is_paced() == (old @queue).is_paced()
   claim @queue.sent == old @queue.sent + result.size
   claim every i, reply in result {
     reply is :phrase(phrase) and phrase.id == old @queue.sent + 1 + i
