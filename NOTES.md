@@ -1,5 +1,8 @@
 # Notes
 
+## Open questions
+- Should an answer to `where` count toward a full queue? It does, like any other phrases, or a paused editor could ask until memory ran out. So an answer can be why a later line is refused, or is still waiting at an interrupt, and the line after that may then begin with "indent at". Rule 10 is taken to allow that.
+
 ## Rules that must always hold
 1. At full detail, two different lines never give me the same phrases.
 2. I hear every operator, at every level of detail.
@@ -9,6 +12,8 @@
 6. Every phrase points to the columns that it came from.
 7. No line, however odd, costs me my connection and its settings, as long as its message is well formed and within 1 MiB.
 8. After an unheard change of indentation, and no restart, the next spoken line that has an indentation gives its width.
+9. `where` gives or counts every block that's open, innermost first, and none that has ended.
+10. Asking where I am never changes the words or the columns of any line's phrases.
 
 ## Other rules
 - Every line that's spoken has at least one phrase. An empty one is "blank", and one whose punctuation would all be left out is read out in full.
@@ -24,7 +29,12 @@
 - Indentation is announced as its new width. Blank lines, and lines that begin inside a comment or a string, don't change it, and leave an "indent at" that's owed for the next line.
 - Only `spoken` confirms an announcement. So one that was sent with no pace is still unheard if a pace is set and an interrupt then comes.
 - After a `restart` or a new language, nothing is owed for an earlier announcement, even if an interrupt then discards it.
-- A block's name comes from the keyword or the name before its opening bracket. A block that has no brackets, as in Python, is heard only by its indentation.
+- A bracket's name comes from the keyword or the name before it.
+- In a heading, one word directly follows another if only spaces and comments are between them, on the same line.
+- A keyword counts in a heading even if it's also described as an operator. Any name can follow one from `definitions`, even another keyword, as in "def match".
+- A keyword that's in both `blocks` and `definitions` takes a second keyword in a heading if there is one, and otherwise a name.
+- A line that isn't a statement, such as a comment, still says "inside NAME" after "indent at", however shallow it is.
+- At full detail, the name `inside` isn't marked as literal. It's a phrase by itself, and "inside NAME" never is just that word.
 - A `}` also ends any `(` or `[` left open inside it, and each is announced as missing. Any other bracket that doesn't fit is called unmatched, and closes nothing.
 - A `one_character` string may hold its own quote, as `'''` does in Ada. A quote that is its own escape stands for itself only when all of it is doubled.
 - A marker that ends in a letter, a digit or `_` doesn't open anything or count as an operator if a name carries on after it. No marker is found inside a name or a number.
