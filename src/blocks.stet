@@ -1,6 +1,7 @@
 // Keeps track of the brackets that are open, to say what each closing one ends.
 import ./language { Language }
 import ./pairs { Pairing }
+import ./span { Place }
 import ./statement { Label, Statement }
 import ./token { Shape, Token }
 
@@ -9,11 +10,11 @@ import ./token { Shape, Token }
 pub type Ending = stray | closes(label: Label, missing: List<Shape>)
 
 // `outer` is the statement that carries on once the block is closed.
-data Block { shape: Shape, label: Label, outer: Statement, is_in_brace: Bool }
+pub data Block { shape: Shape, label: Label, place: Place, outer: Statement, is_in_brace: Bool }
 
 fn Block.has_brace(self) -> Bool { @shape is :brace or @is_in_brace }
 
-pub type Blocks { open: List<Block> = [], statement: Statement = Statement() }
+pub type Blocks { pub readonly open: List<Block> = [], statement: Statement = Statement() }
   claim every at, block in @open { block.is_in_brace == (at > 0 and @open[at - 1].has_brace()) }
 
 pub fn Blocks.new() -> Blocks { Blocks {} }
@@ -27,6 +28,7 @@ pub fn Blocks.follow(
   language: Language,
   tokens: [Token],
   pairings: [Pairing?],
+  line_number: Size,
 ) -> List<Ending?> {
   require pairings.size == tokens.size
 
@@ -37,7 +39,7 @@ pub fn Blocks.follow(
   for at, token in tokens {
     if is_passed_over(token) { continue }
     @statement.add(language, token)
-    if token.kind is :open(shape) { @enter(shape) }
+    if token.kind is :open(shape) { @enter(shape, token.span.place_on(line_number)) }
     if token.kind is :close(shape) { endings[at] = @leave(shape, pairings[at] is not none) }
   }
 
@@ -48,10 +50,11 @@ pub fn Blocks.follow(
 // alone.
 fn is_passed_over(token: Token) -> Bool { token.is_filler() or token.holds_brackets() }
 
-fn Blocks.enter(edit self, shape: Shape) {
+fn Blocks.enter(edit self, shape: Shape, place: Place) {
   label = @statement.label_for(shape)
-  is_in_brace = @open.last() is some(outer) and outer.has_brace()
-  @open.push(Block { shape, label, outer: replace(edit @statement, Statement()), is_in_brace })
+  is_in_brace = @open.last() is some(last) and last.has_brace()
+  outer = replace(edit @statement, Statement())
+  @open.push(Block { shape, label, place, outer, is_in_brace })
 }
 
 // A brace also ends any other brackets that were left open inside it, so that one slip doesn't

@@ -4,14 +4,26 @@ import ./indentation { IndentChange }
 import ./language { Language }
 import ./pairs { Pairing }
 import ./scanner { Scanner }
-import ./span { Span }
-import ./token { Token, hide_no_bracket, text_of }
+import ./span { Place, Span }
+import ./statement { Label }
+import ./token { Shape, Token, hide_no_bracket, text_of }
 
 pub type Document { scanner: Scanner = Scanner(), blocks: Blocks = Blocks(), indent_width: Int = 0 }
 
 pub fn Document.new() -> Document { Document {} }
 
-pub fn Document.open_brackets(self) -> Size { @blocks.depth() }
+// Returns how many blocks are open.
+pub fn Document.depth(self) -> Size { @blocks.depth() }
+
+pub data OpenBlock { shape: Shape, label: Label, place: Place }
+
+// Returns one of the open blocks, counting outward from the innermost, which is 0.
+pub fn Document.open_block(self, at: Size) -> OpenBlock {
+  require at < @depth()
+
+  bracket = @blocks.open[@blocks.depth() - 1 - at]
+  OpenBlock { shape: bracket.shape, label: bracket.label, place: bracket.place }
+}
 
 // What is known about a line, whatever the level of detail.
 pub type Reading {
@@ -33,6 +45,7 @@ pub fn Document.read(
   edit self,
   language: Language,
   text: Str,
+  number: Size = 0,
   owes_indent: Bool = false,
 ) -> Reading {
   from text
@@ -52,7 +65,7 @@ pub fn Document.read(
   indent = indentation.change(line, scanned.tokens, known_width, language.tab_width)
   if indent is some(change) { @indent_width = change.width }
   pairings = pairs.find(scanned.tokens)
-  endings = @blocks.follow(language, scanned.tokens, pairings)
+  endings = @blocks.follow(language, scanned.tokens, pairings, number)
   Reading {
     line,
     tokens: scanned.tokens,
@@ -68,12 +81,13 @@ pub fn Document.after_reading(
   self,
   language: Language,
   text: Str,
+  number: Size,
   owes_indent: Bool,
 ) -> (Document, Reading) {
   from text
 
   var document = copy self
-  reading = document.read(language, text, owes_indent)
+  reading = document.read(language, text, number, owes_indent)
   (document, reading)
 }
 

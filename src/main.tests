@@ -29,12 +29,27 @@ fn summary(reply: Str) -> Text {
   }
 }
 
+// Like `hear`, but each phrase has its line and its columns.
+fn locate(connection: Str, messages: [Text]) -> Text {
+  send(connection, messages).lines().map(reply => located(reply)).join(" / ")
+}
+
+fn located(reply: Str) -> Text {
+  some(:phrase(phrase)) = json.try_decode<Reply>(reply) else return summary(reply)
+  "{phrase.text} ({phrase.line}, {phrase.start}-{phrase.end})"
+}
+
 fn line(text: Str, number: Int = 1) -> Text {
   json.object().put("type", "line").put("number", number).put("text", text).finish()
 }
 
-fn quiet_line(text: Str) -> Text {
-  json.object().put("type", "line").put("number", 1).put("text", text).put("quiet", true).finish()
+fn quiet_line(text: Str, number: Int = 1) -> Text {
+  json.object()
+    .put("type", "line")
+    .put("number", number)
+    .put("text", text)
+    .put("quiet", true)
+    .finish()
 }
 
 fn pace(ahead: Int) -> Text {
@@ -45,6 +60,7 @@ fn spoken(id: Int) -> Text { json.object().put("type", "spoken").put("id", id).f
 
 const interrupt = `{"type":"interrupt"}`
 const restart = `{"type":"restart"}`
+const where_am_i = `{"type":"where"}`
 const no_pace = `{"type":"pace"}`
 const quotes = `{"type":"language","strings":[{"open":"'","close":"'","escape":"^"}]}`
 
@@ -182,6 +198,65 @@ test "brief speech keeps a dot that's next to another" with scenarios {
     expect hear("a", [line("x = ...")]) == "x, gets, dot, dot, dot"
     expect hear("a", [line("0..9")]) == "0, dot, dot, 9"
     expect hear("a", [line("a.b")]) == "a, b"
+  })
+}
+
+// Connection "a" has an abbreviation, and a language like Python.
+fn with_python_editor(level: Str, scenario: fn()) {
+  with_server(() => {
+    settings = [
+      `{"type":"language","line_comments":["#"],`
+        + `"strings":[{"open":"'''","close":"'''","multiline":true}],`
+        + `"blocks":["if","else","for","async"],"definitions":["def","class"]}`,
+      `{"type":"abbreviations","words":{"buf":"buffer"}}`,
+      `{"type":"detail","level":"` + level + `"}`,
+    ]
+    expect hear("a", settings) == "<ok>, <ok>, <ok>"
+    scenario()
+  })
+}
+
+fn numbered(texts: [Text]) -> List<Text> {
+  List.filled_by(texts.size, at => line(texts[at], at + 1))
+}
+
+test "where gives each open bracket, innermost first, and nothing for indentation" with scenarios {
+  with_python_editor(each("brief", "normal", "full"), () => {
+    _ = send("a", numbered([`class Parser {`, `if (a) {`, "run(items["]))
+    expect locate("a", [where_am_i])
+      == "inside bracket of items (3, 9-10) / inside paren of run (3, 3-4)"
+        + " / inside if (2, 7-8) / inside class parser (1, 13-14)"
+
+    _ = send("a", [restart, line("if a:", 4), line("  b", 5)])
+    expect locate("a", [where_am_i]) == "top level (0, 0-0)"
+    expect hear("a", [line("c", 6)]) == "outdent to 0, c"
+  })
+}
+
+test "where gives a bracket with no name by its shape, and uses her latest words" with scenarios {
+  with_brief_editor(() => {
+    _ = send("a", [line(`#{ [| ( buf(`, 7), `{"type":"abbreviations","words":{"buf":"buffer"}}`])
+    expect locate("a", [where_am_i])
+      == "inside paren of buffer (7, 11-12) / inside paren (7, 6-7)"
+        + " / inside bracket (7, 3-4) / inside brace (7, 1-2)"
+  })
+}
+
+test "an answer to where waits, takes ids and is discarded like any phrases" with scenarios {
+  with_python_editor("brief", () => {
+    expect hear("a", [pace(0), line(`if a {`), where_am_i, interrupt]) == "<ok>, <discarded 4>"
+    expect send("a", [no_pace, where_am_i]).lines() == [
+      `{"type":"ok"}`,
+      `{"type":"phrase","id":5,"line":1,"start":5,"end":6,"text":"inside if","last":true}`,
+    ]
+  })
+}
+
+test "where counts all but the innermost 20, even while lines are too deep" with scenarios {
+  with_python_editor("brief", () => {
+    expect hear("a", [quiet_line("(".repeat(10_001)), line("a", 2)]) == "<too_deep>"
+    named = List.filled_by(20, at => "inside paren (1, {10_000 - at}-{10_001 - at})")
+    expect locate("a", [where_am_i]) == named.join(" / ") + " / 9981 more (1, 9980-9981)"
   })
 }
 

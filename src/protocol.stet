@@ -15,6 +15,7 @@ pub type Request =
   | pace(Pace)
   | spoken(Spoken)
   | interrupt
+  | where
 
 pub Request is Json { tag = :member("type") }
 
@@ -38,7 +39,7 @@ pub data Spoken { id: Size }
 pub type Reply = phrase(Phrase) | ok | interrupted(Interruption) | error(Refusal)
 pub Reply is Json { tag = :member("type") }
 
-// The queue sets `id`. `last` marks the last phrase of a line.
+// The queue sets `id`. `last` marks the last phrase of a line, or of an answer to `where`.
 pub data Phrase { id: Size = 0, line: Size, start: Size, end: Size, text: Text, last: Bool }
 
 // `through` is the id of the last phrase from before the interrupt.

@@ -7,8 +7,9 @@ import ./language { Description, Language }
 import ./protocol { Interruption, Line, Phrase, Refusal, RefusalCode, Reply, Request }
 import ./queue { Queue }
 import ./voice { Voice }
+import ./whereabouts
 
-const max_open_brackets = 10_000
+const max_open_blocks = 10_000
 
 // An interrupt is noticed between batches.
 const max_batch_phrases = 128
@@ -36,20 +37,32 @@ pub fn Session.handle(edit self, request: Request) -> Reply? {
       and @queue.waiting.is_empty()
   }
 
-  // A line that's accepted adds its own phrases, in her voice, and nothing else adds or drops any.
+  // A line or a `where` that's accepted adds its own phrases, in her voice, and nothing else adds
+  // or drops any.
   claim match request {
     :line(line) if result is none and not line.quiet =>
       @queue.contents() == (old @queue).contents() + (old self).phrases_owed(line)
+    :where if result is none =>
+      @queue.contents() == (old @queue).contents() + whereabouts.answer(@document, @voice)
     :interrupt => @queue.waiting.is_empty()
     else => @queue.waiting == old @queue.waiting
   }
 
   // A line is refused only at a limit, and then she's told which line it was.
   claim if request is :line(line) {
-    if (old @document).open_brackets() > max_open_brackets {
+    if (old @document).depth() > max_open_blocks {
       refuses(result, line, :too_deep)
     } else if (old @queue).is_full() and not line.quiet {
       refuses(result, line, :queue_full)
+    } else {
+      result is none
+    }
+  }
+
+  // Only a full queue keeps her from learning where she is.
+  claim if request is :where {
+    if (old @queue).is_full() {
+      result is some(:error(refusal)) and refusal.code is :queue_full and refusal.line is none
     } else {
       result is none
     }
@@ -79,7 +92,7 @@ pub fn Session.handle(edit self, request: Request) -> Reply? {
 
   // A change of indentation is owed once it goes unheard, until it's announced or she starts again.
   spec changes_indent = request is :line(line)
-    and (old @document).open_brackets() <= max_open_brackets
+    and (old @document).depth() <= max_open_blocks
     and (old self).after_reading(line).1.indent is not none
   claim match request {
     :line(line) if changes_indent and result is none and not line.quiet =>
@@ -108,7 +121,7 @@ fn Session.phrases_owed(self, line: Line) -> List<Phrase> {
 fn Session.after_reading(self, line: Line) -> (Document, Reading) {
   from line
 
-  @document.after_reading(@language, line.text, @indent is :unheard)
+  @document.after_reading(@language, line.text, line.number, @indent is :unheard)
 }
 
 fn Session.apply(edit self, request: Request) -> Reply? fails Refusal {
@@ -121,9 +134,10 @@ fn Session.apply(edit self, request: Request) -> Reply? fails Refusal {
     :line(line) => @add_line(line)
     :spoken(report) => @mark_spoken(report.id)
     :interrupt => return :interrupted(@interrupt())
+    :where => @answer_where()
   }
 
-  if request is :line(_) | :spoken(_) { none } else { :ok }
+  if request is :line(_) | :spoken(_) | :where { none } else { :ok }
 }
 
 // Takes the next few phrases that the editor is ready for.
@@ -180,20 +194,29 @@ fn Session.mark_spoken(edit self, id: Size) {
 fn Session.add_line(edit self, line: Line) {
   claim @queue.sent == old @queue.sent
 
-  if @document.open_brackets() > max_open_brackets {
-    message = "over {max_open_brackets} brackets are open, so send a restart"
+  if @document.depth() > max_open_blocks {
+    message = "over {max_open_blocks} brackets are open, so send a restart"
     fail Refusal { code: :too_deep, message, line: line.number }
   }
 
   // A line is read even if there's no room to speak it, so that later blocks get the right names.
-  reading = @document.read(@language, line.text, owes_indent: @indent is :unheard)
+  reading = @document.read(@language, line.text, line.number, owes_indent: @indent is :unheard)
   if reading.indent is not none { @indent = :unheard }
   if line.quiet { return }
-  if @queue.is_full() {
-    fail Refusal { code: :queue_full, message: "too many phrases are waiting", line: line.number }
-  }
+  @check_room(line.number)
 
   // The announcement is its line's first phrase.
   if reading.indent is not none { @indent = :unconfirmed(counter.add(@queue.last_id(), 1)) }
   @queue.append(delivery.phrases_for(line.number, reading, @voice))
+}
+
+fn Session.answer_where(edit self) {
+  @check_room(none)
+  @queue.append(whereabouts.answer(@document, @voice))
+}
+
+fn Session.check_room(self, line: Int?) {
+  if @queue.is_full() {
+    fail Refusal { code: :queue_full, message: "too many phrases are waiting", line }
+  }
 }

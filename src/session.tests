@@ -74,6 +74,15 @@ test "indentation that a full queue refuses is given by the next line" {
   expect phrases_in(session.next_batch()).map(phrase => phrase.text) == ["indent at 2", "b"]
 }
 
+test "a full queue refuses where, and names no line" {
+  var editor = Editor(:normal)
+  editor.make(:fill_queue)
+  reply = editor.session.handle(:where) else panic("there's no reply")
+  expect reply.encode().trim()
+    == `{"type":"error","code":"queue_full","message":"too many phrases are waiting"}`
+  expect editor.session.queue.waiting.size == 1
+}
+
 // After a `comment`, the next line begins inside it.
 type Content = code(indent: Few) | comment(indent: Few) | blank
 

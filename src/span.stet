@@ -14,6 +14,11 @@ pub spec fn Span.has_columns(self, start: Int, end: Int) -> Bool {
   start == @start and end == @start + @text.char_count()
 }
 
+// Where a span was, which can be kept once its line is gone. `line` is the editor's number for it.
+pub data Place { line: Size, start: Size, end: Size }
+
+pub fn Span.place_on(self, line: Size) -> Place { Place { line, start: @start, end: @end() } }
+
 // True if `outer` has this span's text at this span's columns.
 pub spec fn Span.is_in(self, outer: Span) -> Bool {
   opaque

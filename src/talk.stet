@@ -112,8 +112,8 @@ pub fn handle_connection(edit connection: listener.Connection) {
       continue
     }
 
-    // A line is only refused for lack of room if the editor is holding phrases back.
-    while request is :line(_) and session.queue.is_full() and session.queue.can_send() {
+    // A request is only refused for lack of room if the editor is holding phrases back.
+    while request is :line(_) | :where and session.queue.is_full() and session.queue.can_send() {
       send(edit connection, session.next_batch())
     }
 

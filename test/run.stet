@@ -23,6 +23,7 @@ fn main() {
   }
 
   check_long_file(port)
+  check_where_under_load(port)
   check_interrupt_under_load(port)
   check_closed_sending_side(port)
 
@@ -82,6 +83,17 @@ fn check_long_file(port: net.Port) {
   lines = List.filled_by(50_000, number => line(number, "  total += priceOf(items[i]) * 2;"))
   editor.send(lines.join("\n"))
   editor.expect_lines(lines.size)
+}
+
+// The lines fill the queue, but the editor isn't holding it back, so nothing may be refused.
+fn check_where_under_load(port: net.Port) {
+  var editor = Editor(port)
+  editor.choose(`{"type":"pace","ahead":0}`)
+  for number in 0..2 { editor.send(line(number, "+".repeat(max_line_size))) }
+
+  editor.choose(`{"type":"pace"}` + "\n" + `{"type":"where"}`)
+  editor.expect_lines(2)
+  if editor.receive().at("text").text() != "top level" { panic("where wasn't answered") }
 }
 
 fn check_interrupt_under_load(port: net.Port) {

@@ -1,0 +1,17 @@
+import ./samples { sample_language }
+
+// Returns how many phrases there are inside this many parentheses, and those marked as last.
+fn answer_at(depth: Size) -> (Int, Text) {
+  var document = Document()
+  _ = document.read(sample_language(), "(".repeat(depth))
+  phrases = answer(document, Voice {})
+  (phrases.size, phrases.filter(phrase => phrase.last).map(phrase => phrase.text).join(", "))
+}
+
+test answer_at {
+  0  => (1, "top level")
+  1  => (1, "inside paren")
+  20 => (20, "inside paren")
+  21 => (21, "1 more")
+  22 => (21, "2 more")
+}
