@@ -2,27 +2,40 @@
 import ./blocks { Blocks, Ending }
 import ./indentation { IndentChange }
 import ./language { Language }
+import ./outline { Outline }
 import ./pairs { Pairing }
 import ./scanner { Scanner }
 import ./span { Place, Span }
 import ./statement { Label }
 import ./token { Shape, Token, hide_no_bracket, text_of }
 
-pub type Document { scanner: Scanner = Scanner(), blocks: Blocks = Blocks(), indent_width: Int = 0 }
+pub type Document {
+  scanner: Scanner = Scanner(),
+  blocks: Blocks = Blocks(),
+  outline: Outline = Outline(),
+  indent_width: Int = 0,
+}
 
 pub fn Document.new() -> Document { Document {} }
 
-// Returns how many blocks are open.
-pub fn Document.depth(self) -> Size { @blocks.depth() }
+// Returns how many blocks are open, with or without brackets.
+pub fn Document.depth(self) -> Size { @blocks.depth() + @outline.open.size }
 
-pub data OpenBlock { shape: Shape, label: Label, place: Place }
+// An indented block has no shape.
+pub data OpenBlock { shape: Shape?, label: Label, place: Place }
 
 // Returns one of the open blocks, counting outward from the innermost, which is 0.
 pub fn Document.open_block(self, at: Size) -> OpenBlock {
   require at < @depth()
 
-  bracket = @blocks.open[@blocks.depth() - 1 - at]
-  OpenBlock { shape: bracket.shape, label: bracket.label, place: bracket.place }
+  // No statement begins inside a bracket, so every bracket is inside all the indented blocks.
+  if at < @blocks.depth() {
+    bracket = @blocks.open[@blocks.depth() - 1 - at]
+    return OpenBlock { shape: bracket.shape, label: bracket.label, place: bracket.place }
+  }
+
+  heading = @outline.open[@depth() - 1 - at]
+  OpenBlock { shape: none, label: heading.label, place: heading.place }
 }
 
 // What is known about a line, whatever the level of detail.
@@ -62,8 +75,13 @@ pub fn Document.read(
   line = Span(text)
   scanned = @scanner.scan(language, text)
   known_width: Int? = if owes_indent { none } else { @indent_width }
-  indent = indentation.change(line, scanned.tokens, known_width, language.tab_width)
+  own_indent = indentation.measure(line, scanned.tokens, language.tab_width)
+  indent = own_indent?.change_from(known_width)
   if indent is some(change) { @indent_width = change.width }
+  if language.indented_blocks and own_indent is some(own) and @is_statement(scanned.tokens) {
+    @outline.follow(language, scanned.tokens, own.width, number)
+  }
+
   pairings = pairs.find(scanned.tokens)
   endings = @blocks.follow(language, scanned.tokens, pairings, number)
   Reading {
@@ -74,6 +92,11 @@ pub fn Document.read(
     indent,
     has_unclosed_string: scanned.has_unclosed_string,
   }
+}
+
+// Given that the next line has an indentation of its own, returns true if it's a statement.
+fn Document.is_statement(self, tokens: [Token]) -> Bool {
+  @blocks.depth() == 0 and tokens.any(token => not token.is_filler())
 }
 
 // Does what `read` does, to a copy, since a claim can't call a method that edits.

@@ -7,6 +7,7 @@ import ./token { Token }
 pub type Direction = deeper | shallower | unknown
 
 // `span` is the line's leading spaces and tabs, and `width` is how far they reach on a screen.
+pub data Indent { width: Int, span: Span }
 pub data IndentChange { direction: Direction, width: Int, span: Span }
 
 pub spec fn IndentChange.is_given_by(self, words: Str) -> Bool {
@@ -31,13 +32,8 @@ pub spec fn is_present(tokens: [Token]) -> Bool {
   }
 }
 
-// Returns how a line's indentation differs from `previous_width`, which is none if she missed it.
-pub fn change(
-  line: Span,
-  tokens: [Token],
-  previous_width: Int?,
-  tab_width: TabWidth,
-) -> IndentChange? {
+// Returns a line's own indentation, if it has any.
+pub fn measure(line: Span, tokens: [Token], tab_width: TabWidth) -> Indent? {
   from line
   claim if result is some(found) { found.span.is_in(line) }
 
@@ -45,7 +41,12 @@ pub fn change(
   if tokens[first].kind is :region_text(_) | :region_end(_, _) { return none }
 
   span = line.first_chars(tokens[first].span.start)
-  width = width_of(span.text, tab_width)
+  Indent { width: width_of(span.text, tab_width), span }
+}
+
+// Returns how this differs from `previous_width`, which is none if she missed it.
+pub fn Indent.change_from(self, previous_width: Int?) -> IndentChange? {
+  Indent { width, span } = self
   previous = previous_width else return IndentChange { direction: :unknown, width, span }
   if width == previous { return none }
   IndentChange { direction: if width > previous { :deeper } else { :shallower }, width, span }

@@ -40,6 +40,7 @@ pub data Description is Json {
   operators: Map<Marker, Wording> = Map(),
   blocks: List<Keyword> = [],       // such as `if`
   definitions: List<Keyword> = [],  // such as `class`, which a name follows
+  indented_blocks: Bool = false,
   tab_width: TabWidth = default_tab_width,
 }
 
@@ -63,6 +64,7 @@ pub type Language {
   longest_marker: Size = 0,
   pub readonly blocks: Set<Keyword> = Set(),
   pub readonly definitions: Set<Keyword> = Set(),
+  pub readonly indented_blocks: Bool = false,
   pub readonly tab_width: TabWidth = default_tab_width,
 }
   claim every marker, _ in @meanings { 1 <= marker.size <= @longest_marker }
@@ -101,6 +103,7 @@ pub fn Language.new(description: Description) -> Language fails AmbiguousMarker 
   var language = Language {
     blocks: Set.of(description.blocks),
     definitions: Set.of(description.definitions),
+    indented_blocks: description.indented_blocks,
     tab_width: description.tab_width,
   }
 

@@ -202,10 +202,11 @@ test "brief speech keeps a dot that's next to another" with scenarios {
 }
 
 // Connection "a" has an abbreviation, and a language like Python.
-fn with_python_editor(level: Str, scenario: fn()) {
+fn with_python_editor(level: Str, is_indented: Bool = true, scenario: fn()) {
   with_server(() => {
     settings = [
       `{"type":"language","line_comments":["#"],`
+        + (if is_indented { `"indented_blocks":true,` } else { "" })
         + `"strings":[{"open":"'''","close":"'''","multiline":true}],`
         + `"blocks":["if","else","for","async"],"definitions":["def","class"]}`,
       `{"type":"abbreviations","words":{"buf":"buffer"}}`,
@@ -221,7 +222,7 @@ fn numbered(texts: [Text]) -> List<Text> {
 }
 
 test "where gives each open bracket, innermost first, and nothing for indentation" with scenarios {
-  with_python_editor(each("brief", "normal", "full"), () => {
+  with_python_editor(each("brief", "normal", "full"), is_indented: false, () => {
     _ = send("a", numbered([`class Parser {`, `if (a) {`, "run(items["]))
     expect locate("a", [where_am_i])
       == "inside bracket of items (3, 9-10) / inside paren of run (3, 3-4)"
@@ -257,6 +258,37 @@ test "where counts all but the innermost 20, even while lines are too deep" with
     expect hear("a", [quiet_line("(".repeat(10_001)), line("a", 2)]) == "<too_deep>"
     named = List.filled_by(20, at => "inside paren (1, {10_000 - at}-{10_001 - at})")
     expect locate("a", [where_am_i]) == named.join(" / ") + " / 9981 more (1, 9980-9981)"
+  })
+}
+
+const parser_class: List<Text> = [
+  "class Parser:",
+  "  async def readBuf():",
+  "    for x in y:",
+  "      go()",
+]
+
+test "where gives the indented blocks outside the brackets, until a restart" with scenarios {
+  with_python_editor("brief", () => {
+    expect hear("a", numbered(parser_class)).ends_with("y, indent to 6, go")
+    expect locate("a", [where_am_i])
+      == "inside for (3, 4-7) / inside async def read buffer (2, 2-7)"
+        + " / inside class parser (1, 0-5)"
+
+    _ = send("a", [line("  z", 5)])
+    expect locate("a", [where_am_i]) == "inside class parser (1, 0-5)"
+    expect locate("a", [quiet_line("  f(", 6), where_am_i])
+      == "inside paren of f (6, 3-4) / inside class parser (1, 0-5)"
+    expect locate("a", [restart, where_am_i]) == "<ok> / top level (0, 0-0)"
+  })
+}
+
+test "indented blocks count toward the limit along with brackets" with scenarios {
+  with_python_editor("brief", () => {
+    deep = [quiet_line("if a:"), quiet_line(" if " + "(".repeat(9999))]
+    expect hear("a", deep + [quiet_line("(")]) == ""
+    expect hear("a", [line(")")]) == "<too_deep>"
+    expect hear("a", [where_am_i]).ends_with("inside paren, 9981 more")
   })
 }
 

@@ -19,6 +19,18 @@ pub fn sample_language() -> Language {
   Language(description) catch _ { panic("the description is ambiguous") }
 }
 
+// `case` is in both lists of keywords, and `else` is also an operator.
+pub fn indented_description() -> Description {
+  json.try_decode<Description>(
+    [
+      `{"indented_blocks": true, "line_comments": ["#"], "operators": {"else": "otherwise"},`,
+      ` "blocks": ["if", "else", "async", "case"], "definitions": ["def", "class", "case"],`,
+      ` "block_comments": [{"open": "/*", "close": "*/"}],`,
+      ` "strings": [{"open": "'", "close": "'", "multiline": true}]}`,
+    ].join("")
+  ) else panic("the description is invalid")
+}
+
 // These are chosen to be mistaken for each other.
 const symbols = `(|)|[|]|{|}| |+|=|*|/|<|.|,|;|_|"|'|\|≠|/*|*/|r"`
 const names = "\t| or |if |fn |a|A|s|x|2|é|plus|cap|literal|number|space|spaces|buf|buffer|blank"

@@ -195,7 +195,8 @@ fn Session.add_line(edit self, line: Line) {
   claim @queue.sent == old @queue.sent
 
   if @document.depth() > max_open_blocks {
-    message = "over {max_open_blocks} brackets are open, so send a restart"
+    counted = if @language.indented_blocks { "brackets and indented blocks" } else { "brackets" }
+    message = "over {max_open_blocks} {counted} are open, so send a restart"
     fail Refusal { code: :too_deep, message, line: line.number }
   }
 

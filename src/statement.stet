@@ -3,8 +3,8 @@ import ./language { Language }
 import ./token { Shape, Token }
 import ./words
 
-// Each open bracket keeps a copy of its label.
-const max_name_chars = 64
+// Each open block keeps a copy of its label.
+pub const max_name_chars = 64
 
 // The names that a block is known by, such as ["fn", "main"] or ["else", "if"]. There may be none.
 pub type Label = List<Text>

@@ -23,9 +23,10 @@ pub fn answer(document: Document, voice: Voice) -> List<Phrase> {
 }
 
 fn say_block(block: OpenBlock, voice: Voice) -> Text {
+  name = voice.say_label(block.label)
   match block.shape {
-    _ if block.label.is_empty() => "inside {block.shape.name}"
-    :brace => "inside {voice.say_label(block.label)}"
-    :paren | :bracket => "inside {block.shape.name} of {voice.say_label(block.label)}"
+    some(shape) if block.label.is_empty() => "inside {shape.name}"
+    none | some(:brace) => "inside {name}"
+    some(shape) => "inside {shape.name} of {name}"
   }
 }

@@ -1,0 +1,67 @@
+// Keeps track of the blocks that indentation makes, and guesses their headings without a grammar.
+import ./language { Language }
+import ./span { Place }
+import ./statement { Label, max_name_chars }
+import ./token { Token }
+
+// As in `async def fetch`.
+const max_heading_words = 3
+
+// `width` is the heading's own indentation, and `place` is its first keyword's.
+pub data Heading { label: Label, width: Int, place: Place }
+
+// `pending` is the last statement, if that was a heading. The next decides whether it has a block.
+pub type Outline { pub readonly open: List<Heading> = [], pending: Heading? = none }
+
+pub fn Outline.new() -> Outline { Outline {} }
+
+// Takes in a statement that's indented by `width`.
+pub fn Outline.follow(
+  edit self,
+  language: Language,
+  tokens: [Token],
+  width: Int,
+  line_number: Size,
+) {
+  if @pending.take() is some(heading) and heading.width < width { @open.push(heading) }
+  @pending = heading_of(language, tokens, width, line_number)
+  @open.truncate(@open.partition_point(heading => heading.width < width))
+}
+
+fn heading_of(language: Language, tokens: [Token], width: Int, line_number: Size) -> Heading? {
+  code = start_of_code(tokens)
+  first = try code.first()
+  if not is_keyword(language, first) { return none }
+
+  var words: List<Str> = [first.span.text]
+  if language.blocks.has(first.span.text)
+      and code.get(1) is some(second)
+      and is_keyword(language, second) {
+    words.push(second.span.text)
+  }
+
+  is_definition = language.definitions.has(words[words.size - 1])
+  if is_definition and code.get(words.size) is some(next) and next.kind is :name {
+    words.push(next.span.text)
+  }
+
+  label: Label = words.map(word => copy word.first_chars(max_name_chars))
+  Heading { label, width, place: first.span.place_on(line_number) }
+}
+
+fn start_of_code(tokens: [Token]) -> List<Token> {
+  var code = List<Token>()
+  for token in tokens {
+    if not token.is_filler() { code.push(token) }
+    if code.size == max_heading_words { break }
+  }
+
+  code
+}
+
+// She may have described a keyword as an operator too, to choose how it's spoken.
+fn is_keyword(language: Language, token: Token) -> Bool {
+  text = token.span.text
+  token.kind is :name | :operator(_)
+    and (language.blocks.has(text) or language.definitions.has(text))
+}
