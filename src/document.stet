@@ -1,8 +1,8 @@
 // Follows a file from line to line, and works out what there is to say about each.
 import ./blocks { Blocks, Ending }
-import ./indentation { IndentChange }
+import ./indentation { Indent, IndentChange }
 import ./language { Language }
-import ./outline { Outline }
+import ./outline { Heading, Outline }
 import ./pairs { Pairing }
 import ./scanner { Scanner }
 import ./span { Place, Span }
@@ -38,19 +38,23 @@ pub fn Document.open_block(self, at: Size) -> OpenBlock {
   OpenBlock { shape: none, label: heading.label, place: heading.place }
 }
 
-// What is known about a line, whatever the level of detail.
+// What is known about a line, whatever the level of detail. `ended` has the indented blocks that it
+// ends, innermost first.
 pub type Reading {
   pub readonly line: Span,
   pub readonly tokens: List<Token>,
   pub readonly pairings: List<Pairing?>,
   pub readonly endings: List<Ending?>,
+  pub readonly own_indent: Indent?,
   pub readonly indent: IndentChange?,
+  pub readonly ended: List<Heading>,
   pub readonly has_unclosed_string: Bool,
 }
   claim @line.start == 0 and text_of(@tokens) == @line.text.bytes
   claim @pairings.size == @tokens.size and @endings.size == @tokens.size
   claim hide_no_bracket(@tokens) and pairs.are_sound(@pairings, @tokens)
   claim every token in @tokens { token.span.is_in(@line) and not token.span.text.is_empty() }
+  claim if @own_indent is some(own) { own.span.is_in(@line) } else { @ended.is_empty() }
   claim if @indent is some(change) { change.span.is_in(@line) }
 
 // With `owes_indent`, the line's indentation counts as a change whatever its width.
@@ -78,8 +82,10 @@ pub fn Document.read(
   own_indent = indentation.measure(line, scanned.tokens, language.tab_width)
   indent = own_indent?.change_from(known_width)
   if indent is some(change) { @indent_width = change.width }
+
+  var ended = List<Heading>()
   if language.indented_blocks and own_indent is some(own) and @is_statement(scanned.tokens) {
-    @outline.follow(language, scanned.tokens, own.width, number)
+    ended = @outline.follow(language, scanned.tokens, own.width, number)
   }
 
   pairings = pairs.find(scanned.tokens)
@@ -89,7 +95,9 @@ pub fn Document.read(
     tokens: scanned.tokens,
     pairings,
     endings,
+    own_indent,
     indent,
+    ended,
     has_unclosed_string: scanned.has_unclosed_string,
   }
 }

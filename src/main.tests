@@ -275,11 +275,41 @@ test "where gives the indented blocks outside the brackets, until a restart" wit
       == "inside for (3, 4-7) / inside async def read buffer (2, 2-7)"
         + " / inside class parser (1, 0-5)"
 
-    _ = send("a", [line("  z", 5)])
+    expect locate("a", [line("  z", 5)])
+      == "outdent to 2 (5, 0-2) / end async def read buffer (5, 0-2) / z (5, 2-3)"
     expect locate("a", [where_am_i]) == "inside class parser (1, 0-5)"
     expect locate("a", [quiet_line("  f(", 6), where_am_i])
       == "inside paren of f (6, 3-4) / inside class parser (1, 0-5)"
     expect locate("a", [restart, where_am_i]) == "<ok> / top level (0, 0-0)"
+  })
+}
+
+test "above brief detail, a statement says every block that it ends" with scenarios {
+  (level, expected) = each(
+    ("normal", "outdent to 2, end for, end async def read buffer, z"),
+    ("full", "outdent to 2, closes for, closes async def read buffer, 2 spaces, z"),
+  )
+  with_python_editor(level, () => {
+    _ = send("a", numbered(parser_class))
+    expect hear("a", [line("  z", 5)]) == expected
+  })
+}
+
+test "only a statement ends a block, even if it has no indentation to announce" with scenarios {
+  is_indented = each(false, true)
+  with_python_editor("brief", is_indented, () => {
+    lines = numbered([
+      "def f(a,", "b):", "  if a: b", "  s = '''", "text'''", "", "# note", "  c", "# more",
+    ])
+    expect hear("a", lines)
+      == "def, f, open paren, a, b, close paren of f, indent to 2, if, a, b, s, equals, string, "
+        + "string, end string, blank, outdent to 0, comment, indent to 2, c, outdent to 0, comment"
+    expect locate("a", [where_am_i, line("d", 10)])
+      == if is_indented {
+        "inside def f (1, 0-3) / end def f (10, 0-0) / d (10, 0-1)"
+      } else {
+        "top level (0, 0-0) / d (10, 0-1)"
+      }
   })
 }
 

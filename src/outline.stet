@@ -15,17 +15,18 @@ pub type Outline { pub readonly open: List<Heading> = [], pending: Heading? = no
 
 pub fn Outline.new() -> Outline { Outline {} }
 
-// Takes in a statement that's indented by `width`.
+// Takes in a statement that's indented by `width`, and returns the blocks that it ends, innermost
+// first.
 pub fn Outline.follow(
   edit self,
   language: Language,
   tokens: [Token],
   width: Int,
   line_number: Size,
-) {
+) -> List<Heading> {
   if @pending.take() is some(heading) and heading.width < width { @open.push(heading) }
   @pending = heading_of(language, tokens, width, line_number)
-  @open.truncate(@open.partition_point(heading => heading.width < width))
+  @open.split_off(@open.partition_point(heading => heading.width < width)).reversed()
 }
 
 fn heading_of(language: Language, tokens: [Token], width: Int, line_number: Size) -> Heading? {

@@ -3,8 +3,9 @@ import ./concise
 import ./document { Reading }
 import ./exact
 import ./phrase { Phrase, are_exact, note, point_into, sound_alike, sources }
+import ./span { Span }
 import ./token { text_of }
-import ./voice { Voice }
+import ./voice { Detail, Voice }
 
 pub fn speak(reading: Reading, voice: Voice) -> List<Phrase> {
   // At full detail every character is spoken, and so every operator and bracket is.
@@ -32,6 +33,7 @@ pub fn speak(reading: Reading, voice: Voice) -> List<Phrase> {
     })
   }
 
+  phrases.append(indented_block_notes(reading, voice))
   phrases.append(match voice.detail {
     :brief | :normal => concise.speak(reading, voice)
     :full => exact.speak(reading, voice)
@@ -43,6 +45,19 @@ pub fn speak(reading: Reading, voice: Voice) -> List<Phrase> {
 
   if phrases.is_empty() { phrases.push(note(:blank, "", reading.line.after())) }
   phrases
+}
+
+fn indented_block_notes(reading: Reading, voice: Voice) -> List<Phrase> {
+  span = reading.own_indent?.span else return []
+  spoken = if voice.detail is :brief { reading.ended.last_items(1) } else { reading.ended[..] }
+  spoken.map(heading => ending_note(voice.say_label(heading.label), span, voice.detail))
+}
+
+fn ending_note(name: Str, span: Span, detail: Detail) -> Phrase {
+  from span
+
+  if detail is :full { return note(:closes, name, span) }
+  Phrase { text: "end {name}", span, is_note: true }
 }
 
 // The readings may come from different languages, and from anywhere in their files, and she may
