@@ -39,7 +39,7 @@ pub fn Document.open_block(self, at: Size) -> OpenBlock {
 }
 
 // What is known about a line, whatever the level of detail. `ended` has the indented blocks that it
-// ends, innermost first.
+// ends, innermost first. If its indentation was owed, `inside` is the innermost that's left open.
 pub type Reading {
   pub readonly line: Span,
   pub readonly tokens: List<Token>,
@@ -48,6 +48,7 @@ pub type Reading {
   pub readonly own_indent: Indent?,
   pub readonly indent: IndentChange?,
   pub readonly ended: List<Heading>,
+  pub readonly inside: Heading?,
   pub readonly has_unclosed_string: Bool,
 }
   claim @line.start == 0 and text_of(@tokens) == @line.text.bytes
@@ -98,6 +99,7 @@ pub fn Document.read(
     own_indent,
     indent,
     ended,
+    inside: if owes_indent and own_indent is not none { @outline.open.last() } else { none },
     has_unclosed_string: scanned.has_unclosed_string,
   }
 }

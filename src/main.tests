@@ -313,6 +313,26 @@ test "only a statement ends a block, even if it has no indentation to announce" 
   })
 }
 
+test "after quiet lines, she hears which block she's in" with scenarios {
+  with_python_editor("brief", () => {
+    context = [quiet_line("def f():", 1), quiet_line("  if a:", 2), quiet_line("    b", 3)]
+    expect locate("a", context + [where_am_i]) == "inside if (2, 2-4) / inside def f (1, 0-3)"
+    expect locate("a", [line("  else:", 4)])
+      == "indent at 2 (4, 0-2) / end if (4, 0-2) / inside def f (4, 0-2) / else (4, 2-6)"
+    expect hear("a", [where_am_i]) == "inside def f"
+  })
+}
+
+test "an ending that's discarded isn't repeated, and any line may say what's left" with scenarios {
+  (level, comment) = each(("brief", "comment"), ("normal", "comment"), ("full", "hash"))
+  with_python_editor(level, () => {
+    _ = send("a", numbered(parser_class))
+    _ = send("a", [pace(0), line("  z"), interrupt, no_pace])
+    expect hear("a", [line(""), line("#")]) == "blank, indent at 0, inside class parser, {comment}"
+    expect hear("a", [line("#")]) == comment
+  })
+}
+
 test "indented blocks count toward the limit along with brackets" with scenarios {
   with_python_editor("brief", () => {
     deep = [quiet_line("if a:"), quiet_line(" if " + "(".repeat(9999))]

@@ -4,6 +4,7 @@ import ./document { Reading }
 import ./exact
 import ./phrase { Phrase, are_exact, note, point_into, sound_alike, sources }
 import ./span { Span }
+import ./spelling
 import ./token { text_of }
 import ./voice { Detail, Voice }
 
@@ -50,7 +51,13 @@ pub fn speak(reading: Reading, voice: Voice) -> List<Phrase> {
 fn indented_block_notes(reading: Reading, voice: Voice) -> List<Phrase> {
   span = reading.own_indent?.span else return []
   spoken = if voice.detail is :brief { reading.ended.last_items(1) } else { reading.ended[..] }
-  spoken.map(heading => ending_note(voice.say_label(heading.label), span, voice.detail))
+  var notes = spoken.map(heading => ending_note(voice.say_label(heading.label), span, voice.detail))
+  if reading.inside is some(heading) {
+    text = spelling.announce_inside(voice.say_label(heading.label))
+    notes.push(Phrase { text, span, is_note: true })
+  }
+
+  notes
 }
 
 fn ending_note(name: Str, span: Span, detail: Detail) -> Phrase {

@@ -160,6 +160,10 @@ test "a name that sounds like an announcement is marked" {
   expect said(:full, `"unclosed`) == "quote, literal unclosed, unclosed string"
 }
 
+test "the name inside needs no mark, since the announcement is never that word alone" {
+  expect said(:full, "inside if") == "inside, space, if"
+}
+
 test "an unclosed string is announced at every level" {
   expect said(each(Detail.all), `"oops`).ends_with(", unclosed string")
 }

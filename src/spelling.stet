@@ -107,7 +107,7 @@ fn spell_capitals(word: Str) -> Text {
   "all caps {words.pronounceable(word)}"
 }
 
-// Every announcement begins with one of these words, and so no piece of code may.
+// An announcement begins with one of these words, and so no piece of code may.
 pub type Topic = blank | indent | outdent | unclosed | meaning | closes | unmatched | missing
 
 pub fn announce(topic: Topic, details: Str) -> Text {
@@ -116,10 +116,18 @@ pub fn announce(topic: Topic, details: Str) -> Text {
   if details.is_empty() { topic.name } else { "{topic.name} {details}" }
 }
 
+// This isn't a Topic, so that the name `inside` needn't be a literal. A name has no space after it.
+pub fn announce_inside(block: Str) -> Text {
+  claim read_back(result) == ""
+
+  "inside {block}"
+}
+
 // Returns the source text that a phrase stands for.
 pub fn read_back(phrase: Str) -> Text {
   if phrase.strip_prefix("literal ") is some(piece) { return piece }
   if Topic.from_name(phrase.cut(' ').0) is not none { return "" }
+  if phrase.starts_with("inside ") { return "" }
   read_usual_spelling(phrase) else ""
 }
 
