@@ -1,5 +1,6 @@
 import ./language { BlockComment }
 import ./protocol { DetailChoice, Pace, Spoken }
+import ./samples { indented_description }
 import ./voice { Detail }
 
 type Few = Int where 0 <= it <= 3
@@ -72,6 +73,21 @@ test "indentation that a full queue refuses is given by the next line" {
   _ = session.handle(:interrupt)
   expect session.handle(:line(Line { number: 4, text: "  b" })) is none
   expect phrases_in(session.next_batch()).map(phrase => phrase.text) == ["indent at 2", "b"]
+}
+
+test "a line that a full queue refuses still opens and ends indented blocks" {
+  var editor = Editor(:normal)
+  _ = editor.session.handle(:language(indented_description()))
+  editor.make(:fill_queue)
+  for number, text in ["def go", " if a", "  b", " c"] {
+    reply = editor.session.handle(:line(Line { number, text }))
+    expect reply is some(:error(Refusal { code: :queue_full, .. }))
+  }
+
+  editor.make(:interrupt)
+  expect editor.session.handle(:line(Line { number: 4, text: " d" })) is none
+  expect phrases_in(editor.session.next_batch()).map(phrase => phrase.text)
+    == ["indent at 1", "inside def go", "d"]
 }
 
 test "a full queue refuses where, and names no line" {

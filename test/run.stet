@@ -7,6 +7,7 @@ import streams { LineReader }
 import unix
 
 const max_line_size = 65_536
+const max_open_blocks = 10_000
 
 fn main() {
   program = Env.get("PROGRAM") else panic("PROGRAM isn't set")
@@ -20,6 +21,7 @@ fn main() {
     check_longest_lines(port, level)
     check_longest_comments_and_strings(port, level)
     check_longest_lines_of_operators(port, level)
+    check_deepest_blocks(port, level)
   }
 
   check_long_file(port)
@@ -77,6 +79,23 @@ fn check_longest_lines_of_operators(port: net.Port, level: Str) {
   editor.expect_lines(patterns.size)
 }
 
+// One line ends as many indented blocks as may be open, and each has the longest of names.
+fn check_deepest_blocks(port: net.Port, level: Str) {
+  var editor = Editor(port)
+  editor.choose(`{"type":"detail","level":"` + level + `"}`)
+  editor.choose(`{"type":"abbreviations","words":{"a":"` + "x".repeat(100) + `"}}`)
+  editor.choose(`{"type":"language","indented_blocks":true,"definitions":["def"],"tab_width":100}`)
+  for width in 0..=max_open_blocks {
+    heading = "\t".repeat(width / 100) + " ".repeat(width % 100) + "def " + "a_".repeat(32)
+    editor.send(line(0, heading, quiet: true))
+  }
+
+  // The answer points to the headings, so it passes for line 0.
+  editor.send(`{"type":"where"}`)
+  editor.send(line(1, "(".repeat(max_line_size)))
+  editor.expect_lines(2)
+}
+
 // The editor writes all of it before it reads anything.
 fn check_long_file(port: net.Port) {
   var editor = Editor(port)
@@ -120,8 +139,13 @@ fn check_closed_sending_side(port: net.Port) {
   editor.expect_lines(1)
 }
 
-fn line(number: Int, text: Str) -> Text {
-  json.object().put("type", "line").put("number", number).put("text", text).finish()
+fn line(number: Int, text: Str, quiet: Bool = false) -> Text {
+  json.object()
+    .put("type", "line")
+    .put("number", number)
+    .put("text", text)
+    .put("quiet", quiet)
+    .finish()
 }
 
 type Editor { socket: net.Conn, replies: LineReader }
