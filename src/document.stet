@@ -24,9 +24,20 @@ pub fn Document.depth(self) -> Size { @blocks.depth() + @outline.open.size }
 // An indented block has no shape.
 pub data OpenBlock { shape: Shape?, label: Label, place: Place }
 
+// The blocks that are open, outermost first.
+pub spec fn Document.open_blocks(self) -> [OpenBlock] {
+  @outline.open.map(open => OpenBlock { shape: none, label: open.label, place: open.place })
+    + @blocks.open.map(open => OpenBlock {
+      shape: open.shape,
+      label: open.label,
+      place: open.place,
+    })
+}
+
 // Returns one of the open blocks, counting outward from the innermost, which is 0.
 pub fn Document.open_block(self, at: Size) -> OpenBlock {
   require at < @depth()
+  claim result == @open_blocks()[@open_blocks().size - 1 - at]
 
   // No statement begins inside a bracket, so every bracket is inside all the indented blocks.
   if at < @blocks.depth() {
@@ -75,6 +86,16 @@ pub fn Document.read(
   claim @indent_width == (result.indent?.width else old @indent_width)
   claim if owes_indent and indentation.is_present(result.tokens) {
     result.indent?.direction is some(:unknown)
+  }
+
+  // Only a statement opens or ends an indented block, and only in a language that has them.
+  claim if language.indented_blocks
+      and indentation.is_present(result.tokens)
+      and (old @blocks).open.is_empty()
+      and any token in result.tokens { not token.is_filler() } {
+    outline.nests_by_width(old @outline, @indent_width, result.ended, @outline)
+  } else {
+    @outline == old @outline and result.ended.is_empty()
   }
 
   line = Span(text)

@@ -12,8 +12,27 @@ pub data Heading { label: Label, width: Int, place: Place }
 
 // `pending` is the last statement, if that was a heading. The next decides whether it has a block.
 pub type Outline { pub readonly open: List<Heading> = [], pending: Heading? = none }
+  claim every inner in 0..@open.size {
+    every outer in 0..inner { @open[outer].width < @open[inner].width }
+  }
+  claim if @pending is some(last) {
+    every heading in @open { heading.width < last.width }
+  }
 
 pub fn Outline.new() -> Outline { Outline {} }
+
+// True if a statement at this width ends just the blocks whose headings are at least as deep,
+// innermost first, and opens a block only for a shallower heading that's just before it.
+pub spec fn nests_by_width(earlier: Outline, width: Int, ended: [Heading], later: Outline) -> Bool {
+  kept = earlier.open.size - ended.size
+  every heading in later.open { heading.width < width }
+    and every heading in ended { heading.width >= width }
+    and if earlier.pending is some(last) and last.width < width {
+      later.open == earlier.open + [last] and ended.is_empty()
+    } else {
+      kept >= 0 and later.open == earlier.open[..kept] and ended == earlier.open[kept..].reversed()
+    }
+}
 
 // Takes in a statement that's indented by `width`, and returns the blocks that it ends, innermost
 // first.
@@ -24,6 +43,8 @@ pub fn Outline.follow(
   width: Int,
   line_number: Size,
 ) -> List<Heading> {
+  claim nests_by_width(old self, width, result, self)
+
   if @pending.take() is some(heading) and heading.width < width { @open.push(heading) }
   @pending = heading_of(language, tokens, width, line_number)
   @open.split_off(@open.partition_point(heading => heading.width < width)).reversed()

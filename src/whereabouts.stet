@@ -6,8 +6,30 @@ import ./voice { Voice }
 
 const max_named_blocks = 20
 
+spec fn points_to(phrase: Phrase, place: Place) -> Bool {
+  phrase.line == place.line and phrase.start == place.start and phrase.end == place.end
+}
+
 // The phrases have no ids until they're queued.
 pub fn answer(document: Document, voice: Voice) -> List<Phrase> {
+  claim every at, phrase in result { phrase.id == 0 and phrase.last == (at == result.size - 1) }
+
+  // Each open block is given or counted, innermost first, and nothing else is.
+  spec open = document.open_blocks()
+  claim if open.is_empty() {
+    result == [Phrase { line: 0, start: 0, end: 0, text: "top level", last: true }]
+  } else {
+    result.size == min(open.size, 21) and every at, phrase in result {
+      block = open[open.size - 1 - at]
+      points_to(phrase, block.place)
+        and if at < 20 {
+          phrase.text == say_block(block, voice)
+        } else {
+          phrase.text == "{open.size - 20} more"
+        }
+    }
+  }
+
   depth = document.depth()
   if depth == 0 {
     return [Phrase { line: 0, start: 0, end: 0, text: "top level", last: true }]
