@@ -34,7 +34,7 @@
 - A keyword counts in a heading even if it's also described as an operator. Any name can follow one from `definitions`, even another keyword, as in "def match".
 - A keyword that's in both `blocks` and `definitions` takes a second keyword in a heading if there is one, and otherwise a name.
 - A line that isn't a statement, such as a comment, still says "inside NAME" after "indent at", however shallow it is.
-- At full detail, the name `inside` isn't marked as literal. It's a phrase by itself, and "inside NAME" never is just that word.
+- At full detail, the name `inside` isn't marked as literal. It's a phrase by itself, and "inside NAME" is never just that word.
 - A `}` also ends any `(` or `[` left open inside it, and each is announced as missing. Any other bracket that doesn't fit is called unmatched, and closes nothing.
 - A `one_character` string may hold its own quote, as `'''` does in Ada. A quote that is its own escape stands for itself only when all of it is doubled.
 - A marker that ends in a letter, a digit or `_` doesn't open anything or count as an operator if a name carries on after it. No marker is found inside a name or a number.

@@ -1,6 +1,6 @@
 # Code Made Speakable
 
-A TCP server that rewrites streaming source code as short phrases for a speech synthesizer. It splits joined names, expands your abbreviations, announces changes of indentation, and says which block a closing bracket ends.
+A TCP server that rewrites streaming source code as short phrases for a speech synthesizer. It splits joined names, expands your abbreviations, announces changes of indentation, says which block a closing bracket or an outdent ends, and tells you where you are when you ask.
 
     stet build
     tmp/main --listen 127.0.0.1:7070
@@ -40,6 +40,32 @@ head -n 11 <&3
 | `normal`, the default | Also separators, the text of comments and strings, braces, and brackets around an operator. | get x / a / comma / string / hi / end string |
 | `full` | Every character, with capitals and spaces, so that you could type the line again. | get / cap x / open paren / a / comma / space / quote / cap hi / quote / close paren / semicolon |
 
+## Indented blocks
+
+In a language with `"indented_blocks":true`, indentation makes blocks as well as brackets.
+
+- A *statement* is a line that has an indentation of its own, begins with no bracket open, and holds more than comments. No other line opens or ends an indented block.
+- A *heading* is a statement whose code begins with a keyword from `blocks` or `definitions`. Its block opens at the next statement, if that's deeper, and ends at the first that's no deeper than the heading.
+- The block's name is that keyword. One from `blocks` takes a second keyword that directly follows it, and one from `definitions` takes a name: "for", "def parse", "async def fetch".
+- A statement says which blocks it ends, innermost first, after any announcement of indentation. Each is "end NAME", or "closes NAME" at full detail. Brief speech gives only the outermost.
+- A line that begins with "indent at" then says "inside NAME" for the innermost indented block that's still open. Endings that you missed aren't repeated.
+
+These phrases have the columns of their line's indentation.
+
+## Asking where you are
+
+In every language, `where` gives a phrase for each bracket and indented block that's open at the end of the last line read, innermost first. The words are the same at every level, and use your current abbreviations.
+
+| For | The phrase | Its line and columns |
+|-|-|-|
+| An indented block | "inside NAME" | The heading's first keyword |
+| A brace | "inside NAME", or "inside brace" | The brace |
+| Another bracket | "inside paren" or "inside bracket", and "of NAME" if it has one | The bracket |
+| All those beyond the innermost 20 | "N more" | The innermost of those |
+| Nothing open | "top level" | All 0 |
+
+It's answered even while lines are refused as `too_deep`, and neither gives nor cancels an "indent at" that's owed.
+
 ## The protocol
 
 Each message is a JSON object on one line, in UTF-8 and ending in a newline, and its `type` says what it is. Each connection has its own settings, which apply to the lines sent after them.
@@ -50,14 +76,15 @@ Each message is a JSON object on one line, in UTF-8 and ending in a newline, and
 | `abbreviations` | `words` | Replaces the abbreviations. Each is one lower-case word, and matches in any case. The reply is `ok`. |
 | `detail` | `level` | Sets the level of detail. The reply is `ok`. |
 | `line` | `number`, `text`, optional `quiet` | Queues the phrases for a line, which is sent without its line ending. It follows the last line that was sent, whatever its number. With `"quiet":true` it's only context, and has no phrases. |
-| `restart` | | Forgets open brackets, comments, strings and indentation. The reply is `ok`. |
+| `where` | | Queues the phrases that say where you are. There's no `ok`. A full queue refuses it with `queue_full` and no `line`. |
+| `restart` | | Forgets open brackets, indented blocks, comments, strings and indentation. The reply is `ok`. |
 | `pace` | optional `ahead` | Lets only that many phrases be sent and not yet spoken, so 0 pauses. With no `ahead`, as at first, there's no limit. The reply is `ok`. |
 | `spoken` | `id` | Reports that this phrase, and all before it, have been spoken. There's no reply. |
 | `interrupt` | | Discards the queued phrases. The reply is `interrupted`. |
 
 | The server sends | Fields |
 |-|-|
-| `phrase` | `text` is what to say. `line`, `start` and `end` are its source, in code points from 0, with `end` left out. `id` counts up from 1, and `last` marks a line's last phrase. |
+| `phrase` | `text` is what to say. `line`, `start` and `end` are its source, in code points from 0, with `end` left out. `id` counts up from 1, and `last` marks the last phrase of a line, or of an answer to `where`. |
 | `interrupted` | `through` is the last id from before the interrupt, and `discarded` is how many phrases were never sent. |
 | `ok` | |
 | `error` | `code`, `message`, and `line` if a line was refused. After `invalid`, `queue_full` or `too_deep`, the connection carries on. After `malformed`, which is for anything but a JSON object with a `type`, or after `too_long` or `server_full`, it's closed. |
@@ -76,9 +103,10 @@ Every field of a language is optional, and where two markers match, the longer w
 | `operators` | `{"==":"equals"}` | What to say for each. A bracket in an operator opens, closes and finds a partner as it would alone. Below full detail, it's spoken after the wording if it has no partner on its line, as in "open array / open bracket" for `[|`. |
 | `blocks` | `["if","else"]` | Keywords that name a block, as in "end else if". |
 | `definitions` | `["class"]` | Keywords that a name follows, as in "end class parser". Leave out C's `struct`, which can also begin a function. |
+| `indented_blocks` | `true` | Indentation makes blocks, as in Python. The default is `false`. |
 | `tab_width` | `8` | The default is 4. |
 
-A message may have 1 MiB, a line 64 KiB, a marker or keyword 32 bytes, and a wording or expansion 100. A line is refused if over 10,000 brackets are open, or if the editor's pace is holding back 8 MiB of phrases. An editor may write 8 MiB before it reads anything, and after that its writes wait until it reads. It may take as long as it likes over reading.
+A message may have 1 MiB, a line 64 KiB, a marker or keyword 32 bytes, and a wording or expansion 100. A line is refused if over 10,000 brackets and indented blocks are open in all, or if the editor's pace is holding back 8 MiB of phrases. An editor may write 8 MiB before it reads anything, and after that its writes wait until it reads. It may take as long as it likes over reading.
 
 ## Limits
 
@@ -90,6 +118,7 @@ A message may have 1 MiB, a line 64 KiB, a marker or keyword 32 bytes, and a wor
 - A line over 64 KiB is refused and skipped, so the blocks after it may get the wrong names.
 - Requests are handled in order, so an interrupt waits behind earlier lines.
 - A message without its newline gets no reply. The connection closes when the editor closes its sending side, or after 60 seconds of silence.
+- Headings are a guess, made with no grammar. A statement that begins with any other word, as `pub def` does, isn't one. A line that a backslash continues onto counts as a statement, and while a bracket is left open, no line does.
 - The names of blocks and the splitting of names are guesses, made with no grammar or dictionary.
 
 ## What's proved, and what's only tested
@@ -102,8 +131,10 @@ Each of these is proved for every line and every description of a language.
 | **Operators and brackets.** At the other levels, each operator that's found gets its wording, and an undescribed symbol gets its name or code, as does a separating dot that's next to another dot. Each bracket that's found is spoken, as opening or closing and by its shape, unless it has a partner on its line. A closing brace may be "end" and a name instead. Partners have the same shape, aren't shared and never cross. | The table of symbols' names, the names of blocks and which brackets are called unmatched are only tested. So is that matched brackets are left out, that phrases follow the line's order, and that names, numbers and text are spoken at all. |
 | **Finding them.** A bracket is always found, even inside an operator, unless it's in a comment or a string, or in one of their markers. Those begin only at a marker that you described as opening one. An operator's wording is the one that you gave for its text. | Where a comment or a string ends, and which marker is chosen where several could be, are tested against a separate model on generated languages. So that no operator is missed is in part only tested. |
 | **Indentation.** After an unheard change, and no restart, the next line that's queued and has an indentation begins with "indent at" and a width, at every level. If that goes unheard too, it's owed again. | Measuring a line's width, noticing that it has changed, and saying nothing when it hasn't are only tested. |
-| **Columns.** Every phrase's columns are within its line. At full detail they hold just the text that its words spell, and at the other levels those of an operator or an unmatched bracket hold just that. | The exact columns of the other phrases, such as names and announcements, are only tested. |
-| **Lines and settings.** A line that's accepted, and isn't quiet, queues all of its own phrases and no others, with your latest language, level and abbreviations. There's at least one, each has the line's number, and only the last is marked as last. A valid line is refused only if the queue is full or too many brackets are open, and the refusal names it. | Reading a request from its JSON, that valid settings are accepted, and the sizes of the limits are only tested. |
+| **Indented blocks.** Only a statement opens or ends one, and only in a language that has them. It ends just those whose headings are at least as deep as it is. | Recognizing a heading, and keeping its name, width and place, are only tested. So is speaking the endings and "inside", against a separate model. |
+| **Where you are.** `where` gives or counts each block that the server holds as open, innermost first, and no other. Only a full queue refuses it. Asking only adds its answer to the queue, and leaves your settings, what has been read and any indentation that's owed as they were. | Which brackets are open, the places that are kept for them and the words for each block are only tested, against that model. |
+| **Columns.** The columns of a line's phrases are within that line. At full detail they hold just the text that its words spell, and at the other levels those of an operator or an unmatched bracket hold just that. | The exact columns of the other phrases, such as names and announcements, are only tested. |
+| **Lines and settings.** A line that's accepted, and isn't quiet, queues all of its own phrases and no others, with your latest language, level and abbreviations. There's at least one, each has the line's number, and only the last is marked as last. A valid line is refused only if the queue is full or too many blocks are open, and the refusal names it. | Reading a request from its JSON, that valid settings are accepted, and the sizes of the limits are only tested. |
 | **Sending.** Phrases leave the queue in order, and only by being sent or by an interrupt. Each is handed to the connection once, as one line of JSON that means it. | That the server goes on sending while phrases wait, at your pace and however slowly you read, is only tested. |
 | **Interrupts.** After an interrupt is handled, no phrase that was queued before it is written to the connection. | That an interrupt is noticed promptly is only tested. |
 | **Crashes.** Nothing that an editor sends makes the server panic, or loop forever over a request, short of a count that passes 2^56. | Running out of memory or time isn't covered. Either would end that connection, so test/run.stet sends the longest lines through the built server. |
@@ -112,6 +143,6 @@ The proofs rely on the claims of Stet's own libraries. Splitting names, expandin
 
 ## The code
 
-A request goes from src/talk.stet to session.stet. There document.stet works out a line's structure (with scanner, pairs, blocks and indentation), speech.stet words it (with concise or exact), delivery.stet gives the phrases their columns, and queue.stet holds them until they're sent.
+A request goes from src/talk.stet to session.stet. There document.stet works out a line's structure (with scanner, pairs, blocks, indentation and outline), speech.stet words it (with concise or exact), delivery.stet gives the phrases their columns, and queue.stet holds them until they're sent. whereabouts.stet answers `where`.
 
 To read the main claims, start with `delivery.are_faithful`, and then `Session.handle` and `talk.handle_connection`.
