@@ -1,7 +1,7 @@
 # Notes
 
 ## Open questions
-- Should an answer to `where` count toward a full queue? It does, like any other phrases, or a paused editor could ask until memory ran out. So an answer can be why a later line is refused, or is still waiting at an interrupt, and the line after that may then begin with "indent at". Rule 10 is taken to allow that.
+- Should an operator that is itself an empty pair, such as `[]`, be spoken as both? Below full detail it gets its wording and then "empty brackets", since rules 2 and 11 each ask for one. Until now, an operator's brackets added nothing if they had partners.
 
 ## Rules that must always hold
 1. At full detail, two different lines never give me the same phrases.
@@ -13,12 +13,15 @@
 7. No line, however odd, costs me my connection and its settings, as long as its message is well formed and within 1 MiB.
 8. After an unheard change of indentation, and no restart, the next spoken line that has an indentation gives its width.
 9. `where` gives or counts every block that's open, innermost first, and none that has ended.
-10. Asking where I am never changes the words or the columns of any line's phrases.
+10. Asking where I am never changes the words or the columns of any line's phrases, except that the answer takes room in the queue like any other phrases. If a later line is refused or goes unheard because of that, rule 8 applies, and I hear "indent at".
+11. I hear every empty pair, at every level of detail.
 
 ## Other rules
 - Every line that's spoken has at least one phrase. An empty one is "blank", and one whose punctuation would all be left out is read out in full.
 - The brackets are `()`, `[]` and `{}` in every language.
 - A bracket in an operator is spoken at its own column, and the wording at all of the operator's. At full detail, what it closes comes straight after it, even in the middle of the operator.
+- At full detail, an empty pair's phrase goes on to give any spaces and tabs in it, as in "empty parens with 2 spaces tab in between". Otherwise `()` and `( )` would break rule 1.
+- A pair is empty even if one or both of its brackets are in an operator, but not if any more of the operator is between them, as in `[||]`. Below full detail the operator keeps its wording, and the pair is spoken where its opening bracket would be: after the wording of `#{`, and before that of `))`.
 - At normal detail, a pair is around an operator only if it's around all of it. So with `[|` described, the `]` of `[| a ]` is left out.
 - For naming blocks, an operator that has brackets counts as just those brackets. So it doesn't carry a heading on to the next line, as other operators do.
 - A symbol that the language doesn't describe is spoken like an operator, by its own name. The exceptions are `,` `.` `:` and `;`, which brief speech leaves out, apart from a dot before a number or next to another dot, even one that's part of a marker. Normal speech leaves out a line's final `;`.
