@@ -81,6 +81,9 @@ fn speak_token(reading: Reading, at: Size, voice: Voice) -> List<Phrase> {
     :number => say_number(span.text)
     :operator(wording) => wording
     :separator if is_silent_separator(reading.tokens, at, voice.detail) => return []
+    :open(shape) if reading.empty_pairs[at] is some(pair) =>
+      return [Phrase { text: spelling.empty_pair_name(shape), span: pair }]
+    :close(_) if reading.empty_pairs[at] is not none => return []
     :open(_) | :close(_) if is_in_operator and reading.pairings[at] is not none => return []
     :open(shape) | :close(shape) if is_silent_bracket(shape, reading.pairings[at], voice.detail) =>
       return []

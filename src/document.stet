@@ -1,5 +1,6 @@
 // Follows a file from line to line, and works out what there is to say about each.
 import ./blocks { Blocks, Ending }
+import ./empty_pairs
 import ./indentation { Indent, IndentChange }
 import ./language { Language }
 import ./outline { Heading, Outline }
@@ -55,6 +56,7 @@ pub type Reading {
   pub readonly line: Span,
   pub readonly tokens: List<Token>,
   pub readonly pairings: List<Pairing?>,
+  pub readonly empty_pairs: List<Span?>,
   pub readonly endings: List<Ending?>,
   pub readonly own_indent: Indent?,
   pub readonly indent: IndentChange?,
@@ -116,6 +118,7 @@ pub fn Document.read(
     line,
     tokens: scanned.tokens,
     pairings,
+    empty_pairs: empty_pairs.find(line, scanned.tokens, pairings),
     endings,
     own_indent,
     indent,

@@ -270,7 +270,7 @@ const parser_class: List<Text> = [
 
 test "where gives the indented blocks outside the brackets, until a restart" with scenarios {
   with_python_editor("brief", () => {
-    expect hear("a", numbered(parser_class)).ends_with("y, indent to 6, go")
+    expect hear("a", numbered(parser_class)).ends_with("y, indent to 6, go, empty parens")
     expect locate("a", [where_am_i])
       == "inside for (3, 4-7) / inside async def read buffer (2, 2-7)"
         + " / inside class parser (1, 0-5)"
@@ -339,6 +339,61 @@ test "indented blocks count toward the limit along with brackets" with scenarios
     expect hear("a", deep + [quiet_line("(")]) == ""
     expect hear("a", [line(")")]) == "<too_deep>"
     expect hear("a", [where_am_i]).ends_with("inside paren, 9981 more")
+  })
+}
+
+// Connection "a" has a language like C.
+fn with_c_editor(level: Str, scenario: fn()) {
+  with_server(() => {
+    language = `{"type":"language","block_comments":[{"open":"/*","close":"*/"}],`
+      + `"strings":[{"open":"'","close":"'"}],"operators":{"=":"gets"},`
+      + `"blocks":["if"],"definitions":["class"]}`
+    expect hear("a", [language, `{"type":"detail","level":"` + level + `"}`]) == "<ok>, <ok>"
+    scenario()
+  })
+}
+
+test "an empty pair is one phrase, at the columns of all of it" with scenarios {
+  with_c_editor(each("brief", "normal"), () => {
+    expect send("a", [line("queue = [];")]).lines() == [
+      `{"type":"phrase","id":1,"line":1,"start":0,"end":5,"text":"queue","last":false}`,
+      `{"type":"phrase","id":2,"line":1,"start":6,"end":7,"text":"gets","last":false}`,
+      `{"type":"phrase","id":3,"line":1,"start":8,"end":10,"text":"empty brackets","last":true}`,
+    ]
+    expect locate("a", [line(`class Box {}`)])
+      == "class (1, 0-5) / box (1, 6-9) / empty braces (1, 10-12)"
+    expect locate("a", [line(`if (ready( )) { }`)])
+      == "if (1, 0-2) / ready (1, 4-9) / empty parens (1, 9-12) / empty braces (1, 14-17)"
+    expect locate("a", [line("();")]) == "empty parens (1, 0-2)"
+  })
+}
+
+test "brackets around an empty pair are spoken as they would be around a name" with scenarios {
+  with_c_editor("normal", () => {
+    expect locate("a", [line("f(g(), [[]])")])
+      == "f (1, 0-1) / g (1, 2-3) / empty parens (1, 3-5) / comma (1, 5-6)"
+        + " / empty brackets (1, 8-10)"
+    expect hear("a", [line("(a + f())")]) == "open paren, a, plus, f, empty parens, close paren"
+    expect hear("a", [line(`if a {{}}`)]) == "if, a, open brace, empty braces, end if"
+  })
+}
+
+test "brackets aren't an empty pair if they hold a comment, are text or don't match"
+    with scenarios {
+  with_c_editor("normal", () => {
+    expect hear("a", [line("f(/* c */)")]) == "f, comment, c, end comment"
+    expect hear("a", [line("'()'")]) == "string, open paren, close paren, end string"
+    expect hear("a", [line("(]")]) == "open paren, unmatched close bracket"
+  })
+}
+
+test "an empty pair renames no block, and a pair that's split isn't empty" with scenarios {
+  with_c_editor("brief", () => {
+    expect hear("a", [line(`if ready() {`, 1)]) == "if, ready, empty parens, open brace"
+    expect hear("a", [line("run(", 2)]) == "run, open paren"
+    expect hear("a", [line(")", 3)]) == "close paren of run"
+    expect locate("a", [where_am_i]) == "inside if (1, 11-12)"
+    expect hear("a", [line("}", 4)]) == "end if"
   })
 }
 

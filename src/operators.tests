@@ -41,10 +41,11 @@ fn Piece.text(self) -> Text {
 
 fn is_bracket(c: Char) -> Bool { c is '(' | '[' | '{' | ')' | ']' | '}' }
 
-// Rubs out all of an operator but its brackets, which stay in their columns.
+// Rubs out all of an operator but its brackets, which stay in their columns. It leaves `%`, since
+// spaces would turn `[|]` into an empty pair.
 fn Piece.brackets_alone(self) -> Text {
   if self is not :operator(_) { return @text() }
-  @text().char_list().map(c => if is_bracket(c) { "{c}" } else { " " }).join("")
+  @text().char_list().map(c => if is_bracket(c) { "{c}" } else { "%" }).join("")
 }
 
 fn language_with(operators: [Text]) -> Language {
@@ -76,8 +77,17 @@ fn with_operators(lines: [List<Piece>], detail: Detail) -> List<List<Phrase>> {
 }
 
 fn alone(lines: [List<Piece>], detail: Detail) -> List<List<Phrase>> {
-  texts = lines.map(pieces => pieces.map(piece => piece.brackets_alone()))
+  var texts = lines.map(pieces => pieces.map(piece => piece.brackets_alone()))
+
+  // A `%` at the start of a line would part a brace from its heading on the line before.
+  for edit words in texts {
+    if words.size > 0 {
+      words[0] = words[0].trim_start_chars("%").pad_start(words[0].size)
+    }
+  }
+
   phrases_of(language_with([]), texts, detail)
+    .map(phrases => phrases.filter(phrase => phrase.text != "percent"))
 }
 
 fn said_within(phrases: [Phrase], start: Int, end: Int) -> List<Text> {
@@ -144,7 +154,7 @@ test "at normal detail, a plain partner is spoken as if the operator's bracket s
 }
 
 test "at normal detail, the pair that's around all of an operator is spoken" {
-  expect said(:normal, ["(a [] b)"]) == "open paren, a, wording, b, close paren"
+  expect said(:normal, ["(a [] b)"]) == "open paren, a, wording, empty brackets, b, close paren"
   expect said(:normal, ["([| a |])"]) == "open paren, wording, a, wording, close paren"
   expect said(:normal, ["([ a |])"]) == "open paren, a, wording, close paren"
 }
@@ -154,4 +164,12 @@ test "one operator may end several blocks" {
   expect said(each(:brief, :normal), lines) == "wording, end b, missing close paren, end if"
   expect said(:full, lines)
     == "close brace, closes b, missing close paren, pipe, close brace, closes if"
+}
+
+test "an operator keeps its wording beside an empty pair that has any of its brackets" {
+  detail: Detail = each(:brief, :normal)
+  expect said(detail, ["[]"]) == "wording, empty brackets"
+  expect said(detail, [`x = #{ }`]) == "x, gets, wording, empty braces"
+  expect said(detail, ["f(g())"]) == "f, g, empty parens, wording"
+  expect said(detail, ["[||]"]) == "wording, wording"
 }

@@ -62,13 +62,18 @@ pub inline fn Span.split(self, first_size: fn(Str) -> Size) -> List<Span> {
 
 // Removes the first `size` bytes, and returns them.
 pub fn Span.take_first(edit self, size: Size) -> Span {
-  require size > 0 and @text.slice(0, size) is not none
+  require @text.slice(0, size) is not none
   claim result.is_in(old self) and @is_in(old self)
 
   first = Span { text: @text[..size], start: @start }
   proof utf8_chars_cut(@text, size)
   self = Span { text: @text[size..], start: first.end() }
   first
+}
+
+// Removes whatever comes before the column, and returns it. That may be nothing.
+pub fn Span.take_before(edit self, column: Size) -> Span {
+  @take_first(@text.first_chars(column - @start).size)
 }
 
 pub fn Span.first_chars(self, count: Size) -> Span {

@@ -1,6 +1,7 @@
 // The exact way to say each piece of a line, and the way to get the piece back from what was said.
 import unicode
 import ./span { is_cut }
+import ./token { Shape }
 import ./words
 
 type Name = Text where not it.is_empty()
@@ -61,6 +62,8 @@ pub fn char_name(c: Char) -> Text {
   if symbol_names.get(c) is some(name) { return name }
   if unicode.is_letter(c) { "character {Int(c)} {c}" } else { "character {Int(c)}" }
 }
+
+pub fn empty_pair_name(shape: Shape) -> Text { "empty {shape.name}s" }
 
 // Returns how to say a piece of a name or a number, below full detail.
 pub fn say_word(word: Str) -> Text {
