@@ -4,7 +4,7 @@ import ./document { Reading }
 import ./phrase { Phrase, are_exact, note, point_into, sources }
 import ./span { Span, joined }
 import ./spelling
-import ./token { Token, text_of }
+import ./token { text_of }
 import ./voice { Voice }
 import ./words
 
@@ -12,20 +12,22 @@ pub fn speak(reading: Reading, voice: Voice) -> List<Phrase> {
   claim are_exact(result) and sources(result) == text_of(reading.tokens)
   claim point_into(result, reading.line)
 
-  var phrases = List<Phrase>()
+  // An empty pair may begin or end in the middle of an operator, so the line is cut by columns.
+  var phrases = List<Phrase>(), rest = reading.line
   for at, token in reading.tokens {
-    invariant are_exact(phrases) and sources(phrases) == text_of(reading.tokens[..at])
+    invariant are_exact(phrases) and sources(phrases) + rest.text.bytes == reading.line.text.bytes
 
-    if not token.is_in_operator { phrases.append(spell_token(token, voice)) }
-    if reading.notable_ending(at) is some(ending) {
-      // These come straight after their bracket, even in the middle of an operator.
-      later =
-        phrases.split_off(phrases.partition_point(said => said.span.start <= token.span.start))
-      phrases.append(ending_notes(ending, token.span, voice) + later)
+    phrases.append(spell_text(rest.take_before(token.span.start), voice))
+    if token.kind is :open(_) and reading.empty_pairs[at] is some(pair) {
+      span = rest.take_before(pair.end())
+      phrases.push(Phrase { text: spelling.spell(span.text), span })
+    } else if reading.notable_ending(at) is some(ending) {
+      phrases.append(spell_text(rest.take_before(token.span.end()), voice))
+      phrases.append(ending_notes(ending, token.span, voice))
     }
   }
 
-  phrases
+  phrases + spell_text(rest, voice)
 }
 
 fn ending_notes(ending: Ending, span: Span, voice: Voice) -> List<Phrase> {
@@ -42,12 +44,12 @@ fn ending_notes(ending: Ending, span: Span, voice: Voice) -> List<Phrase> {
 }
 
 // An expansion follows its abbreviation. If it replaced it, `buf` would sound like `buffer`.
-fn spell_token(token: Token, voice: Voice) -> List<Phrase> {
-  claim are_exact(result) and sources(result) == token.span.text.bytes
-  claim point_into(result, token.span)
+fn spell_text(span: Span, voice: Voice) -> List<Phrase> {
+  claim are_exact(result) and sources(result) == span.text.bytes
+  claim point_into(result, span)
 
   var phrases = List<Phrase>()
-  all_words = token.span.split(words.piece_size)
+  all_words = span.split(words.piece_size)
   for at, word in all_words {
     invariant are_exact(phrases) and sources(phrases) == joined(all_words[..at])
 

@@ -28,6 +28,17 @@ test "letters that look alike, and characters that can't be seen, are told apart
   expect said("p\u{430}y\u{200b}") == "p, character 1072 \u{430}, y, character 8203"
 }
 
+test "an empty pair's one phrase gives the spaces and tabs in it" {
+  expect phrases_of("() ") == ["empty parens", "space"]
+  expect phrases_of("( )") == ["empty parens with space in between"]
+  expect phrases_of("[\t\t]") == ["empty brackets with 2 tabs in between"]
+  expect phrases_of("\{  \t }") == ["empty braces with 2 spaces tab space in between"]
+}
+
+test "the words of an empty pair need no mark when they're names" {
+  expect said("empty parens with") == "empty, space, parens, space, with"
+}
+
 test "no character in ASCII is left for the synthesizer to name" {
   text = "{Char(u8(each(0..128)))}"
   expect phrases_of(text).join(" ").bytes.all(byte => byte is 'a'..='z' | '0'..='9' | ' ')

@@ -368,6 +368,16 @@ test "an empty pair is one phrase, at the columns of all of it" with scenarios {
   })
 }
 
+test "an empty pair is one phrase at full detail too, and closes no name" with scenarios {
+  with_c_editor("full", () => {
+    expect hear("a", [line("queue = [];")])
+      == "queue, space, equals, space, empty brackets, semicolon"
+    expect locate("a", [line(`class Box {}`)])
+      == "class (1, 0-5) / space (1, 5-6) / cap box (1, 6-9) / space (1, 9-10)"
+        + " / empty braces (1, 10-12)"
+  })
+}
+
 test "brackets around an empty pair are spoken as they would be around a name" with scenarios {
   with_c_editor("normal", () => {
     expect locate("a", [line("f(g(), [[]])")])

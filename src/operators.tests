@@ -173,3 +173,9 @@ test "an operator keeps its wording beside an empty pair that has any of its bra
   expect said(detail, ["f(g())"]) == "f, g, empty parens, wording"
   expect said(detail, ["[||]"]) == "wording, wording"
 }
+
+test "at full detail, the rest of an operator is spelled around an empty pair" {
+  expect said(:full, ["[]"]) == "empty brackets"
+  expect said(:full, [`x#{ }`]) == "x, hash, empty braces with space in between"
+  expect said(:full, [`a{{}|}`]) == "a, open brace, empty braces, pipe, close brace, closes a"
+}

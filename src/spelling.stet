@@ -1,7 +1,7 @@
 // The exact way to say each piece of a line, and the way to get the piece back from what was said.
 import unicode
 import ./span { is_cut }
-import ./token { Shape }
+import ./token { Shape, bracket_kind }
 import ./words
 
 type Name = Text where not it.is_empty()
@@ -82,7 +82,8 @@ pub fn piece_size(word: Str) -> Size {
 }
 
 // Returns a phrase that stands for this piece and no other. If the usual one would be taken for
-// something else, as the name `plus` would, the piece is marked as literal.
+// something else, as the name `plus` would, the piece is marked as literal. An empty pair is one
+// piece.
 pub fn spell(piece: Str) -> Text {
   require not piece.is_empty()
   claim read_back(result) == piece
@@ -95,13 +96,32 @@ fn usual_spelling(piece: Str) -> Text {
   require not piece.is_empty()
 
   first = words.first_char(piece)
+  if piece.size > 1 and bracket_kind(first) is some(:open(shape)) {
+    return spell_empty_pair(shape, piece.trim_chars(ascii_set(`()[]{}`)))
+  }
+
   match first {
-    ' ' | '\t' if piece.size > 1 => "{piece.size} {char_name(first)}s"
+    ' ' | '\t' => spell_run(piece)
     '0'..='9' => "number {piece}"
     'a'..='z' => words.pronounceable(piece)
     'A'..='Z' => spell_capitals(piece)
     else => char_name(first)
   }
+}
+
+fn spell_run(run: Str) -> Text {
+  require not run.is_empty()
+
+  name = char_name(words.first_char(run))
+  if run.size > 1 { "{run.size} {name}s" } else { name }
+}
+
+// Without its last two words, `( )` could be taken for `()with `. No code sounds like those, since
+// something is always spoken between two names.
+fn spell_empty_pair(shape: Shape, gap: Str) -> Text {
+  if gap.is_empty() { return empty_pair_name(shape) }
+  runs = words.split(gap).map(run => spell_run(run))
+  "{empty_pair_name(shape)} with {runs.join(" ")} in between"
 }
 
 fn spell_capitals(word: Str) -> Text {
@@ -144,10 +164,28 @@ fn read_usual_spelling(phrase: Str) -> Text? {
     ["cap", ..] => capitalized(letters_after("cap", phrase))
     ["all", "caps", ..] => letters_after("all caps", phrase).upper_ascii()
     ["plural", "caps", ..] => letters_after("plural caps", phrase).upper_ascii() + "s"
-    [count, "spaces"] => " ".repeat(try count.to_int())
-    [count, "tabs"] => "\t".repeat(try count.to_int())
+    [_, "spaces" | "tabs"] => read_runs(phrase)
+    ["empty", "parens", ..] => "({read_runs(phrase)})"
+    ["empty", "brackets", ..] => "[{read_runs(phrase)}]"
+    ["empty", "braces", ..] => "\{{read_runs(phrase)}}"
     else => phrase.replace(" ", "")
   }
+}
+
+// Returns the spaces and tabs that a phrase mentions.
+fn read_runs(phrase: Str) -> Text {
+  var text = "", count = 0
+  for word in phrase.words() {
+    match word {
+      "space" => text.add(" ")
+      "tab" => text.add("\t")
+      "spaces" => text.add(" ".repeat(count))
+      "tabs" => text.add("\t".repeat(count))
+      else => if word.to_int() is some(number) { count = number }
+    }
+  }
+
+  text
 }
 
 fn letters_after(prefix: Str, phrase: Str) -> Text { phrase.trim_prefix(prefix).replace(" ", "") }
