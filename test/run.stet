@@ -21,6 +21,7 @@ fn main() {
     check_longest_lines(port, level)
     check_longest_comments_and_strings(port, level)
     check_longest_lines_of_operators(port, level)
+    check_widest_empty_pairs(port, level)
     check_deepest_blocks(port, level)
   }
 
@@ -42,8 +43,10 @@ fn check_longest_lines(port: net.Port, level: Str) {
   editor.choose(`{"type":"detail","level":"` + level + `"}`)
   editor.choose(`{"type":"abbreviations","words":{"a":"` + "x".repeat(100) + `"}}`)
 
-  patterns = ["+-", "a ", "a_", "aB", "é", ";;", "()", `{}`, "))", "(("]
-  for number, pattern in patterns { editor.send(line(number, pattern.repeat(max_line_size / 2))) }
+  patterns = ["+-", "a ", "a_", "aB", "é", ";;", "()", `{}`, `a{a}`, "))", "(("]
+  for number, pattern in patterns {
+    editor.send(line(number, pattern.repeat(max_line_size / pattern.size)))
+  }
 
   editor.expect_lines(patterns.size)
 }
@@ -77,6 +80,20 @@ fn check_longest_lines_of_operators(port: net.Port, level: Str) {
   for number, pattern in patterns { editor.send(line(number, pattern.repeat(max_line_size / 2))) }
 
   editor.expect_lines(patterns.size)
+}
+
+// At full detail, the one phrase names every run of spaces and tabs.
+fn check_widest_empty_pairs(port: net.Port, level: Str) {
+  var editor = Editor(port)
+  editor.choose(`{"type":"detail","level":"` + level + `"}`)
+  for pattern in ["  ", " \t"] {
+    editor.send(line(0, "(" + pattern.repeat(max_line_size / 2 - 1) + ")"))
+    phrase = editor.receive()
+    is_whole = phrase.at("end").int() == max_line_size and phrase.at("last").bool()
+    if not is_whole or not phrase.at("text").text().starts_with("empty parens") {
+      panic("an empty pair wasn't one phrase")
+    }
+  }
 }
 
 // One line ends as many indented blocks as may be open, and each has the longest of names.
