@@ -99,6 +99,20 @@ test "a full queue refuses where, and names no line" {
   expect editor.session.queue.waiting.size == 1
 }
 
+test "answers to where can fill the queue, and a line that's then refused is owed its indentation" {
+  var editor = Editor(:normal)
+  _ = editor.session.handle(:line(Line { number: 0, text: "(".repeat(20), quiet: true }))
+  while not editor.session.queue.is_full() { expect editor.session.handle(:where) is none }
+
+  reply = editor.session.handle(:line(Line { number: 1, text: "  a" }))
+  expect reply is some(:error(Refusal { code: :queue_full, .. }))
+
+  editor.make(:interrupt)
+  editor.make(:line(:comment(2)))
+  expect phrases_in(editor.session.next_batch()).map(phrase => phrase.text)
+    == ["indent at 2", "a", "comment"]
+}
+
 // After a `comment`, the next line begins inside it.
 type Content = code(indent: Few) | comment(indent: Few) | blank
 
