@@ -53,8 +53,18 @@ pub spec fn says_essentials(phrases: [Phrase], reading: Reading, count: Int) -> 
   }
 }
 
+// True if every empty pair that opens among the first `count` tokens is spoken, by its shape.
+pub spec fn says_empty_pairs(phrases: [Phrase], reading: Reading, count: Int) -> Bool {
+  count <= reading.tokens.size and every at in 0..count {
+    if reading.tokens[at].kind is :open(shape) and reading.empty_pairs[at] is some(pair) {
+      any phrase in phrases { phrase.span == pair and phrase.text == "empty {shape.name}s" }
+    }
+  }
+}
+
 pub fn speak(reading: Reading, voice: Voice) -> List<Phrase> {
   claim says_essentials(result, reading, reading.tokens.size)
+  claim says_empty_pairs(result, reading, reading.tokens.size)
   claim point_into(result, reading.line)
 
   var phrases = List<Phrase>()
@@ -71,7 +81,11 @@ pub fn speak(reading: Reading, voice: Voice) -> List<Phrase> {
 fn speak_token(reading: Reading, at: Size, voice: Voice) -> List<Phrase> {
   require at < reading.tokens.size
   claim if is_essential(reading, at) { result.size > 0 and says(result[0], reading.tokens[at]) }
-  claim point_into(result, reading.tokens[at].span)
+  claim if reading.tokens[at].kind is :open(shape) and reading.empty_pairs[at] is some(pair) {
+    result.size == 1 and result[0].span == pair and result[0].text == "empty {shape.name}s"
+  } else {
+    point_into(result, reading.tokens[at].span)
+  }
 
   Token { kind, span, is_in_operator } = reading.tokens[at]
   is_brief = voice.detail is :brief

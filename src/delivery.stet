@@ -1,6 +1,7 @@
 // Puts a line's speech in the form that the editor gets, and states the rules in those terms.
 import ./concise
 import ./document { Reading }
+import ./empty_pairs { is_empty_pair }
 import ./phrase
 import ./protocol { Phrase }
 import ./speech
@@ -44,6 +45,27 @@ spec fn say_essentials(phrases: [Phrase], reading: Reading) -> Bool {
   }
 }
 
+// True if every empty pair has a phrase at the columns of all of it, which gives its shape. At full
+// detail it stands for some text, which `spell_out` then ties to those columns.
+spec fn say_empty_pairs(phrases: [Phrase], reading: Reading, detail: Detail) -> Bool {
+  tokens = reading.tokens
+  every open in 0..tokens.size {
+    every close in 0..tokens.size {
+      if tokens[open].kind is :open(shape)
+          and is_empty_pair(reading.line.text, tokens, open, close) {
+        any sent in phrases {
+          sent.start == tokens[open].span.start
+            and sent.end == tokens[close].span.start + 1
+            and match detail {
+              :full => not source_heard(sent).is_empty()
+              :brief | :normal => sent.text == "empty {shape.name}s"
+            }
+        }
+      }
+    }
+  }
+}
+
 // True if these phrases give her all that she's owed for a line at this level of detail.
 pub spec fn are_faithful(
   phrases: [Phrase],
@@ -58,6 +80,7 @@ pub spec fn are_faithful(
       change.is_given_by(phrases[0].text)
         and change.span.has_columns(phrases[0].start, phrases[0].end)
     }
+    and say_empty_pairs(phrases, reading, detail)
     and match detail {
       :full => spell_out(phrases, reading.line.text)
       :brief | :normal => say_essentials(phrases, reading)

@@ -8,7 +8,7 @@ import ./pairs { Pairing }
 import ./scanner { Scanner }
 import ./span { Place, Span }
 import ./statement { Label }
-import ./token { Shape, Token, hide_no_bracket, text_of }
+import ./token { Shape, Token, are_in_order, brackets_are_visible, hide_no_bracket, text_of }
 
 pub type Document {
   scanner: Scanner = Scanner(),
@@ -68,6 +68,9 @@ pub type Reading {
   claim @pairings.size == @tokens.size and @endings.size == @tokens.size
   claim hide_no_bracket(@tokens) and pairs.are_sound(@pairings, @tokens)
   claim every token in @tokens { token.span.is_in(@line) and not token.span.text.is_empty() }
+  claim are_in_order(@tokens) and brackets_are_visible(@tokens, @line.text)
+  claim empty_pairs.are_sound(@empty_pairs, @line, @tokens, @pairings)
+  claim empty_pairs.miss_none(@empty_pairs, @line, @tokens, @pairings)
   claim if @own_indent is some(own) { own.span.is_in(@line) } else { @ended.is_empty() }
   claim if @indent is some(change) { change.span.is_in(@line) }
 

@@ -41,9 +41,22 @@ pub spec fn are_sound(pairings: [Pairing?], tokens: [Token]) -> Bool {
   are_mutual(pairings, tokens) and are_nested(pairings, tokens)
 }
 
+// True if, among the first `count` tokens, two that fit together with no bracket between them are
+// partners.
+pub spec fn join_neighbors(pairings: [Pairing?], tokens: [Token], count: Int) -> Bool {
+  pairings.size == tokens.size and every close in 0..count {
+    every open in 0..close {
+      if fit_together(tokens, open, close)
+          and every inner in open + 1..close { not tokens[inner].is_bracket() } {
+        pairings[open]?.partner == close
+      }
+    }
+  }
+}
+
 // Returns an entry for each token. Brackets are paired only if all those between them are too.
 pub fn find(tokens: [Token]) -> List<Pairing?> {
-  claim are_sound(result, tokens)
+  claim are_sound(result, tokens) and join_neighbors(result, tokens, tokens.size)
 
   var pairings: List<Pairing?> = List.filled(tokens.size, none), openers = List<Opener>()
   var operator_at = 0
@@ -67,6 +80,14 @@ pub fn find(tokens: [Token]) -> List<Pairing?> {
           and tokens[inner].is_bracket()
           and pairings[inner] is none {
         any opener in openers { opener.at == inner }
+      }
+    }
+
+    invariant join_neighbors(pairings, tokens, at)
+    invariant every open in 0..at {
+      if tokens[open].kind is :open(_)
+          and every inner in open + 1..at { not tokens[inner].is_bracket() } {
+        openers.last()?.at == open
       }
     }
 

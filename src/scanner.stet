@@ -2,7 +2,9 @@
 import ./counter
 import ./language { Enclosure, Language }
 import ./span { Span, is_cut }
-import ./token { Kind, Token, bracket_kind, has_brackets_of, hide_no_bracket, text_of }
+import ./token {
+  Kind, Token, are_in_order, bracket_kind, has_brackets_of, hide_no_bracket, text_of,
+}
 import ./words
 
 // `depth` counts the comments that are open inside this one.
@@ -39,13 +41,14 @@ pub fn Scanner.scan(edit self, language: Language, line: Str) -> Scanned {
   }
 
   claim every token in result.tokens { token.kind.suits(token.span.text, language) }
-  claim hide_no_bracket(result.tokens)
+  claim hide_no_bracket(result.tokens) and are_in_order(result.tokens)
   claim keeps_to_markers(old self, result.tokens, self)
 
   var tokens = List<Token>(), rest = Span(line)
   while not rest.text.is_empty() {
     invariant text_of(tokens) + rest.text.bytes == line.bytes
     invariant rest.is_in(Span(line))
+    invariant every token in tokens { token.comes_before(rest.start) }
     invariant (@inside is not none) == (old self).is_inside_after(tokens)
 
     (kind, size) = @next_token(language, rest.text)
@@ -60,7 +63,7 @@ pub fn Scanner.scan(edit self, language: Language, line: Str) -> Scanned {
 }
 
 fn brackets_in(operator: Span) -> List<Token> {
-  claim has_brackets_of(result, operator)
+  claim has_brackets_of(result, operator) and are_in_order(result)
   claim every token in result {
     token.is_bracket()
       and token.is_in_operator
@@ -71,6 +74,7 @@ fn brackets_in(operator: Span) -> List<Token> {
   var brackets = List<Token>(), rest = operator
   while not rest.text.is_empty() {
     invariant rest.is_in(operator) and rest.end() == operator.end()
+    invariant every token in brackets { token.comes_before(rest.start) }
     invariant every at in 0..rest.start - operator.start {
       if utf8_chars(operator.text)[at] is '(' | '[' | '{' | ')' | ']' | '}' {
         any token in brackets { token.span.start == operator.start + at }

@@ -73,6 +73,11 @@ pub fn Span.take_first(edit self, size: Size) -> Span {
 
 // Removes whatever comes before the column, and returns it. That may be nothing.
 pub fn Span.take_before(edit self, column: Size) -> Span {
+  claim result.is_in(old self) and @is_in(old self)
+  claim result.text.bytes + @text.bytes == (old @text).bytes
+  claim result.has_columns(old @start, @start) and @end() == (old self).end()
+  claim @start == min(max(column, old @start), @end())
+
   @take_first(@text.first_chars(column - @start).size)
 }
 

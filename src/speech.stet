@@ -18,6 +18,11 @@ pub fn speak(reading: Reading, voice: Voice) -> List<Phrase> {
     concise.says_essentials(result, reading, reading.tokens.size)
   }
 
+  claim match voice.detail {
+    :brief | :normal => concise.says_empty_pairs(result, reading, reading.tokens.size)
+    :full => exact.spells_empty_pairs(result, reading, reading.tokens.size)
+  }
+
   claim not result.is_empty()
   claim if reading.indent is some(change) {
     change.is_given_by(result[0].text) and result[0].span == change.span
@@ -49,6 +54,8 @@ pub fn speak(reading: Reading, voice: Voice) -> List<Phrase> {
 }
 
 fn indented_block_notes(reading: Reading, voice: Voice) -> List<Phrase> {
+  claim if voice.detail is :full { are_exact(result) and sources(result).is_empty() }
+
   span = reading.own_indent?.span else return []
   spoken = if voice.detail is :brief { reading.ended.last_items(1) } else { reading.ended[..] }
   var notes = spoken.map(heading => ending_note(voice.say_label(heading.label), span, voice.detail))

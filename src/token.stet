@@ -94,6 +94,28 @@ pub spec fn hide_no_bracket(tokens: [Token]) -> Bool {
   }
 }
 
+// True if the tokens go from left to right, and none that follows a bracket overlaps it.
+pub spec fn are_in_order(tokens: [Token]) -> Bool {
+  every later in 0..tokens.size {
+    every earlier in 0..later { tokens[earlier].comes_before(tokens[later].span.start) }
+  }
+}
+
+pub spec fn Token.comes_before(self, column: Int) -> Bool {
+  if @is_bracket() { @span.start < column } else { @span.start <= column }
+}
+
+// True if each bracket takes up one column of the line, which isn't a space or a tab.
+pub spec fn brackets_are_visible(tokens: [Token], line: Str) -> Bool {
+  every token in tokens {
+    if token.is_bracket() {
+      token.span.text.char_count() == 1
+        and token.span.start < utf8_chars(line).size
+        and utf8_chars(line)[token.span.start] is not ' ' | '\t'
+    }
+  }
+}
+
 // The text that the token adds to its line.
 pub spec fn Token.own_text(self) -> [u8] {
   if @is_in_operator { [] } else { @span.text.bytes }
