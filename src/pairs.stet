@@ -83,7 +83,7 @@ pub fn find(tokens: [Token]) -> List<Pairing?> {
       }
     }
 
-    invariant join_neighbors(pairings, tokens, at)
+    // If the latest bracket opened, it's the next to be closed.
     invariant every open in 0..at {
       if tokens[open].kind is :open(_)
           and every inner in open + 1..at { not tokens[inner].is_bracket() } {
