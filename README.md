@@ -16,7 +16,7 @@ cat >&3 <<'END'
 {"type":"line","number":2,"text":"    flushAll();"}
 {"type":"line","number":3,"text":"}"}
 END
-head -n 11 <&3
+head -n 12 <&3
 ```
 ```json
 {"type":"ok"}
@@ -27,18 +27,28 @@ head -n 11 <&3
 {"type":"phrase","id":4,"line":1,"start":14,"end":15,"text":"0","last":false}
 {"type":"phrase","id":5,"line":1,"start":16,"end":17,"text":"open brace","last":true}
 {"type":"phrase","id":6,"line":2,"start":0,"end":4,"text":"indent to 4","last":false}
-{"type":"phrase","id":7,"line":2,"start":4,"end":12,"text":"flush all","last":true}
-{"type":"phrase","id":8,"line":3,"start":0,"end":0,"text":"outdent to 0","last":false}
-{"type":"phrase","id":9,"line":3,"start":0,"end":1,"text":"end if","last":true}
+{"type":"phrase","id":7,"line":2,"start":4,"end":12,"text":"flush all","last":false}
+{"type":"phrase","id":8,"line":2,"start":12,"end":14,"text":"empty parens","last":true}
+{"type":"phrase","id":9,"line":3,"start":0,"end":0,"text":"outdent to 0","last":false}
+{"type":"phrase","id":10,"line":3,"start":0,"end":1,"text":"end if","last":true}
 ```
 
 ## Levels of detail
 
 | Level | What's spoken | `getX(a, "Hi");` |
 |-|-|-|
-| `brief` | Names, numbers, operators, runs of dots, and brackets with no partner on the line. Comments and strings are only mentioned. | get x / a / string |
+| `brief` | Names, numbers, operators, runs of dots, empty pairs, and brackets with no partner on the line. Comments and strings are only mentioned. | get x / a / string |
 | `normal`, the default | Also separators, the text of comments and strings, braces, and brackets around an operator. | get x / a / comma / string / hi / end string |
 | `full` | Every character, with capitals and spaces, so that you could type the line again. | get / cap x / open paren / a / comma / space / quote / cap hi / quote / close paren / semicolon |
+
+## Empty pairs
+
+An *empty pair* is an opening bracket and its partner on the same line, with nothing between them, or only spaces and tabs. A pair that holds a comment isn't empty, and brackets in comments and strings are text.
+
+- At every level it's one phrase, "empty parens", "empty brackets" or "empty braces", with the columns of the whole pair. Empty braces don't say what they end.
+- At full detail, that phrase goes on to give any spaces and tabs, so `( )` is "empty parens with space in between".
+- Brackets around an empty pair are spoken or left out as they would be around a name.
+- Its brackets may be in an operator, which keeps its wording below full detail. With `#{` described, `#{}` is "set / empty braces".
 
 ## Indented blocks
 
@@ -64,7 +74,7 @@ In every language, `where` gives a phrase for each bracket and indented block th
 | All those beyond the innermost 20 | "N more" | The innermost of those |
 | Nothing open | "top level" | All 0 |
 
-It's answered even while lines are refused as `too_deep`, and neither gives nor cancels an "indent at" that's owed.
+It's answered even while lines are refused as `too_deep`, and neither gives nor cancels an "indent at" that's owed. But the answer takes room in the queue like any other phrases, so it can be why a later line is refused or goes unheard.
 
 ## The protocol
 
@@ -130,6 +140,7 @@ Each of these is proved for every line and every description of a language.
 | **Full detail.** Two different lines never have the same phrases, even if columns are ignored. The phrases can be read back to the whole line, so no operator or bracket is missing. | Each piece's usual wording is checked on every call, by reading it back, and one that would mislead becomes a literal, as in "literal plus". That phrases also differ to the ear is only tested. |
 | **Operators and brackets.** At the other levels, each operator that's found gets its wording, and an undescribed symbol gets its name or code, as does a separating dot that's next to another dot. Each bracket that's found is spoken, as opening or closing and by its shape, unless it has a partner on its line. A closing brace may be "end" and a name instead. Partners have the same shape, aren't shared and never cross. | The table of symbols' names, the names of blocks and which brackets are called unmatched are only tested. So is that matched brackets are left out, that phrases follow the line's order, and that names, numbers and text are spoken at all. |
 | **Finding them.** A bracket is always found, even inside an operator, unless it's in a comment or a string, or in one of their markers. Those begin only at a marker that you described as opening one. An operator's wording is the one that you gave for its text. | Where a comment or a string ends, and which marker is chosen where several could be, are tested against a separate model on generated languages. So that no operator is missed is in part only tested. |
+| **Empty pairs.** If an opening and a closing bracket of one shape are found with only spaces and tabs between them, or nothing, then at every level one phrase has the columns of the whole pair. Below full detail it's "empty" and that shape, and at full detail it reads back to the pair. | The wording at full detail is only tested, against a separate model on generated languages. So is that nothing else is called empty, and that the two brackets get no other phrases. |
 | **Indentation.** After an unheard change, and no restart, the next line that's queued and has an indentation begins with "indent at" and a width, at every level. If that goes unheard too, it's owed again. | Measuring a line's width, noticing that it has changed, and saying nothing when it hasn't are only tested. |
 | **Indented blocks.** Only a statement opens or ends one, and only in a language that has them. It ends just those whose headings are at least as deep as it is. | Recognizing a heading, and keeping its name, width and place, are only tested. So is speaking the endings and "inside", against a separate model. |
 | **Where you are.** `where` gives or counts each block that the server holds as open, innermost first, and no other. Only a full queue refuses it. Asking only adds its answer to the queue, and leaves your settings, what has been read and any indentation that's owed as they were. | Which brackets are open, the places that are kept for them and the words for each block are only tested, against that model. |
@@ -143,6 +154,6 @@ The proofs rely on the claims of Stet's own libraries. Splitting names, expandin
 
 ## The code
 
-A request goes from src/talk.stet to session.stet. There document.stet works out a line's structure (with scanner, pairs, blocks, indentation and outline), speech.stet words it (with concise or exact), delivery.stet gives the phrases their columns, and queue.stet holds them until they're sent. whereabouts.stet answers `where`.
+A request goes from src/talk.stet to session.stet. There document.stet works out a line's structure (with scanner, pairs, empty_pairs, blocks, indentation and outline), speech.stet words it (with concise or exact), delivery.stet gives the phrases their columns, and queue.stet holds them until they're sent. whereabouts.stet answers `where`.
 
 To read the main claims, start with `delivery.are_faithful`, and then `Session.handle` and `talk.handle_connection`.
