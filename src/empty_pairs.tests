@@ -86,21 +86,29 @@ fn phrases_of(line: Str, detail: Detail) -> List<Phrase> {
   delivery.phrases_for(0, document.read(language.plain(), line), Voice { detail })
 }
 
+// Returns whether the line has a phrase at each column where `layout` has punctuation.
+fn punctuation_spoken(line: Str, layout: [Char], detail: Detail) -> List<Bool> {
+  starts = phrases_of(line, detail).map(phrase => phrase.start)
+  var spoken = List<Bool>()
+  for column, c in layout {
+    if `()[]{},.:;`.contains("{c}") { spoken.push(starts.has(column)) }
+  }
+
+  spoken
+}
+
 test "the same punctuation is spoken as if each empty pair were a name" (pieces: List<Piece>) {
   detail: Detail = each(:brief, :normal)
   line = line_of(Description {}, pieces)
-  var document = Document(), named = line.char_list()
+  var document = Document(), layout = line.char_list()
   for pair in plain_empty_pairs(document.read(language.plain(), line)) {
-    for column in pair.start..pair.end { named[column] = 'x' }
+    for column in pair.start..pair.end { layout[column] = 'x' }
   }
 
-  columns = [line, named.map(c => "{c}").join("")].map(text => {
-    phrases_of(text, detail)
-      .map(phrase => phrase.start)
-      .filter(column => named.get(column) is some(c) and `()[]{},.:;`.contains("{c}"))
-  })
-
-  expect columns[0] == columns[1]
+  // Without the spaces, a name could run into a number on either side.
+  named = layout.map(c => "{c}").join("").replace("x", " x ")
+  expect punctuation_spoken(line, layout, detail)
+    == punctuation_spoken(named, named.char_list(), detail)
 }
 
 test "at full detail, what's in a pair never sounds like what follows it, even without pauses" {

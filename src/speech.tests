@@ -64,6 +64,7 @@ test "an accent that isn't on a letter is spoken as a symbol" {
 
 test "a dot before a number is never left out" {
   expect said(:brief, "a.b * .5") == "a, b, times, dot, 5"
+  expect said(:brief, "2[].2 []2.2") == "2, empty brackets, dot, 2, empty brackets, 2.2"
   expect said(:normal, "// Wait 0.5 or .25.") == "comment, wait, 0, dot, 5, or, dot, 25"
 }
 
