@@ -133,24 +133,30 @@ A message may have 1 MiB, a line 64 KiB, a marker or keyword 32 bytes, and a wor
 
 ## What's proved, and what's only tested
 
-Each of these is proved for every line and every description of a language.
+Each rule on the left is proved for every line and every description of a language.
+
+Several share one gap: they start from what the server *finds* in a line, and finding is only partly proved. A comment or a string begins only at a marker that you described, and every bracket outside them is found, even in an operator. But where they end, which marker wins, and that no operator or symbol is missed are only tested.
 
 | What's proved | Where the proof stops |
 |-|-|
-| **Full detail.** Two different lines never have the same phrases, even if columns are ignored. The phrases can be read back to the whole line, so no operator or bracket is missing. | Each piece's usual wording is checked on every call, by reading it back, and one that would mislead becomes a literal, as in "literal plus". That phrases also differ to the ear is only tested. |
-| **Operators and brackets.** At the other levels, each operator that's found gets its wording, and an undescribed symbol gets its name or code, as does a separating dot that's next to another dot. Each bracket that's found is spoken, as opening or closing and by its shape, unless it has a partner on its line. A closing brace may be "end" and a name instead. Partners have the same shape, aren't shared and never cross. | The table of symbols' names, the names of blocks and which brackets are called unmatched are only tested. So is that matched brackets are left out, that phrases follow the line's order, and that names, numbers and text are spoken at all. |
-| **Finding them.** A bracket is always found, even inside an operator, unless it's in a comment or a string, or in one of their markers. Those begin only at a marker that you described as opening one. An operator's wording is the one that you gave for its text. | Where a comment or a string ends, and which marker is chosen where several could be, are tested against a separate model on generated languages. So that no operator is missed is in part only tested. |
-| **Empty pairs.** If an opening and a closing bracket of one shape are found with only spaces and tabs between them, or nothing, then at every level one phrase has the columns of the whole pair. Below full detail it's "empty" and that shape, and at full detail it reads back to the pair. | The wording at full detail is only tested, against a separate model on generated languages. So is that nothing else is called empty, and that the two brackets get no other phrases. |
+| **Full detail.** Two different lines never have the same phrases, even if columns are ignored. The words are enough to rebuild the whole line, so no operator or bracket is missing. | The server checks each phrase as it makes it, and marks one that would mislead, as in "literal plus". That two lines still differ with no pauses between their phrases is only tested. |
+| **Operators.** Below full detail, each operator that's found gets the wording that you gave it. An undescribed symbol other than `,` `.` `:` and `;` gets its name or code, and so does a dot that's next to another dot. | That each symbol has the right name is only tested. |
+| **Brackets.** Below full detail, each bracket with no partner on its line is spoken, as opening or closing and by its shape. A closing brace may be "end" and a name instead. Partners have the same shape, aren't shared and never cross. | Which block a bracket ends, which brackets are called unmatched, and which matched ones are left out are only tested. |
+| **Empty pairs.** At every level, each empty pair that's found has a phrase with the columns of the whole pair. Below full detail it's "empty" and the pair's shape. | The wording at full detail is only tested. So is that nothing else is called empty, and that the two brackets get no other phrases. |
 | **Indentation.** After an unheard change, and no restart, the next line that's queued and has an indentation begins with "indent at" and a width, at every level. If that goes unheard too, it's owed again. | Measuring a line's width, noticing that it has changed, and saying nothing when it hasn't are only tested. |
-| **Indented blocks.** Only a statement opens or ends one, and only in a language that has them. It ends just those whose headings are at least as deep as it is. | Recognizing a heading, and keeping its name, width and place, are only tested. So is speaking the endings and "inside", against a separate model. |
-| **Where you are.** `where` gives or counts each block that the server holds as open, innermost first, and no other. Only a full queue refuses it. Asking only adds its answer to the queue, and leaves your settings, what has been read and any indentation that's owed as they were. | Which brackets are open, the places that are kept for them and the words for each block are only tested, against that model. |
-| **Columns.** The columns of a line's phrases are within that line. At full detail they hold just the text that its words spell, and at the other levels those of an operator or an unmatched bracket hold just that. | The exact columns of the other phrases, such as names and announcements, are only tested. |
-| **Lines and settings.** A line that's accepted, and isn't quiet, queues all of its own phrases and no others, with your latest language, level and abbreviations. There's at least one, each has the line's number, and only the last is marked as last. A valid line is refused only if the queue is full or too many blocks are open, and the refusal names it. | Reading a request from its JSON, that valid settings are accepted, and the sizes of the limits are only tested. |
-| **Sending.** Phrases leave the queue in order, and only by being sent or by an interrupt. Each is handed to the connection once, as one line of JSON that means it. | That the server goes on sending while phrases wait, at your pace and however slowly you read, is only tested. |
+| **Indented blocks.** Only a statement opens or ends one, and only in a language that has them. It ends just those whose headings are at least as deep as it is. | Recognizing a heading, keeping its name, width and place, and speaking the endings and "inside" are only tested. |
+| **Where you are.** `where` gives or counts each block that the server holds as open, innermost first, and no other. Only a full queue refuses it. Asking doesn't change your language, level or abbreviations, what has been read, or any indentation that's owed. | That the server holds the right brackets as open, in the right order and with the right names and places, is only tested. That asking keeps your pace's `ahead` at the same number is neither proved nor tested. |
+| **Columns.** The columns of a line's phrases are within that line. At full detail, a phrase that spells some text has exactly that text's columns. At the other levels, so does one for an operator, or for a bracket with no partner on its line. | The exact columns of the other phrases, such as names and announcements, are only tested. |
+| **Lines and settings.** A line that's accepted, and isn't quiet, queues all of its own phrases and no others, with the connection's language, level and abbreviations. A request changes those only as you ask. The line has at least one phrase, each has its number, and only the last is marked as last. A valid line is refused only if the queue is full or too many blocks are open, and the refusal names it. | Reading a request from its JSON, accepting valid settings, and the sizes of the limits are only tested. So is keeping your settings and open blocks from one request to the next. |
+| **Sending.** While the connection lasts, phrases leave the queue in order, and only by being sent or by an interrupt. Each that's sent is written once, as one line of JSON. | That the server goes on sending while phrases wait, at your pace and however slowly you read, is only tested. |
 | **Interrupts.** After an interrupt is handled, no phrase that was queued before it is written to the connection. | That an interrupt is noticed promptly is only tested. |
-| **Crashes.** Nothing that an editor sends makes the server panic, or loop forever over a request, short of a count that passes 2^56. | Running out of memory or time isn't covered. Either would end that connection, so test/run.stet sends the longest lines through the built server. |
+| **Crashes.** Nothing that an editor sends makes the server panic, short of a count that passes 2^56. Parsing a request and working out its answer never loop forever. | That the server never gets stuck making room in a full queue isn't proved, and is tested only with no pace set. Running out of memory or time isn't covered, and would end that connection, so test/run.stet sends the longest lines through the built server. |
 
-The proofs rely on the claims of Stet's own libraries. Splitting names, expanding abbreviations, the `too_long` and `server_full` replies, keeping editors apart and shutting down are only tested.
+The proofs rely on the claims of Stet's own libraries. These are only tested too:
+
+- Below full detail, that names, numbers, comments and strings are spoken at all, and that phrases follow the line's order.
+- Splitting names, and expanding abbreviations.
+- The `too_long` and `server_full` replies, keeping editors apart, and shutting down.
 
 ## The code
 
