@@ -48,3 +48,68 @@ The program has none of these. I made them in a scratch copy, and `stet prove` s
 - Changing the size of the pace on `where`. The tests pass too.
 - Resetting the level of detail and the open blocks whenever phrases are sent.
 - Taking `≤` for part of a name.
+
+## 2027-01-08, a second review, at d6e62db
+
+One bug that loses phrases, one that names the wrong block, and two slighter ones. The code hasn't changed since the review above, so its bugs still stand. This one looked at languages with braces, at numbers, and at connections that last for minutes.
+
+### Bugs
+
+**1. An editor that closes its sending side, and reads at the speed of speech, loses the end of its file.** With no pace, send the line `total = total + price * count;` 400 times, and close the sending side. Read four phrases a second for eight minutes, and then the rest at once.
+
+All 400 lines should come. NOTES.md says that such an editor "still gets the phrases that its pace allows", rule 5 that she gets every phrase, and README.md that it "may take as long as it likes over reading".
+
+Only 207 lines came, and then the read failed with "Connection reset by peer". There was no `error`, and the server, which was still running, logged nothing. This shows the same, on Linux over loopback:
+
+```python
+import json, socket, time
+s = socket.create_connection(("127.0.0.1", 7070))
+for n in range(400):
+    line = {"type": "line", "number": n, "text": "total = total + price * count;"}
+    s.sendall(json.dumps(line).encode() + b"\n")
+s.shutdown(socket.SHUT_WR)
+time.sleep(420)
+for reply in s.makefile(): print(reply, end="")
+```
+
+It failed with 250, 300, 400 and 600 lines, and after waits of six minutes or more. Everything came with up to 200 lines, or after five minutes, or with the sending side left open. So it did with 1,000 lines or more, though I read the ends of those quickly.
+
+**2. A keyword that's also described as an operator doesn't name its braces.** With `{"type":"language","blocks":["if","else","elsif"],"operators":{"else":"otherwise","elsif":"else if"}}`:
+
+| Sent | Then | Right | What it said |
+|-|-|-|-|
+| `if (a) { b(); } else {` | a `where` | inside else | inside if |
+| | `}` | end else | end if |
+| `elsif ready {` | a `where` | inside elsif | inside ready |
+| | `}` | end elsif | end ready |
+
+She's told that she is in the `if` just after hearing it end. README.md says that the keywords in `blocks` name a block, and NOTES.md that "A keyword counts in a heading even if it's also described as an operator". An indented block does get the right name. It happens at every level, and to `definitions` too: with `fn` described as "function", `fn main() {` ends as "end main".
+
+**3. Some numbers are spoken as something else.**
+
+| Sent | Right | What it said |
+|-|-|-|
+| `x = 1.0_8`, which is Fortran's 1.0 of kind 8 | Anything that keeps the 8 out of the fraction, as a comment does | x / equals / 1.08 |
+| `0xFF_u8` | 0 x f f u 8, since an underscore parts two words | 0 x f fu 8 |
+| `# mask 0xDB`, with `#` as a line comment and `db` short for "database" | comment / mask / 0 x d b, as in code | comment / mask / 0 x database |
+
+The first is a different value, and sounds just like `x = 1.08`. The last happens in a string too.
+
+**4. A comment's punctuation is spoken if it's doubled.** With `#` as a line comment, send ``` # see ``foo`` in a::b... ```. NOTES.md says that a comment's `,` `.` `:` `;` and backticks are left out, apart from a dot before a number, so it should be "comment / see / foo / in / a / b". It's "comment / see / 2 backtick / foo / 2 backtick / in / a / 2 colon / b / 3 dot". This is slight, and it may be the note that's wrong.
+
+### For the owner to decide
+
+1. **Should the digits of a hexadecimal number always be spelled out?** `0xffffffff` is, but `0xfffffffe` is "0 xfffffffe", and `0xFFFFFFFFUL` is "0 x fffffffful". Full detail runs them together too, so no level gives her the digits one by one. Letters ran together in 1,797 of the 15,750 such numbers in the Go files below.
+2. **Should the count of a run sound like a number in the text?** In a comment, `x == 1` is "x / 2 equals / 1", `2**8` is "2 / 2 star / 8", and `C++` is "c / 2 plus". Neither README.md nor NOTES.md says that runs are counted.
+3. **Should describing `;` as an operator change the names of blocks?** It's how she would get to hear it at brief detail. But then `if (a) return;`, `for_each(x) {` and `}` ends in "end if", and not "end for each".
+4. **Should a block's name be cut short without a word?** A function called `a_request_that_is_refused_by_the_server_leaves_the_cache_is_invalid` ends as "… the cache is inva". README.md doesn't give this limit of 64 characters.
+5. **Should both arms of C's `#if` open a block?** If each has an `if (a) {`, and they share a `}`, the function's own `}` says "end if", and `where` then says that she's still in the function.
+
+### What was tried, and held
+
+- 679 files of Go's library, of 280,957 lines, at brief and normal detail, against Go's own scanner and parser. Every name, operator and string was spoken at its column, and every file ended at "top level".
+- The names of 36,656 blocks in those files. All but 193 were right, which I count as guessing. Those were `for` loops, such as over a list that takes several lines, and functions, such as one that returns a function.
+- 119,309 lines made of words that full detail itself uses, with their phrases run together. No two were the same.
+- Eight minutes of silence while paused, a message sent a byte every two seconds, writes that always end in mid-message, and 300,000 lines with nothing read for the first two minutes.
+- A full server, 200 connections reset while busy, and a second server on the same port. A `malformed` or `too_long` reply arrived even in the middle of a large file.
+- An interrupt while twelve other editors sent the longest lines, which took 10 ms at worst. A language of 60,000 operators, with as many abbreviations. Three million quiet lines on one connection, with no growth in memory after the first million.
