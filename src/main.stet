@@ -28,7 +28,7 @@ fn serve(address: net.Address, options: listener.Options) {
     address.port,
     options,
     port => Console.line("listening on {address.line_with_port(port)}"),
-    connection => talk.handle_connection(edit connection),
+    connection => talk.serve_editor(edit connection),
     talk.send_goodbye,
   )
   if not has_listened { tasks.quit(1) }

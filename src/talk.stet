@@ -27,6 +27,19 @@ pub const options: listener.Options = listener.Options {
   limits: tasks.Limits { cpu: :per_slice(10s), memory: 256 << 20 },
 }
 
+pub fn serve_editor(edit connection: listener.Connection) {
+  // Unless the connection breaks or the server has to drop it, it's kept until the editor's system
+  // has all that was sent, or the editor has gone, or the server is stopping.
+  claim if succeeds or fails :closed | :idle | :too_long {
+    last Net.unacked_bytes(_) returned 0
+      or last Net.peek(_) returned :broken
+      or listener.is_draining() returned true
+      or last Timer.sleep(_) returned slept and slept is not :woke
+  }
+
+  handle_connection(edit connection)
+}
+
 // One task both reads and writes, so nothing can be sent between an interrupt and its reply.
 pub fn handle_connection(edit connection: listener.Connection) {
   // Once an interrupt has been handled, no phrase from before it is sent.
