@@ -15,6 +15,7 @@
 9. `where` gives or counts every block that's open, innermost first, and none that has ended.
 10. Asking where I am never changes the words or the columns of any line's phrases, except that the answer takes room in the queue like any other phrases. If a later line is refused or goes unheard because of that, rule 8 applies, and I hear "indent at".
 11. I hear every empty pair, at every level of detail.
+12. However slowly I read, closing my sending side loses no phrase that my pace allows.
 
 ## Other rules
 - Every line that's spoken has at least one phrase. An empty one is "blank", and one whose punctuation would all be left out is read out in full.
@@ -43,4 +44,4 @@
 - A marker that ends in a letter, a digit or `_` doesn't open anything or count as an operator if a name carries on after it. No marker is found inside a name or a number.
 - A string that isn't multiline ends with its line, and is announced as unclosed, unless the line ends in its escape.
 - A line that's discarded by an interrupt, or refused by a full queue, still counts toward open blocks and indentation. A line that's refused for another reason doesn't.
-- An editor that closes its sending side still gets the phrases that its pace allows. A shutdown drops what's queued, and so does an error that closes the connection.
+- A shutdown drops what's queued, and so does an error that closes the connection. After `malformed` or `too_long`, the phrases that had already been sent, and the error, still wait for a slow reader.

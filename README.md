@@ -116,7 +116,7 @@ Every field of a language is optional, and where two markers match, the longer w
 | `indented_blocks` | `true` | Indentation makes blocks, as in Python. The default is `false`. |
 | `tab_width` | `8` | The default is 4. |
 
-A message may have 1 MiB, a line 64 KiB, a marker or keyword 32 bytes, and a wording or expansion 100. A line is refused if over 10,000 brackets and indented blocks are open in all, or if the editor's pace is holding back 8 MiB of phrases. An editor may write 8 MiB before it reads anything, and after that its writes wait until it reads. It may take as long as it likes over reading.
+A message may have 1 MiB, a line 64 KiB, a marker or keyword 32 bytes, and a wording or expansion 100. A line is refused if over 10,000 brackets and indented blocks are open in all, or if the editor's pace is holding back 8 MiB of phrases. An editor may write 8 MiB before it reads anything, and after that its writes wait until it reads. It may take as long as it likes over reading, even after it has closed its sending side. It then gets the phrases that its pace allows, and a clean close, and keeps its place on the server until its system has taken them or it has gone.
 
 ## Limits
 

@@ -8,6 +8,8 @@ import ./session { Session }
 // An editor may write a whole file before it reads anything.
 const max_read_ahead = 8 << 20
 
+const delivery_check_interval = 100ms
+
 const never_woken = tasks.Notify.new()
 
 pub const options: listener.Options = listener.Options {
@@ -37,7 +39,38 @@ pub fn serve_editor(edit connection: listener.Connection) {
       or last Timer.sleep(_) returned slept and slept is not :woke
   }
 
-  handle_connection(edit connection)
+  handle_connection(edit connection) catch reason {
+    if reason is :too_long {
+      refusal = Refusal { code: :too_long, message: "a message must be at most 1 MiB" }
+      send(edit connection, [:error(refusal)]) catch _ { fail listener.EndReason.aborted }
+    }
+
+    if reason is :closed | :idle | :too_long { finish_sending(edit connection) }
+    fail reason
+  }
+
+  finish_sending(edit connection)
+}
+
+// After a few minutes, a system gives up on what a closed socket still holds, and resets its peer.
+// So the socket stays open until there's nothing left in it.
+fn finish_sending(edit connection: listener.Connection) {
+  connection.mark_idle()
+  socket = connection.socket
+  Net.shutdown(socket)
+  while Net.unacked_bytes(socket) > 0 {
+    if Net.peek(socket) is :broken or listener.is_draining() or not discard_input(socket) {
+      return Net.close(socket)  // Otherwise a shutdown would wait for the editor to read.
+    }
+  }
+}
+
+// After an error, the editor may have more to write before it reads. This waits a little for that,
+// and returns false if the task is canceled.
+fn discard_input(socket: net.Conn) -> Bool {
+  var input = List<u8>()
+  read = tasks.limit_waits(delivery_check_interval, () => Net.read(socket, edit input, 64 << 10))
+  read is :ok(_) | :timed_out or Timer.sleep(delivery_check_interval) is :woke
 }
 
 // One task both reads and writes, so nothing can be sent between an interrupt and its reply.
@@ -153,11 +186,7 @@ fn send(edit connection: listener.Connection, replies: [Reply]) {
 
 // The listener calls this whenever a connection ends, unless handle_connection returned normally.
 pub fn send_goodbye(socket: net.Conn, reason: listener.EndReason) {
-  refusal = match reason {
-    :full => Refusal { code: :server_full, message: "the server is full" }
-    :too_long => Refusal { code: :too_long, message: "a message must be at most 1 MiB" }
-    :draining | :idle | :stopped(_) | :closed | :aborted => return
-  }
-
+  if reason is not :full { return }
+  refusal = Refusal { code: :server_full, message: "the server is full" }
   _ = Net.write(socket, Reply.error(refusal).encode())
 }
