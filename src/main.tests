@@ -407,6 +407,31 @@ test "an empty pair renames no block, and a pair that's split isn't empty" with 
   })
 }
 
+test "a string doesn't end in the middle of a word" with scenarios {
+  with_server(() => {
+    language = `{"type":"language","blocks":["if"],`
+      + `"strings":[{"open":"<<EOF","close":"EOF","multiline":true}]}`
+    _ = send("a", [language] + numbered([`if (a) {`, "print <<EOF"]))
+    expect hear("a", [line("got EOFError }", 3)]) == "got, eof error, close brace"
+    expect hear("a", [line("MyEOF EOF_2", 4)]) == "my eof, eof 2"
+    expect locate("a", [line("EOF;", 5)]) == "end string (5, 0-3)"
+    expect locate("a", [where_am_i]) == "inside if (1, 7-8)"
+    expect hear("a", [line("}", 6)]) == "end if"
+  })
+}
+
+test "a comment doesn't end or nest in the middle of a word" with scenarios {
+  with_server(() => {
+    language =
+      `{"type":"language","block_comments":[{"open":"=begin","close":"=end","nests":true}]}`
+    expect hear("a", [language, line("=begin")]) == "<ok>, comment"
+    expect hear("a", [line("url=endpoint")]) == "url, equals, endpoint"
+    expect hear("a", [line("x=beginning")]) == "x, equals, beginning"
+    expect hear("a", [line("=end")]) == "end comment"
+    expect hear("a", [line("a, b")]) == "a, comma, b"
+  })
+}
+
 test "an interrupt overtakes the phrases that a slow reader hasn't been sent" with scenarios {
   with_server(() => {
     first = write_bytes("a", line("old ".repeat(5000)) + "\n", 0s)
