@@ -1,3 +1,4 @@
+import ./drawn { Part, Rule }
 import ./language { AmbiguousMarker, BlockComment, Description, StringStyle }
 import ./samples { sample_language }
 
@@ -85,4 +86,22 @@ test "the longest marker wins inside a string or a comment too" {
 test "a marker can't have two meanings" {
   description = Description { line_comments: ["#"], operators: Map.of_pairs([("#", "length")]) }
   expect Language(description) fails AmbiguousMarker { marker: "#" }
+}
+
+// What's open after a line can only change if some marker in it is found.
+test "a word that has markers in it opens and ends nothing, in any language and at any place" (
+  rules: List<Rule>,
+  earlier: List<Part>,
+  parts: List<Part>,
+) {
+  description = drawn.description_of(rules)
+  language = Language(description)
+  letters = drawn.line_of(description, parts).char_list().filter(c => words.starts_in_name("{c}"))
+  word = letters.map(c => "{c}").join("")
+  start = drawn.line_of(description, earlier) + "  "
+  var plain = Scanner(), marked = Scanner()
+  expected = plain.scan(language, start + "xx").tokens.map(token => token.kind)
+  line = start + each("x{word}x", "xx{word}", "{word.trim_start_chars("2")}xx")
+  expect marked.scan(language, line).tokens.map(token => token.kind) == expected
+  expect marked == plain
 }

@@ -10,6 +10,7 @@ type Effect = says(Text) | enters(Place)
 type Model {
   effects: List<(Text, Effect)> = [],
   place: Place = :code,
+  done: Text = "",
   rest: Text = "",
   column: Int = 0,
   found: List<Text> = [],
@@ -28,14 +29,14 @@ fn Model.new(description: Description) -> Model {
 }
 
 fn Model.scan(edit self, line: Str) -> List<Text> {
-  (@rest, @column, @found) = (line, 0, [])
+  (@done, @rest, @column, @found) = ("", line, 0, [])
   while not @rest.is_empty() {
     match copy @place {
       :code => @step_in_code()
       :line_comment => @skip_char()
       :block_comment(comment, depth) => @step_in_comment(comment, depth)
       :string(style) => {
-        if style.escape == @rest and style.close != @rest { return @found }
+        if style.escape == @rest and is_escape(style, @done, @rest) { return @found }
         @step_in_string(style)
       }
     }
@@ -51,7 +52,7 @@ fn Model.scan(edit self, line: Str) -> List<Text> {
 }
 
 fn Model.step_in_code(edit self) {
-  fitting = @effects.filter(((marker, effect)) => fits(marker, effect, @rest))
+  fitting = @effects.filter(((marker, effect)) => fits(marker, effect, @done, @rest))
   (marker, effect) = fitting.max_by(entry => entry.0.size) else return @step_without_marker()
   match effect {
     :says(wording) => {
@@ -64,22 +65,31 @@ fn Model.step_in_code(edit self) {
     :enters(place) => {
       @report(if place is :string(_) { "string" } else { "comment" }, marker)
       @place = place
-      if place is :string(style) and style.one_character and not is_escape(style, @rest) {
+      if place is :string(style) and style.one_character and not is_escape(style, @done, @rest) {
         @skip_char()
       }
     }
   }
 }
 
-fn fits(marker: Str, effect: Effect, code: Str) -> Bool {
-  after = code.strip_prefix(marker) else return false
-  last = marker.trim_prefix(marker.first_chars(marker.char_count() - 1))
-  if is_word(last) and is_word(after) { return false }
+fn fits(marker: Str, effect: Effect, done: Str, code: Str) -> Bool {
+  if not is_next(marker, done, code) { return false }
   :enters(:string(style)) = effect else return true
+  after = code.trim_prefix(marker)
+  character = after.first_chars(1)
   not style.one_character
-    or is_escape(style, after)
-    or after.starts_with(after.first_chars(1) + style.close)
+    or is_escape(style, marker, after)
+    or is_next(style.close, character, after.trim_prefix(character))
 }
+
+// Returns true if the marker comes next, and neither of its ends is in the middle of a word.
+fn is_next(marker: Str, done: Str, rest: Str) -> Bool {
+  after = rest.strip_prefix(marker) else return false
+  not (is_word(last_char(done)) and is_word(marker))
+    and not (is_word(last_char(marker)) and is_word(after))
+}
+
+fn last_char(text: Str) -> Text { text.char_list().last_items(1).map(c => "{c}").join("") }
 
 fn Model.step_without_marker(edit self) {
   first = copy @rest.first_chars(1)
@@ -100,8 +110,13 @@ fn Model.step_without_marker(edit self) {
 fn is_word(text: Str) -> Bool { text.first_chars(1) is "a" | "o" | "r" | "é" | "_" | "2" }
 
 fn Model.step_in_comment(edit self, comment: BlockComment, depth: Int) {
-  opening = if comment.nests and @rest.starts_with(comment.open) { comment.open.size } else { 0 }
-  closing = if @rest.starts_with(comment.close) { comment.close.size } else { 0 }
+  opening = if comment.nests and is_next(comment.open, @done, @rest) {
+    comment.open.size
+  } else {
+    0
+  }
+
+  closing = if is_next(comment.close, @done, @rest) { comment.close.size } else { 0 }
   if opening > closing {
     @skip(comment.open)
     @place = :block_comment(comment, depth + 1)
@@ -117,10 +132,10 @@ fn Model.step_in_comment(edit self, comment: BlockComment, depth: Int) {
 }
 
 fn Model.step_in_string(edit self, style: StringStyle) {
-  if is_escape(style, @rest) and style.escape is some(escape) {
+  if is_escape(style, @done, @rest) and style.escape is some(escape) {
     @skip(escape)
     if escape == style.close { @skip(escape) } else { @skip_char() }
-  } else if @rest.starts_with(style.close) {
+  } else if is_next(style.close, @done, @rest) {
     @report("end string", style.close)
     @place = :code
   } else {
@@ -128,10 +143,11 @@ fn Model.step_in_string(edit self, style: StringStyle) {
   }
 }
 
-fn is_escape(style: StringStyle, text: Str) -> Bool {
+fn is_escape(style: StringStyle, done: Str, rest: Str) -> Bool {
   escape = style.escape else return false
-  if escape == style.close { return text.starts_with(escape + escape) }
-  text.starts_with(escape) and (escape.size > style.close.size or not text.starts_with(style.close))
+  if escape == style.close { return is_next(escape + escape, done, rest) }
+  is_next(escape, done, rest)
+    and (escape.size > style.close.size or not is_next(style.close, done, rest))
 }
 
 fn Model.report(edit self, what: Str, text: Str) {
@@ -143,6 +159,7 @@ fn Model.skip_char(edit self) { @skip(copy @rest.first_chars(1)) }
 
 fn Model.skip(edit self, text: Str) {
   @column += text.char_count()
+  @done += text
   @rest = @rest[text.size..]
 }
 
@@ -218,5 +235,32 @@ test "it agrees on every short line, where a comment's markers begin with each o
 
   for line in all_lines(["#", "|", "+"], 6) {
     expect_agreement(Description { block_comments: [comment] }, [line, "+"])
+  }
+}
+
+test "it agrees on every short line, where a string's markers have letters at their ends" {
+  escapes: List<Text?> = [none, "^", "o", "^o", "r'"]
+  style = StringStyle {
+    open: "'",
+    close: each("r", "r'", "^r"),
+    escape: each(escapes),
+    multiline: each(false, true),
+    one_character: each(false, true),
+  }
+
+  for line in all_lines(["'", "^", "o", "r"], 4) {
+    expect_agreement(Description { strings: [style] }, ["'{line}", "r +"])
+  }
+}
+
+test "it agrees on every short line, where a comment's markers have letters at their ends" {
+  comment = BlockComment {
+    open: each("o", "#o", "o#"),
+    close: each("#", "é", "#é", "é#"),
+    nests: each(false, true),
+  }
+
+  for line in all_lines(["#", "o", "é", "_", " "], 4) {
+    expect_agreement(Description { block_comments: [comment] }, [comment.open, line, "é +"])
   }
 }
