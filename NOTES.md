@@ -16,6 +16,7 @@
 10. Asking where I am never changes the words or the columns of any line's phrases, except that the answer takes room in the queue like any other phrases. If a later line is refused or goes unheard because of that, rule 8 applies, and I hear "indent at".
 11. I hear every empty pair, at every level of detail.
 12. However slowly I read, closing my sending side loses no phrase that my pace allows.
+13. No marker is found in the middle of a word, even inside a comment or a string.
 
 ## Other rules
 - Every line that's spoken has at least one phrase. An empty one is "blank", and one whose punctuation would all be left out is read out in full.
@@ -41,7 +42,7 @@
 - At full detail, the name `inside` isn't marked as literal. It's a phrase by itself, and "inside NAME" is never just that word.
 - A `}` also ends any `(` or `[` left open inside it, and each is announced as missing. Any other bracket that doesn't fit is called unmatched, and closes nothing.
 - A `one_character` string may hold its own quote, as `'''` does in Ada. A quote that is its own escape stands for itself only when all of it is doubled.
-- A marker that ends in a letter, a digit or `_` doesn't open anything or count as an operator if a name carries on after it. No marker is found inside a name or a number.
+- Rule 13 covers a string's escape too. And a letter that's escaped is still a letter, so the `EOF` of `\nEOF` closes nothing.
 - A string that isn't multiline ends with its line, and is announced as unclosed, unless the line ends in its escape.
 - A line that's discarded by an interrupt, or refused by a full queue, still counts toward open blocks and indentation. A line that's refused for another reason doesn't.
 - A shutdown drops what's queued, and so does an error that closes the connection. After `malformed` or `too_long`, the phrases that had already been sent, and the error, still wait for a slow reader.

@@ -103,7 +103,7 @@ Replies come in the order of their requests, and go ahead of queued phrases. To 
 
 A change of indentation is unheard if its line is quiet or refused by a full queue, or if an interrupt discards its announcement. With a pace set, it's also unheard if an interrupt comes before a `spoken` has covered it. The next spoken line that has an indentation then begins with its width, as in "indent at 4", in place of "indent to" or "outdent to". A `restart` cancels that.
 
-Every field of a language is optional, and where two markers match, the longer wins.
+Every field of a language is optional, and where two markers match, the longer wins. A marker doesn't count if either of its ends is a letter, a digit or `_` that touches another outside it, so `EOFError` doesn't end a string that's closed by `EOF`.
 
 | Field | Example | |
 |-|-|-|

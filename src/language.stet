@@ -152,7 +152,7 @@ pub fn Language.marker_at(self, code: Str) -> (Size, Meaning)? {
     after = code[size..]
 
     // The operator `or` isn't the start of the name `order`.
-    if words.ends_in_name(marker) and words.starts_in_name(after) { continue }
+    if words.run_together(marker, after) { continue }
     if meaning is :opens(enclosure) and not enclosure.can_hold(after) { continue }
     return (size, meaning)
   }
@@ -162,21 +162,29 @@ pub fn Language.marker_at(self, code: Str) -> (Size, Meaning)? {
 
 // This tells the character `'a'` from the lifetime `'a`.
 fn Enclosure.can_hold(self, text: Str) -> Bool {
-  if not @one_character or @escape_size(text) is not none { return true }
-  @close_size(text[text.first_chars(1).size..]) is not none
+  if not @one_character or @escape_size(@open, text) is not none { return true }
+  character = text.first_chars(1)
+  @close_size(character, text[character.size..]) is not none
+}
+
+// Returns true if `text` starts with the marker, and neither of its ends is in the middle of a
+// word. Here and below, `before` is what the line has just before `text`.
+fn is_next(marker: Str, before: Str, text: Str) -> Bool {
+  after = text.strip_prefix(marker) else return false
+  not words.run_together(before, marker) and not words.run_together(marker, after)
 }
 
 // If `text` starts with the closing delimiter, and with no longer one, returns its size.
-pub fn Enclosure.close_size(self, text: Str) -> Size? {
+pub fn Enclosure.close_size(self, before: Str, text: Str) -> Size? {
   claim if result is some(cut) { is_cut(text, cut) }
 
   close = try @close
-  if @open.size > close.size and @nests_at(text) { return none }
-  if text.starts_with(close) { close.size } else { none }
+  if @open.size > close.size and @nests_at(before, text) { return none }
+  if is_next(close, before, text) { close.size } else { none }
 }
 
 // If `text` starts with an escape, returns its size together with the character that it escapes.
-pub fn Enclosure.escape_size(self, text: Str) -> Size? {
+pub fn Enclosure.escape_size(self, before: Str, text: Str) -> Size? {
   claim if result is some(cut) { is_cut(text, cut) }
 
   escape = try @escape
@@ -184,11 +192,14 @@ pub fn Enclosure.escape_size(self, text: Str) -> Size? {
 
   // In SQL a quote escapes only another quote, and otherwise ends the string.
   if @close == escape {
-    return if escaped.starts_with(escape) { 2 * escape.size } else { none }
+    return if is_next(escape + escape, before, text) { 2 * escape.size } else { none }
   }
 
-  if @close_size(text) is some(size) and size > escape.size { return none }
+  if not is_next(escape, before, text) { return none }
+  if @close_size(before, text) is some(size) and size > escape.size { return none }
   escape.size + escaped.first_chars(1).size
 }
 
-pub fn Enclosure.nests_at(self, text: Str) -> Bool { @nests and text.starts_with(@open) }
+pub fn Enclosure.nests_at(self, before: Str, text: Str) -> Bool {
+  @nests and is_next(@open, before, text)
+}

@@ -51,7 +51,8 @@ pub fn Scanner.scan(edit self, language: Language, line: Str) -> Scanned {
     invariant every token in tokens { token.comes_before(rest.start) }
     invariant (@inside is not none) == (old self).is_inside_after(tokens)
 
-    (kind, size) = @next_token(language, rest.text)
+    before = tokens.last()?.span.text else ""
+    (kind, size) = @next_token(language, before, rest.text)
     span = rest.take_first(size)
     is_operator = kind is :operator(_)
     tokens.push(Token { kind, span })
@@ -91,14 +92,14 @@ fn brackets_in(operator: Span) -> List<Token> {
   brackets
 }
 
-fn Scanner.next_token(edit self, language: Language, text: Str) -> (Kind, Size) {
+fn Scanner.next_token(edit self, language: Language, before: Str, text: Str) -> (Kind, Size) {
   require not text.is_empty()
   claim is_cut(text, result.1) and result.0.suits(text[..result.1], language)
   claim result.0.is_enclosed() == (old @inside is not none)
   claim result.0.encloses_next() == (@inside is not none)
 
   if edit @inside is some(inside) {
-    (kind, size) = inside.next_token(text)
+    (kind, size) = inside.next_token(before, text)
     if kind is :region_end(_, _) { @inside = none }
     return (kind, size)
   }
@@ -130,22 +131,22 @@ fn ends_in_escape(enclosure: Enclosure, tokens: [Token]) -> Bool {
     and enclosure.escape == last.span.text
 }
 
-fn Inside.next_token(edit self, text: Str) -> (Kind, Size) {
+fn Inside.next_token(edit self, before: Str, text: Str) -> (Kind, Size) {
   require not text.is_empty()
   claim is_cut(text, result.1)
 
   region = @enclosure.region
   needs_character = @enclosure.one_character and @is_empty
   @is_empty = false
-  if @enclosure.escape_size(text) is some(size) { return (:region_text(region), size) }
+  if @enclosure.escape_size(before, text) is some(size) { return (:region_text(region), size) }
 
-  if not needs_character and @enclosure.close_size(text) is some(size) {
+  if not needs_character and @enclosure.close_size(before, text) is some(size) {
     if @depth == 0 { return (:region_end(region, @began_earlier), size) }
     @depth -= 1
     return (:region_text(region), size)
   }
 
-  if @enclosure.nests_at(text) {
+  if @enclosure.nests_at(before, text) {
     @depth = counter.add(@depth, 1)
     return (:region_text(region), @enclosure.open.size)
   }
@@ -159,8 +160,11 @@ fn plain_text_size(enclosure: Enclosure, text: Str) -> Size {
 
   var rest = text
   while rest.next_char() is not none {
-    if enclosure.nests_at(rest) { break }
-    if (enclosure.escape_size(rest) else enclosure.close_size(rest)) is not none { break }
+    before = text[..text.size - rest.size]
+    if enclosure.nests_at(before, rest) { break }
+    if (enclosure.escape_size(before, rest) else enclosure.close_size(before, rest)) is not none {
+      break
+    }
   }
 
   text.size - rest.size

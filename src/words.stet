@@ -69,6 +69,11 @@ pub fn ends_in_name(text: Str) -> Bool {
   rest.next_back() is some(last) and is_in_name(last)
 }
 
+// Returns true if one word runs from the end of `first` into the start of `second`.
+pub fn run_together(first: Str, second: Str) -> Bool {
+  ends_in_name(first) and starts_in_name(second)
+}
+
 // Returns the size of the letters, digits and underscores that `text` starts with.
 pub fn name_size(text: Str) -> Size {
   claim text.bytes.is_boundary(result)
