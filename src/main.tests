@@ -333,6 +333,20 @@ test "an ending that's discarded isn't repeated, and any line may say what's lef
   })
 }
 
+test "where indentation makes blocks, a keyword doesn't name a brace" with scenarios {
+  with_server(() => {
+    _ = send("a", [`{"type":"language","indented_blocks":true,"blocks":["if"]}`])
+    expect hear("a", [line(`if x in {1, 2}:`, 1)])
+      == "if, x, in, open brace, 1, comma, 2, close brace, colon"
+    expect hear("a", [line(`    y = {3}`, 2)]) == "indent to 4, y, equals, open brace, 3, end y"
+    expect hear("a", [line(`if x in {`, 3)]) == "outdent to 0, end if, if, x, in, open brace"
+    expect locate("a", [where_am_i]) == "inside brace (3, 8-9)"
+    expect hear("a", [line("}:", 4)]) == "close brace, colon"
+    expect hear("a", [line("    z", 5)]) == "indent to 4, z"
+    expect locate("a", [where_am_i]) == "inside if (3, 0-2)"
+  })
+}
+
 test "indented blocks count toward the limit along with brackets" with scenarios {
   with_python_editor("brief", () => {
     deep = [quiet_line("if a:"), quiet_line(" if " + "(".repeat(9999))]
