@@ -11,6 +11,7 @@ table Start | code: Str       | block_name: Str {
   nothing   | ""              | ""
   comment   | "/* if */"      | ""
   name      | "a if"          | ""
+  value     | "a ="           | ""
   condition | "if a"          | "if"
   branch    | "else if a"     | "else if"
   function  | "def go"        | "def go"
@@ -101,8 +102,27 @@ fn plain_or_marked(lines: [Drawn], has_marks: Bool) -> List<Drawn> {
   lines.map(drawn => if has_marks { drawn } else { Drawn { ..drawn, marks: [none, none] } })
 }
 
+// Returns what a line's phrases become once keywords no longer name braces.
+fn without_keyword_names(phrases: [Text]) -> List<Text> {
+  var kept = List<Text>()
+  for at, phrase in phrases {
+    (said, place) = phrase.cut('(')
+    is_keyword = said.words().get(1) is some("if" | "else" | "async" | "def")
+    if is_keyword and said.starts_with("closes") and phrases[at - 1].starts_with("close brace") {
+      continue
+    }
+
+    ends_keyword = is_keyword and said.starts_with("end")
+    kept.push(
+      if ends_keyword and place is some(columns) { "close brace ({columns}" } else { phrase }
+    )
+  }
+
+  kept
+}
+
 // The second session has no indented blocks, and is never asked where it is.
-test "indented blocks add just their own phrases to a line, and asking where changes none" (
+test "keywords end just the indented blocks, and asking where changes no line's phrases" (
   lines: List<Drawn>,
   level: Detail,
 ) {
@@ -111,7 +131,7 @@ test "indented blocks add just their own phrases to a line, and asking where cha
     before = model.open_headings()
     request = model.write(number, drawn)
     after = model.open_headings()
-    own = phrases_for(edit plain, request, drawn.fate)
+    own = without_keyword_names(phrases_for(edit plain, request, drawn.fate))
     actual = phrases_for(edit session, request, drawn.fate)
     if drawn.asks_where { _ = phrases_for(edit session, :where, drawn.fate) }
     if drawn.fate is :quiet {
