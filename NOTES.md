@@ -1,6 +1,7 @@
 # Notes
 
 ## Open questions
+- With `indented_blocks`, should a keyword stop naming a paren or a square bracket too? For now only braces lose their names. So if the paren of `if (a and` closes on a later line, it's "close paren of if", and at full detail "closes if", which is also how the block's end sounds.
 - Should an operator that is itself an empty pair, such as `[]`, be spoken as both? Below full detail it gets its wording and then "empty brackets", since rules 2 and 11 each ask for one. Until now, an operator's brackets added nothing if they had partners.
 
 ## Rules that must always hold

@@ -62,6 +62,8 @@ In a language with `"indented_blocks":true`, indentation makes blocks as well as
 
 These phrases have the columns of their line's indentation.
 
+In such a language, a brace that would take its name from a keyword has none, so the `}` of `if x in {1, 2}:` is "close brace". Other braces keep their names, as in "end y" for `y = {3}`.
+
 ## Asking where you are
 
 In every language, `where` gives a phrase for each bracket and indented block that's open at the end of the last line read, innermost first. The words are the same at every level, and use your current abbreviations.
@@ -129,6 +131,7 @@ A message may have 1 MiB, a line 64 KiB, a marker or keyword 32 bytes, and a wor
 - Requests are handled in order, so an interrupt waits behind earlier lines.
 - A message without its newline gets no reply. The connection closes when the editor closes its sending side, or after 60 seconds of silence.
 - Headings are a guess, made with no grammar. A statement that begins with any other word, as `pub def` does, isn't one. A line that a backslash continues onto counts as a statement, and while a bracket is left open, no line does.
+- With `indented_blocks`, keywords never name a brace. So in a language that makes blocks both ways, as Scala does, the block of `if (a) {` is just "inside brace" and "close brace".
 - The names of blocks and the splitting of names are guesses, made with no grammar or dictionary.
 
 ## What's proved, and what's only tested

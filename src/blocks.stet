@@ -39,7 +39,7 @@ pub fn Blocks.follow(
   for at, token in tokens {
     if is_passed_over(token) { continue }
     @statement.add(language, token)
-    if token.kind is :open(shape) { @enter(shape, token.span.place_on(line_number)) }
+    if token.kind is :open(shape) { @enter(language, shape, token.span.place_on(line_number)) }
     if token.kind is :close(shape) { endings[at] = @leave(shape, pairings[at] is not none) }
   }
 
@@ -50,8 +50,8 @@ pub fn Blocks.follow(
 // alone.
 fn is_passed_over(token: Token) -> Bool { token.is_filler() or token.holds_brackets() }
 
-fn Blocks.enter(edit self, shape: Shape, place: Place) {
-  label = @statement.label_for(shape)
+fn Blocks.enter(edit self, language: Language, shape: Shape, place: Place) {
+  label = @statement.label_for(language, shape)
   is_in_brace = @open.last() is some(last) and last.has_brace()
   outer = replace(edit @statement, Statement())
   @open.push(Block { shape, label, place, outer, is_in_brace })

@@ -248,7 +248,7 @@ test "an answer to where waits, takes ids and is discarded like any phrases" wit
     expect hear("a", [pace(0), line(`if a {`), where_am_i, interrupt]) == "<ok>, <discarded 4>"
     expect send("a", [no_pace, where_am_i]).lines() == [
       `{"type":"ok"}`,
-      `{"type":"phrase","id":5,"line":1,"start":5,"end":6,"text":"inside if","last":true}`,
+      `{"type":"phrase","id":5,"line":1,"start":5,"end":6,"text":"inside brace","last":true}`,
     ]
   })
 }

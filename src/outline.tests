@@ -32,7 +32,14 @@ test name_of {
 
 test "a long name is cut short as a brace's is" {
   name = "é".repeat(100)
-  expect name_of("def {name}:") == open_after("def {name} \{")
+  expect name_of("def {name}:") == "def " + open_after("{name} \{")
+}
+
+test "a brace has no name if it would take a keyword's, and keeps any other" {
+  expect open_after(each(`if a {`, `def f(a) {`, `a = b if c else {`, `def {`)) == ""
+  expect open_after(`if f(a = {`) == "a, f"
+  expect open_after(`'if': {`) == "if"
+  expect open_after("if (") == "if"
 }
 
 test "a block opens only if the next statement is deeper" {

@@ -39,7 +39,7 @@ pub fn Statement.add(edit self, language: Language, token: Token) {
       @last_name = text.first_chars(max_name_chars)
 
     // In C, a function's name is the one before its parameters.
-    :open(:paren) if @title.is_empty() => @title = @label_for(:paren)
+    :open(:paren) if @title.is_empty() => @title = @label_for(language, :paren)
 
     // A heading can have separators in it, as Go's `for i, j := 0, 0; i < n; i++` does.
     :separator if text == "," and @source is :guess => self = Statement()
@@ -68,7 +68,9 @@ fn Statement.add_name(edit self, language: Language, name: Str) {
 }
 
 // Returns the label of a bracket that opens at this point.
-pub fn Statement.label_for(self, shape: Shape) -> Label {
+pub fn Statement.label_for(self, language: Language, shape: Shape) -> Label {
+  // The keyword of `if x in {1, 2}:` belongs to the indented block that follows.
+  if shape is :brace and language.indented_blocks and @source is not :guess { return [] }
   if shape is :brace and not @title.is_empty() { return @title }
   if @last_name is some(name) { [name] } else { [] }
 }
