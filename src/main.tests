@@ -446,6 +446,20 @@ test "a comment doesn't end or nest in the middle of a word" with scenarios {
   })
 }
 
+test "a keyword that's also an operator keeps its wording, and names its braces" with scenarios {
+  with_server(() => {
+    language = `{"type":"language","blocks":["if","else"],"definitions":["fn"],`
+      + `"operators":{"else":"otherwise","fn":"function"}}`
+    _ = send("a", [language, `{"type":"detail","level":"brief"}`])
+    expect hear("a", [line(`if (a) { b(); } else {`)])
+      == "if, a, b, empty parens, otherwise, open brace"
+    expect locate("a", [where_am_i]) == "inside else (1, 21-22)"
+    expect hear("a", [line("}")]) == "end else"
+    expect hear("a", [line(`fn main() {`)]) == "function, main, empty parens, open brace"
+    expect hear("a", [line("}")]) == "end f n main"
+  })
+}
+
 test "an interrupt overtakes the phrases that a slow reader hasn't been sent" with scenarios {
   with_server(() => {
     first = write_bytes("a", line("old ".repeat(5000)) + "\n", 0s)
