@@ -1,4 +1,5 @@
 import ./document { Document }
+import ./language { BlockComment, Description }
 import ./samples { sample_language }
 
 // Reads lines that are separated by " ~ ", and lists what each closing brace ends.
@@ -58,4 +59,65 @@ test "brackets in strings and comments don't count" {
 test "one slip doesn't misname the blocks after it" {
   expect ended(`fn f() { ~ if a { ~ g(b ~ } ~ }`) == "if, fn f"
   expect ended(`fn f() { ~ if a { ~ g(b)) ~ } ~ }`) == "if, fn f"
+}
+
+// `case` is in both lists, and `2d` is a number, whatever list it's in.
+const block_keywords: List<Text> = ["if", "else", "case", "2d"]
+const definition_keywords: List<Text> = ["fn", "impl", "case"]
+const keywords = block_keywords + definition_keywords
+const heading_words = keywords + ["a", "b", "->", ".", "<", "(a)", "[b]", "/* c */"]
+const code_words = heading_words + ["(", ")", "\{", "}", ",", ";", "\n", "\n "]
+
+type KeywordChoice = Int where 0 <= it < keywords.size
+type CodeWord = Int where 0 <= it < code_words.size
+
+fn language_with(operators: [KeywordChoice], indented_blocks: Bool = false) -> Language {
+  var description = Description {
+    block_comments: [BlockComment { open: "/*", close: "*/" }],
+    operators: Map.of_pairs([("->", "arrow")]),
+    blocks: block_keywords.map(keyword => keyword),
+    definitions: definition_keywords.map(keyword => keyword),
+    indented_blocks,
+  }
+
+  for at in operators { description.operators[keywords[at]] = "wording" }
+
+  Language(description)
+}
+
+// For each line, lists the names of the blocks that it ends, and of those that are open after it.
+fn names_in(language: Language, code: Str) -> List<(List<Ending?>, List<Label>)> {
+  var document = Document(), names = List<(List<Ending?>, List<Label>)>()
+  for line in code.split('\n') {
+    endings = document.read(language, line).endings
+    names.push((endings, List.filled_by(document.depth(), at => document.open_block(at).label)))
+  }
+
+  names
+}
+
+test "describing keywords as operators too changes no block's name" (
+  operators: List<KeywordChoice>,
+  lines: List<List<CodeWord>>,
+) {
+  is_indented = each(false, true)
+  ending = each(" \{\n", "\n")
+  var code = ""
+  for depth, parts in lines {
+    code += " ".repeat(depth) + parts.map(at => code_words[at]).join(" ") + ending
+  }
+
+  expect names_in(language_with(operators, is_indented), code)
+    == names_in(language_with([], is_indented), code)
+}
+
+test "nor does it in any heading of three keywords or names" {
+  is_indented = each(false, true)
+  plain = language_with([], is_indented)
+  described = language_with(List.filled_by(keywords.size, at => at), is_indented)
+  words = keywords + ["a", "\n"]
+  for heading in words.flat_map(a => words.flat_map(b => words.map(c => "{a} {b} {c}"))) {
+    code = "{heading}\n    \{"
+    expect (code, names_in(described, code)) == (code, names_in(plain, code))
+  }
 }
