@@ -18,6 +18,7 @@
 11. I hear every empty pair, at every level of detail.
 12. However slowly I read, closing my sending side loses no phrase that my pace allows.
 13. No marker is found in the middle of a word, even inside a comment or a string.
+14. Describing a keyword as an operator too never changes the name of its block.
 
 ## Other rules
 - Every line that's spoken has at least one phrase. An empty one is "blank", and one whose punctuation would all be left out is read out in full.
@@ -37,7 +38,8 @@
 - After a `restart` or a new language, nothing is owed for an earlier announcement, even if an interrupt then discards it.
 - A bracket's name comes from the keyword or the name before it.
 - In a heading, one word directly follows another if only spaces and comments are between them, on the same line.
-- A keyword counts in a heading even if it's also described as an operator. Any name can follow one from `definitions`, even another keyword, as in "def match".
+- A keyword that's also described as an operator has its wording only where it's written. So with `else` described as "otherwise", its block still ends as "end else".
+- In a heading, any name can follow a keyword from `definitions`, even another keyword, as in "def match".
 - A keyword that's in both `blocks` and `definitions` takes a second keyword in a heading if there is one, and otherwise a name.
 - A line that isn't a statement, such as a comment, still says "inside NAME" after "indent at", however shallow it is.
 - At full detail, the name `inside` isn't marked as literal. It's a phrase by itself, and "inside NAME" is never just that word.

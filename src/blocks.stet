@@ -33,7 +33,9 @@ pub fn Blocks.follow(
   require pairings.size == tokens.size
 
   first = tokens.first_where(token => not is_passed_over(token))
-  if first is some(token) and not @statement.continues_with(token) { @statement = Statement() }
+  if first is some(token) and not @statement.continues_with(language, token) {
+    @statement = Statement()
+  }
 
   var endings: List<Ending?> = List.filled(tokens.size, none)
   for at, token in tokens {

@@ -71,6 +71,8 @@ pub type Language {
 
 pub spec fn Language.meaning_of(self, marker: Str) -> Meaning? { @meanings.get(marker) }
 
+pub fn Language.is_keyword(self, word: Str) -> Bool { @blocks.has(word) or @definitions.has(word) }
+
 pub data AmbiguousMarker { marker: Text }
 
 // A language with no comments, strings or named operators.

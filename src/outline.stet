@@ -1,7 +1,7 @@
 // Keeps track of the blocks that indentation makes, and guesses their headings without a grammar.
 import ./language { Language }
 import ./span { Place }
-import ./statement { Label, max_name_chars }
+import ./statement { Label, counts_as_name, max_name_chars }
 import ./token { Token }
 
 // As in `async def fetch`.
@@ -63,7 +63,7 @@ fn heading_of(language: Language, tokens: [Token], width: Int, line_number: Size
   }
 
   is_definition = language.definitions.has(words[words.size - 1])
-  if is_definition and code.get(words.size) is some(next) and next.kind is :name {
+  if is_definition and code.get(words.size) is some(next) and counts_as_name(language, next) {
     words.push(next.span.text)
   }
 
@@ -81,9 +81,6 @@ fn start_of_code(tokens: [Token]) -> List<Token> {
   code
 }
 
-// She may have described a keyword as an operator too, to choose how it's spoken.
 fn is_keyword(language: Language, token: Token) -> Bool {
-  text = token.span.text
-  token.kind is :name | :operator(_)
-    and (language.blocks.has(text) or language.definitions.has(text))
+  counts_as_name(language, token) and language.is_keyword(token.span.text)
 }

@@ -19,6 +19,7 @@ test name_of {
   "def parse(a):"          => "def parse"
   "async def fetch():"     => "async def fetch"
   "def if(a):"             => "def if"
+  "def else(a):"           => "def else"
   "def class f:"           => "def class"
   "def (a) f:"             => "def"
   "def 'f':"               => "def"

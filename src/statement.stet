@@ -23,16 +23,33 @@ pub type Statement {
 
 pub fn Statement.new() -> Statement { Statement {} }
 
+// She may have described a keyword as an operator too, to choose how it's spoken. Blocks are named
+// as if she hadn't, so it's a name, or a number if it begins with a digit.
+pub fn counts_as_name(language: Language, token: Token) -> Bool {
+  text = token.span.text
+  token.kind is :name
+    or (token.kind is :operator(_)
+      and language.is_keyword(text)
+      and text.get(0) is not some('0'..='9'))
+}
+
+fn counts_as_operator(language: Language, token: Token) -> Bool {
+  token.kind is :operator(_) and not language.is_keyword(token.span.text)
+}
+
 // Returns true if a line that begins with `first` is more of this statement.
-pub fn Statement.continues_with(self, first: Token) -> Bool {
+pub fn Statement.continues_with(self, language: Language, first: Token) -> Bool {
   if @ends_in_semicolon { return false }
-  @ends_in_operator or first.kind is :open(:brace) | :operator(_) or first.span.text == "."
+  @ends_in_operator
+    or counts_as_operator(language, first)
+    or first.kind is :open(:brace)
+    or first.span.text == "."
 }
 
 pub fn Statement.add(edit self, language: Language, token: Token) {
   text = token.span.text
   match token.kind {
-    :name => @add_name(language, text.first_chars(max_name_chars))
+    _ if counts_as_name(language, token) => @add_name(language, text.first_chars(max_name_chars))
 
     // A quoted key names the value that follows it.
     :region_text(:string) if words.name_size(text) == text.size =>
@@ -47,7 +64,7 @@ pub fn Statement.add(edit self, language: Language, token: Token) {
     else => {}
   }
 
-  @ends_in_operator = token.kind is :operator(_)
+  @ends_in_operator = counts_as_operator(language, token)
   @ends_in_semicolon = token.kind is :separator and text == ";"
 }
 
