@@ -460,6 +460,20 @@ test "a keyword that's also an operator keeps its wording, and names its braces"
   })
 }
 
+test "a keyword in a function's result doesn't rename the function" with scenarios {
+  with_server(() => {
+    language = `{"type":"language","definitions":["fn","impl","class"],"operators":{"->":"arrow"}}`
+    _ = send("a", [language, line(`fn get() -> impl Iterator {`)])
+    expect hear("a", [where_am_i]) == "inside f n get"
+    expect hear("a", [line("}")]) == "end f n get"
+
+    _ = send("a", [line(`template <class T> class Box {`)])
+    expect hear("a", [line("}")]) == "end class box"
+    _ = send("a", [line(`fn a() {} fn b() {`)])
+    expect hear("a", [line("}")]) == "end f n b"
+  })
+}
+
 test "an interrupt overtakes the phrases that a slow reader hasn't been sent" with scenarios {
   with_server(() => {
     first = write_bytes("a", line("old ".repeat(5000)) + "\n", 0s)
