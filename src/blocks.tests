@@ -69,6 +69,7 @@ const heading_words = keywords + ["a", "b", "->", ".", "<", "(a)", "[b]", "/* c 
 const code_words = heading_words + ["(", ")", "\{", "}", ",", ";", "\n", "\n "]
 
 type KeywordChoice = Int where 0 <= it < keywords.size
+type HeadingWord = Int where 0 <= it < heading_words.size
 type CodeWord = Int where 0 <= it < code_words.size
 
 fn language_with(operators: [KeywordChoice], indented_blocks: Bool = false) -> Language {
@@ -120,4 +121,24 @@ test "nor does it in any heading of three keywords or names" {
     code = "{heading}\n    \{"
     expect (code, names_in(described, code)) == (code, names_in(plain, code))
   }
+}
+
+fn innermost_name(operators: [KeywordChoice], code: Str) -> Text {
+  names = names_in(language_with(operators), code)
+  names[names.size - 1].1[0].join(" ")
+}
+
+test "once a definition's name has been followed by a paren, nothing renames its first brace" (
+  operators: List<KeywordChoice>,
+  rest: List<HeadingWord>,
+) {
+  start = each("", "pub(a) ", "impl b ", `fn a() {} `)
+  parameters = each("()", "<b> (impl a)", "(\nb = \{}\n)", "()\n->")
+  code = "{start}fn get {parameters} {rest.map(at => heading_words[at]).join(" ")} \{"
+  expect innermost_name(operators, code) == "fn get"
+}
+
+test "after its first brace, a definition gives way to the next" {
+  code = "fn a {each("", "()")} \{} {each("", "(b)")} impl get \{"
+  expect innermost_name([], code) == "impl get"
 }
