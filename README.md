@@ -132,6 +132,7 @@ A message may have 1 MiB, a line 64 KiB, a marker or keyword 32 bytes, and a wor
 - A message without its newline gets no reply. The connection closes when the editor closes its sending side, or after 60 seconds of silence.
 - Headings are a guess, made with no grammar. A statement that begins with any other word, as `pub def` does, isn't one. A line that a backslash continues onto counts as a statement, and while a bracket is left open, no line does.
 - With `indented_blocks`, keywords never name a brace. So in a language that makes blocks both ways, as Scala does, the block of `if (a) {` is just "inside brace" and "close brace".
+- Once a definition's name has been followed by a `(`, no keyword renames its first brace. That's right for `fn get() -> impl Iterator {`, but `template <class T, int n = size()> class Box {` ends as "end class t".
 - The names of blocks and the splitting of names are guesses, made with no grammar or dictionary.
 
 ## What's proved, and what's only tested

@@ -10,7 +10,11 @@ pub const max_name_chars = 64
 pub type Label = List<Text>
 
 // Where a statement's title came from.
-type Source = guess | block_keyword | unnamed_definition | definition
+type Source = guess | block_keyword | unnamed_definition | definition(Stage)
+
+// How far a definition has got. Its signature runs from the first `(` after its name to its first
+// brace.
+type Stage = named | in_signature | past_brace
 
 // What has been seen of a statement so far, apart from the insides of its brackets.
 pub type Statement {
@@ -57,6 +61,8 @@ pub fn Statement.add(edit self, language: Language, token: Token) {
 
     // In C, a function's name is the one before its parameters.
     :open(:paren) if @title.is_empty() => @title = @label_for(language, :paren)
+    :open(:paren) if @source is :definition(:named) => @source = :definition(:in_signature)
+    :open(:brace) if @source is :definition(_) => @source = :definition(:past_brace)
 
     // A heading can have separators in it, as Go's `for i, j := 0, 0; i < n; i++` does.
     :separator if text == "," and @source is :guess => self = Statement()
@@ -69,13 +75,14 @@ pub fn Statement.add(edit self, language: Language, token: Token) {
 }
 
 fn Statement.add_name(edit self, language: Language, name: Str) {
-  if language.definitions.has(name) {
+  // In `fn get() -> impl Iterator {`, the second keyword is only part of a type.
+  if language.definitions.has(name) and @source is not :definition(:in_signature) {
     @title = [name]
     @source = :unnamed_definition
   } else if @source is :unnamed_definition {
     @title.push(name)
-    @source = :definition
-  } else if language.blocks.has(name) and @source is not :definition {
+    @source = :definition(:named)
+  } else if language.blocks.has(name) and @source is not :definition(_) {
     follows_keyword = @source is :block_keyword and @title.size == 1 and @last_name == @title[0]
     if follows_keyword { @title.push(name) } else { @title = [name] }
     @source = :block_keyword
