@@ -474,6 +474,38 @@ test "a keyword in a function's result doesn't rename the function" with scenari
   })
 }
 
+test "a number is one phrase, which gives its value" with scenarios {
+  with_server(() => {
+    _ = send("a", [`{"type":"detail","level":"` + each("brief", "normal") + `"}`])
+    for (number, words) in [
+      ("1.0_8", "1.0 underscore 8"),
+      ("1_000_000", "1000000"),
+      ("3.141_592", "3.141592"),
+      ("1_0000", "1 underscore 0000"),
+      ("1_000u32", "1000 u 32"),
+      ("0xFF_u8", "0 x f f u 8"),
+      ("0xfe10", "0 x f e 10"),
+      ("0XAB", "0 x a b"),
+    ] {
+      expect locate("a", [line(number)]) == "{words} (1, 0-{number.size})"
+    }
+
+    expect hear("a", [`{"type":"detail","level":"full"}`, line("0xfe10")])
+      == "<ok>, number 0, xfe, number 10"
+  })
+}
+
+test "a hexadecimal number in a comment or a string takes no abbreviation" with scenarios {
+  with_server(() => {
+    _ = send("a", [
+      `{"type":"language","line_comments":["#"],"strings":[{"open":"'","close":"'"}]}`,
+      `{"type":"abbreviations","words":{"db":"database"}}`,
+    ])
+    expect hear("a", [line("# mask 0xDB db")]) == "comment, mask, 0 x d b, database"
+    expect hear("a", [line("'0xDB'")]) == "string, 0 x d b, end string"
+  })
+}
+
 test "an interrupt overtakes the phrases that a slow reader hasn't been sent" with scenarios {
   with_server(() => {
     first = write_bytes("a", line("old ".repeat(5000)) + "\n", 0s)
