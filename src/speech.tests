@@ -256,6 +256,61 @@ test "at normal detail, all of a number is spoken, wherever it's written" (
   }
 }
 
+const number_parts: List<Text> = ["0", "12", "345", "_", "__", "e", "AB", "buf", "é"]
+
+type NumberPart = Int where 0 <= it < number_parts.size
+
+fn number_of(start: Str, parts: [NumberPart]) -> Text {
+  start + parts.map(part => number_parts[part]).join("")
+}
+
+test "wherever a word begins with 0x, she hears just its digits, and each letter by itself" (
+  parts: List<NumberPart>,
+) {
+  number = number_of(each("0x", "0X"), parts)
+  (before, after) = each(("", ""), ("// ", ""), ("/* ", ""), (`"`, ""), (`"`, "\": \{\n}"))
+  phrases = speak(read_last(before + number + after), voice_at(:normal))
+  heard = phrases[if before.is_empty() or not after.is_empty() { 0 } else { 1 }].text
+  words = heard.trim_prefix("end ").words().list()
+  expect words.all(word => word.char_count() == 1 or word.bytes.all(byte => byte.is_digit()))
+
+  // A block's name is cut short.
+  written = if after.is_empty() { number[..] } else { number.first_chars(64) }
+  expect words.join("") == unicode.lower(written).replace("_", "")
+}
+
+test "any other number is heard as written, but for underscores that change nothing" (
+  parts: List<NumberPart>,
+) {
+  number = number_of(each("1", "1.0", "1_0.5", "0b"), parts)
+  written = unicode.lower(number).char_list()
+  heard = said(each(:brief, :normal), number).replace("point", ".").replace("underscore", "_")
+  var rest = heard[..]
+  for at, c in written {
+    if c != '_' {
+      // Only a letter or an underscore that's spoken may part two digits.
+      follows_digit = written[..at].last_where(earlier => earlier != '_')?.is_digit() == true
+      may_pause = not (c.is_digit() and follows_digit)
+      rest = (if may_pause { rest.trim_start() } else { rest }).strip_prefix("{c}")
+        else panic("a character went missing")
+      continue
+    }
+
+    digits = written[at + 1..].find_where(later => not later.is_digit()) else written.size - at - 1
+    if written[at - 1].is_digit() and digits is not 0 | 3 {
+      rest = rest.strip_prefix(" _ ") else panic("an underscore went missing")
+    } else if unicode.is_letter(written[at - 1]) {
+      expect rest.is_empty() or rest.starts_with(" ")
+    }
+  }
+
+  expect rest == ""
+}
+
+test "an accent in a hexadecimal number stays with its letter" {
+  expect said(:normal, "0xe\u{301}A\u{301}1\u{301}") == "0 x e\u{301} a\u{301} 1 character 769"
+}
+
 // The first name keeps a line of nothing but punctuation from being read out in full.
 test "in any language, brief speech has just the dots that are by a dot or before a number" (
   rules: List<Rule>,
