@@ -32,6 +32,8 @@
 - At normal detail, a comment's `,` `.` `:` `;` and backticks are left out, apart from a dot before a number.
 - At full detail, an operator is spelled by its characters, since two could share a wording. An abbreviation is followed by its expansion, and a character outside ASCII is named by its decimal code.
 - An accent that isn't on a letter, such as a stroke through `=`, is named by its decimal code at every level.
+- An underscore in a hexadecimal number isn't spoken. `0x12_34` is "0 x 1234" in code, and "0 x 12 34" in a comment or a string. Two underscores in a row between digits aren't spoken either.
+- A block that's named by a quoted key such as `"0xDB"` is "0 x d b" at every level.
 - A word with no vowel is spelled out, as in "h t t p".
 - Indentation is announced as its new width. Blank lines, and lines that begin inside a comment or a string, don't change it, and leave an "indent at" that's owed for the next line.
 - Only `spoken` confirms an announcement. So one that was sent with no pace is still unheard if a pace is set and an interrupt then comes.

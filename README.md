@@ -41,6 +41,13 @@ head -n 12 <&3
 | `normal`, the default | Also separators, the text of comments and strings, braces, and brackets around an operator. | get x / a / comma / string / hi / end string |
 | `full` | Every character, with capitals and spaces, so that you could type the line again. | get / cap x / open paren / a / comma / space / quote / cap hi / quote / close paren / semicolon |
 
+## Numbers
+
+At brief and normal detail:
+
+- In a number or a word that begins with `0x` or `0X`, each letter is spoken by itself, and no abbreviation applies, even in a comment or a string. `0xFF_u8` is "0 x f f u 8".
+- In any other number in code, an underscore between two digits is spoken, unless exactly three digits follow it. So `1.0_8` is "1.0 underscore 8", and `1_000` is "1000". One next to a letter parts two words.
+
 ## Empty pairs
 
 An *empty pair* is an opening bracket and its partner on the same line, with nothing between them, or only spaces and tabs. A pair that holds a comment isn't empty, and brackets in comments and strings are text.

@@ -3,6 +3,7 @@ import unicode
 import ./blocks { Ending }
 import ./document { Reading }
 import ./language { Region }
+import ./numbers
 import ./pairs { Pairing }
 import ./phrase { Phrase, point_into }
 import ./span { Span, is_cut }
@@ -92,7 +93,7 @@ fn speak_token(reading: Reading, at: Size, voice: Voice) -> List<Phrase> {
   text: Text = match kind {
     :space => return []
     :name => voice.say_name(span.text)
-    :number => say_number(span.text)
+    :number => numbers.say(span.text)
     :operator(wording) => wording
     :separator if is_silent_separator(reading.tokens, at, voice.detail) => return []
     :open(shape) if reading.empty_pairs[at] is some(pair) =>
@@ -178,15 +179,6 @@ fn symbol_name(text: Str) -> Text {
   require not text.is_empty()
 
   spelling.char_name(words.first_char(text))
-}
-
-// A synthesizer knows how to read 1000.5, but not 0xFF.
-fn say_number(number: Str) -> Text {
-  bare = number.replace("_", "")
-  if bare.bytes.all(byte => byte is '0'..='9' | '.') { return bare }
-  words.split(bare)
-    .map(part => if part == "." { "point" } else { spelling.say_word(part) })
-    .join(" ")
 }
 
 // Speaks the inside of a comment or a string. A comment is prose, and its punctuation is left out.

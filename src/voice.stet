@@ -1,6 +1,7 @@
 // How the listener has chosen to hear her code.
 import unicode
 import ./language { Wording }
+import ./numbers
 import ./spelling
 import ./statement { Label }
 import ./words
@@ -19,6 +20,9 @@ pub fn Voice.expansion(self, word: Str) -> Text? { try @abbreviations.get(unicod
 
 // Returns a name's words. Underscores only join them, unless there's nothing else.
 pub fn Voice.say_name(self, name: Str) -> Text {
+  // A word of a comment or a string may begin with a digit.
+  if numbers.is_hexadecimal(name) { return numbers.say_hexadecimal(name) }
+
   parts = words.split(name).filter(part => part != "_")
   if parts.is_empty() { return "underscore" }
   parts.map(part => @expansion(part) else spelling.say_word(part)).join(" ")

@@ -19,8 +19,10 @@ fn class_of(c: Char) -> Class {
 pub fn stray_accent(text: Str) -> Char? {
   var rest = text
   first = try rest.next_char()
-  if unicode.category(first) is :nonspacing_mark | :spacing_mark { first } else { none }
+  if is_accent(first) { first } else { none }
 }
+
+fn is_accent(c: Char) -> Bool { unicode.category(c) is :nonspacing_mark | :spacing_mark }
 
 fn leading(text: Str, class: Class) -> Str {
   unicode.split_prefix_where(text, c => class_of(c) == class).0
@@ -45,6 +47,8 @@ pub fn run_size(text: Str) -> Size {
 }
 
 pub fn has_letter(text: Str) -> Bool { text.char_list().any(unicode.is_letter) }
+
+pub fn is_digits(text: Str) -> Bool { not text.is_empty() and leading(text, :digit) == text }
 
 pub fn is_lower_case_word(text: Str) -> Bool {
   not text.is_empty() and leading(text, :lower) == text
@@ -84,6 +88,20 @@ pub fn name_size(text: Str) -> Size {
 }
 
 pub fn split(text: Str) -> List<Str> { Span(text).split(piece_size).map(piece => piece.text) }
+
+// Like `split`, but each letter is a piece by itself, together with its accents.
+pub fn split_letters(text: Str) -> List<Str> {
+  Span(text).split(letter_size).map(piece => piece.text)
+}
+
+fn letter_size(text: Str) -> Size {
+  require not text.is_empty()
+  claim is_cut(text, result)
+
+  first = first_char(text)
+  if not unicode.is_letter(first) { return piece_size(text) }
+  first.utf8_size() + unicode.split_prefix_where(text[first.utf8_size()..], is_accent).0.size
+}
 
 // Returns the size of the piece that `text` starts with. A piece is one word of a name, a run of
 // digits, of spaces or of tabs, or any other single character.
