@@ -20,6 +20,7 @@ fn main() {
   for level in ["brief", "normal", "full"] {
     check_longest_lines(port, level)
     check_longest_comments_and_strings(port, level)
+    check_longest_words(port, level)
     check_longest_lines_of_operators(port, level)
     check_widest_empty_pairs(port, level)
     check_deepest_blocks(port, level)
@@ -63,6 +64,19 @@ fn check_longest_comments_and_strings(port: net.Port, level: Str) {
   in_comment = ["/* ", "a'b ", "é-+", "*/ "].map(pattern => pattern.repeat(max_line_size / 4))
   in_string = ["^'", "aB", " \t", "''"].map(pattern => pattern.repeat(max_line_size / 2))
   lines = in_comment + ["'"] + in_string
+  for number, text in lines { editor.send(line(number, text)) }
+
+  editor.expect_lines(lines.size)
+}
+
+// Each is one number or word, in code and then in a string, where the last is full of its marker.
+fn check_longest_words(port: net.Port, level: Str) {
+  var editor = Editor(port)
+  editor.choose(`{"type":"detail","level":"` + level + `"}`)
+  editor.choose(`{"type":"language","strings":[{"open":"'","close":"E","multiline":true}]}`)
+
+  words = ["1_", "1e", "0x", "EE"].map(pattern => pattern.repeat(max_line_size / 2))
+  lines = words + ["'"] + words
   for number, text in lines { editor.send(line(number, text)) }
 
   editor.expect_lines(lines.size)
