@@ -2,7 +2,6 @@
 
 ## Open questions
 - With `indented_blocks`, should a keyword stop naming a paren or a square bracket too? For now only braces lose their names. So if the paren of `if (a and` closes on a later line, it's "close paren of if", and at full detail "closes if", which is also how the block's end sounds.
-- Should an operator that is itself an empty pair, such as `[]`, be spoken as both? Below full detail it gets its wording and then "empty brackets", since rules 2 and 11 each ask for one. Until now, an operator's brackets added nothing if they had partners.
 
 ## Rules that must always hold
 1. At full detail, two different lines never give me the same phrases.
@@ -25,11 +24,11 @@
 - The brackets are `()`, `[]` and `{}` in every language.
 - A bracket in an operator is spoken at its own column, and the wording at all of the operator's. At full detail, what it closes comes straight after it, even in the middle of the operator.
 - At full detail, an empty pair's phrase goes on to give any spaces and tabs in it, as in "empty parens with 2 spaces tab in between". Otherwise `()` and `( )` would break rule 1.
-- A pair is empty even if one or both of its brackets are in an operator, but not if any more of the operator is between them, as in `[||]`. Below full detail the operator keeps its wording, and the pair is spoken where its opening bracket would be: after the wording of `#{`, and before that of `))`.
+- A pair is empty even if one or both of its brackets are in an operator, but not if any more of the operator is between them, as in `[||]`. Below full detail the operator keeps its wording, and the pair is spoken where its opening bracket would be: after the wording of `#{`, and before that of `))`. An operator that is itself an empty pair, such as `[]`, gets its wording and then "empty brackets".
 - At normal detail, a pair is around an operator only if it's around all of it. So with `[|` described, the `]` of `[| a ]` is left out.
 - For naming blocks, an operator that has brackets counts as just those brackets. So it doesn't carry a heading on to the next line, as other operators do.
 - A symbol that the language doesn't describe is spoken like an operator, by its own name. The exceptions are `,` `.` `:` and `;`, which brief speech leaves out, apart from a dot before a number or next to another dot, even one that's part of a marker. Normal speech leaves out a line's final `;`.
-- At normal detail, a comment's `,` `.` `:` `;` and backticks are left out, apart from a dot before a number.
+- At normal detail, a comment's single `,` `.` `:` `;` and backticks are left out, apart from a dot before a number. A run of one symbol is counted, as in "2 colon".
 - At full detail, an operator is spelled by its characters, since two could share a wording. An abbreviation is followed by its expansion, and a character outside ASCII is named by its decimal code.
 - An accent that isn't on a letter, such as a stroke through `=`, is named by its decimal code at every level.
 - An underscore in a hexadecimal number isn't spoken. `0x12_34` is "0 x 1234" in code, and "0 x 12 34" in a comment or a string. Two underscores in a row between digits aren't spoken either.

@@ -134,12 +134,21 @@ A message may have 1 MiB, a line 64 KiB, a marker or keyword 32 bytes, and a wor
 - An undescribed `:` is a separator, which brief speech leaves out. To hear it, describe it as an operator.
 - Code inside a string or a comment is text, including a template's `${a + b}`.
 - A word operator that touches a name or a number, as in `1or 2`, is part of it.
-- A line over 64 KiB is refused and skipped, so the blocks after it may get the wrong names.
+- A language can't describe a regular expression, so a quote or a `//` inside one opens a string or a comment.
+- In a comment or a string, the count of a run sounds like a number in the text, so `2**8` is "2 / 2 star / 8".
+- Full detail doesn't spell out a hexadecimal number, so `0xfe10` is "number 0 / xfe / number 10". At the other levels, a fraction that begins with a letter, as in `0x1.fep3`, is spoken as a name.
+- A line that's over 64 KiB, or has half of a surrogate pair, is refused and skipped, so the blocks after it may get the wrong names.
 - Requests are handled in order, so an interrupt waits behind earlier lines.
 - A message without its newline gets no reply. The connection closes when the editor closes its sending side, or after 60 seconds of silence.
-- Headings are a guess, made with no grammar. A statement that begins with any other word, as `pub def` does, isn't one. A line that a backslash continues onto counts as a statement, and while a bracket is left open, no line does.
+- Headings are a guess, made with no grammar. A statement that begins with any other word, as `pub def` does, isn't one.
+- A line that a backslash continues onto counts as a statement, so it can end indented blocks, or keep its own heading's from opening.
+- While a bracket is left open, no line is a statement. So after one missing `)`, no indented block opens or ends until a `)` or a `restart`.
+- A form feed or a byte-order mark counts as code. A line of just a form feed ends every indented block, and a line that begins with a byte-order mark isn't a heading.
 - With `indented_blocks`, keywords never name a brace. So in a language that makes blocks both ways, as Scala does, the block of `if (a) {` is just "inside brace" and "close brace".
 - Once a definition's name has been followed by a `(`, no keyword renames its first brace. That's right for `fn get() -> impl Iterator {`, but `template <class T, int n = size()> class Box {` ends as "end class t".
+- A `;` that's described as an operator no longer ends a statement, so a brace can take its name from the statement before.
+- Every arm of C's `#if` is read. If each opens a brace and they share a `}`, one stays open, and later braces end the wrong blocks.
+- A block's name is cut short without a word, at 64 characters of each name in it, and at 200 bytes as spoken.
 - The names of blocks and the splitting of names are guesses, made with no grammar or dictionary.
 
 ## What's proved, and what's only tested
@@ -160,17 +169,19 @@ Several share one gap: they start from what the server *finds* in a line, and fi
 | **Columns.** The columns of a line's phrases are within that line. At full detail, a phrase that spells some text has exactly that text's columns. At the other levels, so does one for an operator, or for a bracket with no partner on its line. | The exact columns of the other phrases, such as names and announcements, are only tested. |
 | **Lines and settings.** A line that's accepted, and isn't quiet, queues all of its own phrases and no others, with the connection's language, level and abbreviations. A request changes those only as you ask. The line has at least one phrase, each has its number, and only the last is marked as last. A valid line is refused only if the queue is full or too many blocks are open, and the refusal names it. | Reading a request from its JSON, accepting valid settings, and the sizes of the limits are only tested. So is keeping your settings and open blocks from one request to the next. |
 | **Sending.** While the connection lasts, phrases leave the queue in order, and only by being sent or by an interrupt. Each that's sent is written once, as one line of JSON. | That the server goes on sending while phrases wait, at your pace and however slowly you read, is only tested. |
+| **Closing.** After you close your sending side, fall silent in mid-message, or send a `malformed` or `too_long` one, the server keeps the connection until its system reports that all it sent has arrived. It gives up sooner only if the connection breaks or the server is stopping. | That relies on the system's report. That the phrases still queued are sent first, and that the wait does end, are only tested. The test that reads seven minutes late is slow/late_reader.stet, which is run by hand. |
 | **Interrupts.** After an interrupt is handled, no phrase that was queued before it is written to the connection. | That an interrupt is noticed promptly is only tested. |
 | **Crashes.** Nothing that an editor sends makes the server panic, short of a count that passes 2^56. Parsing a request and working out its answer never loop forever. | That the server never gets stuck making room in a full queue isn't proved, and is tested only with no pace set. Running out of memory or time isn't covered, and would end that connection, so test/run.stet sends the longest lines through the built server. |
 
 The proofs rely on the claims of Stet's own libraries. These are only tested too:
 
 - Below full detail, that names, numbers, comments and strings are spoken at all, and that phrases follow the line's order.
-- Splitting names, and expanding abbreviations.
+- Splitting names, wording numbers, and expanding abbreviations.
+- That no marker is found in the middle of a word, and that describing a keyword as an operator renames no block.
 - The `too_long` and `server_full` replies, keeping editors apart, and shutting down.
 
 ## The code
 
-A request goes from src/talk.stet to session.stet. There document.stet works out a line's structure (with scanner, pairs, empty_pairs, blocks, indentation and outline), speech.stet words it (with concise or exact), delivery.stet gives the phrases their columns, and queue.stet holds them until they're sent. whereabouts.stet answers `where`.
+A request goes from src/talk.stet to session.stet. There document.stet works out a line's structure (with scanner, pairs, empty_pairs, blocks, indentation and outline), speech.stet words it (with concise and numbers, or exact), delivery.stet gives the phrases their columns, and queue.stet holds them until they're sent. whereabouts.stet answers `where`.
 
 To read the main claims, start with `delivery.are_faithful`, and then `Session.handle` and `talk.handle_connection`.
