@@ -34,19 +34,14 @@ fn main() {
     else panic("the server didn't start")
   if Exec.stream(server, :output)?.next() is none { panic("the server didn't start") }
 
-  // This editor stays, so that whatever the server opens for its first one is counted.
-  first = net.connect("127.0.0.1", port)
-  first.add("{line}\n")
-  _ = first.next()
-  files = open_files(server)
-
   readers = Ending.all.map(ending => finished_editor(port, ending))
   leavers = Ending.all.map(ending => finished_editor(port, ending))
   _ = tasks.sleep(3s)
-  expect_open_files(server, files + readers.size + leavers.size, "a socket was closed too soon")
 
+  // The count falls by one for each editor only if its socket was kept until then, and no longer.
+  files = open_files(server)
   for editor in leavers { Net.close(editor) }
-  expect_open_files(server, files + readers.size, "an editor that has gone kept its place")
+  expect_open_files(server, files - leavers.size, "a socket didn't close as its editor left")
 
   for at, editor in readers {
     if count_replies(editor) != phrase_count + Ending.all[at].error_count {
@@ -54,7 +49,8 @@ fn main() {
     }
   }
 
-  expect_open_files(server, files, "an editor that has read everything kept its place")
+  files_left = files - leavers.size - readers.size
+  expect_open_files(server, files_left, "a socket didn't close as its editor finished reading")
 
   waiting = Ending.all.map(ending => finished_editor(port, ending))
   _ = tasks.sleep(3s)
