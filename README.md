@@ -169,7 +169,7 @@ Several share one gap: they start from what the server *finds* in a line, and fi
 | **Columns.** The columns of a line's phrases are within that line. At full detail, a phrase that spells some text has exactly that text's columns. At the other levels, so does one for an operator, or for a bracket with no partner on its line. | The exact columns of the other phrases, such as names and announcements, are only tested. |
 | **Lines and settings.** A line that's accepted, and isn't quiet, queues all of its own phrases and no others, with the connection's language, level and abbreviations. A request changes those only as you ask. The line has at least one phrase, each has its number, and only the last is marked as last. A valid line is refused only if the queue is full or too many blocks are open, and the refusal names it. | Reading a request from its JSON, accepting valid settings, and the sizes of the limits are only tested. So is keeping your settings and open blocks from one request to the next. |
 | **Sending.** While the connection lasts, phrases leave the queue in order, and only by being sent or by an interrupt. Each that's sent is written once, as one line of JSON. | That the server goes on sending while phrases wait, at your pace and however slowly you read, is only tested. |
-| **Closing.** After you close your sending side, fall silent in mid-message, or send a `malformed` or `too_long` one, the server keeps the connection until its system reports that all it sent has arrived. It gives up sooner only if the connection breaks or the server is stopping. | That relies on the system's report. That the phrases still queued are sent first, and that the wait does end, are only tested. The test that reads seven minutes late is slow/late_reader.stet, which is run by hand. |
+| **Closing.** After you close your sending side, fall silent in mid-message, or send a `malformed` or `too_long` one, the server keeps the connection until its system reports that all it sent has arrived. It gives up sooner only if the connection breaks, or the server is stopping or out of memory. | That relies on the system's report. That a sound connection is never taken for a broken one, that the phrases still queued are sent before a closed sending side ends it, and that the wait does end are only tested. The test that reads seven minutes late is slow/late_reader.stet, which is run by hand. |
 | **Interrupts.** After an interrupt is handled, no phrase that was queued before it is written to the connection. | That an interrupt is noticed promptly is only tested. |
 | **Crashes.** Nothing that an editor sends makes the server panic, short of a count that passes 2^56. Parsing a request and working out its answer never loop forever. | That the server never gets stuck making room in a full queue isn't proved, and is tested only with no pace set. Running out of memory or time isn't covered, and would end that connection, so test/run.stet sends the longest lines through the built server. |
 
@@ -184,4 +184,4 @@ The proofs rely on the claims of Stet's own libraries. These are only tested too
 
 A request goes from src/talk.stet to session.stet. There document.stet works out a line's structure (with scanner, pairs, empty_pairs, blocks, indentation and outline), speech.stet words it (with concise and numbers, or exact), delivery.stet gives the phrases their columns, and queue.stet holds them until they're sent. whereabouts.stet answers `where`.
 
-To read the main claims, start with `delivery.are_faithful`, and then `Session.handle` and `talk.handle_connection`.
+To read the main claims, start with `delivery.are_faithful`, and then `Session.handle`, `talk.handle_connection` and `talk.serve_editor`.

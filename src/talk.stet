@@ -184,7 +184,7 @@ fn send(edit connection: listener.Connection, replies: [Reply]) {
   connection.send_while_reading(protocol.encode_all(replies), max_read_ahead)
 }
 
-// The listener calls this whenever a connection ends, unless handle_connection returned normally.
+// The listener calls this whenever a connection ends, unless serve_editor returned normally.
 pub fn send_goodbye(socket: net.Conn, reason: listener.EndReason) {
   if reason is not :full { return }
   refusal = Refusal { code: :server_full, message: "the server is full" }
