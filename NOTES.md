@@ -1,8 +1,5 @@
 # Notes
 
-## Open questions
-- With `indented_blocks`, should a keyword stop naming a paren or a square bracket too? For now only braces lose their names. So if the paren of `if (a and` closes on a later line, it's "close paren of if", and at full detail "closes if", which is also how the block's end sounds.
-
 ## Rules that must always hold
 1. At full detail, two different lines never give me the same phrases.
 2. I hear every operator, at every level of detail.

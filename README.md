@@ -145,6 +145,7 @@ A message may have 1 MiB, a line 64 KiB, a marker or keyword 32 bytes, and a wor
 - While a bracket is left open, no line is a statement. So after one missing `)`, no indented block opens or ends until a `)` or a `restart`.
 - A form feed or a byte-order mark counts as code. A line of just a form feed ends every indented block, and a line that begins with a byte-order mark isn't a heading.
 - With `indented_blocks`, keywords never name a brace. So in a language that makes blocks both ways, as Scala does, the block of `if (a) {` is just "inside brace" and "close brace".
+- With `indented_blocks`, parens and square brackets still take a keyword's name. So if the paren of `if (a and` closes on a later line, it's "close paren of if". At full detail it's "closes if", which is also how the block's end sounds.
 - Once a definition's name has been followed by a `(`, no keyword renames its first brace. That's right for `fn get() -> impl Iterator {`, but `template <class T, int n = size()> class Box {` ends as "end class t".
 - A `;` that's described as an operator no longer ends a statement, so a brace can take its name from the statement before.
 - Every arm of C's `#if` is read. If each opens a brace and they share a `}`, one stays open, and later braces end the wrong blocks.
