@@ -27,7 +27,7 @@
 - A symbol that the language doesn't describe is spoken like an operator, by its own name. The exceptions are `,` `.` `:` and `;`, which brief speech leaves out, apart from a dot before a number or next to another dot, even one that's part of a marker. Normal speech leaves out a line's final `;`.
 - At normal detail, a comment's single `,` `.` `:` `;` and backticks are left out, apart from a dot before a number. A run of one symbol is counted, as in "2 colon".
 - At full detail, an operator is spelled by its characters, since two could share a wording. An abbreviation is followed by its expansion, and a character outside ASCII is named by its decimal code.
-- An accent that isn't on a letter, such as a stroke through `=`, is named by its decimal code at every level.
+- An accent that isn't on a letter, such as a stroke through `=`, is named by its decimal code at every level, apart from the one case in README.md's limits.
 - An underscore in a hexadecimal number isn't spoken. `0x12_34` is "0 x 1234" in code, and "0 x 12 34" in a comment or a string. Two underscores in a row between digits aren't spoken either.
 - A block that's named by a quoted key such as `"0xDB"` is "0 x d b" at every level.
 - A word with no vowel is spelled out, as in "h t t p".

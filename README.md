@@ -106,7 +106,7 @@ Each message is a JSON object on one line, in UTF-8 and ending in a newline, and
 | `phrase` | `text` is what to say. `line`, `start` and `end` are its source, in code points from 0, with `end` left out. `id` counts up from 1, and `last` marks the last phrase of a line, or of an answer to `where`. |
 | `interrupted` | `through` is the last id from before the interrupt, and `discarded` is how many phrases were never sent. |
 | `ok` | |
-| `error` | `code`, `message`, and `line` if a line was refused. After `invalid`, `queue_full` or `too_deep`, the connection carries on. After `malformed`, which is for anything but a JSON object with a `type`, or after `too_long` or `server_full`, it's closed. |
+| `error` | `code`, `message`, and `line` if a line was refused. Any invalid request with an integer `number` gets that as its `line`, even if it isn't a line. After `invalid`, `queue_full` or `too_deep`, the connection carries on. After `malformed`, which is for anything but a JSON object with a `type`, or after `too_long` or `server_full`, it's closed. |
 
 Replies come in the order of their requests, and go ahead of queued phrases. To stop speech, silence the synthesizer, send `interrupt`, and drop any phrases that arrive before its reply. To jump into the middle of a file, then send `restart`, and the earlier lines as quiet ones.
 
@@ -136,6 +136,7 @@ A message may have 1 MiB, a line 64 KiB, a marker or keyword 32 bytes, and a wor
 - A word operator that touches a name or a number, as in `1or 2`, is part of it.
 - A language can't describe a regular expression, so a quote or a `//` inside one opens a string or a comment.
 - In a comment or a string, the count of a run sounds like a number in the text, so `2**8` is "2 / 2 star / 8".
+- In a comment or a string, an accent after a word and an apostrophe can be taken for the end of a contraction, like the `t` of `don't`. Normal speech then has the bare accent, and doesn't name it by its code.
 - Full detail doesn't spell out a hexadecimal number, so `0xfe10` is "number 0 / xfe / number 10". At the other levels, a fraction that begins with a letter, as in `0x1.fep3`, is spoken as a name.
 - A line that's over 64 KiB, or has half of a surrogate pair, is refused and skipped, so the blocks after it may get the wrong names.
 - Requests are handled in order, so an interrupt waits behind earlier lines.

@@ -47,7 +47,7 @@ pub data Interruption { through: Size, discarded: Size }
 
 pub type RefusalCode = malformed | invalid | too_long | too_deep | queue_full | server_full
 
-// `line` is the number of the line that won't be spoken, if the request had one.
+// `line` is the refused request's `number`, if it had one, even if the request wasn't a line.
 pub data Refusal { code: RefusalCode, message: Text, line: Int? = none }
 
 pub fn parse(message: [u8]) -> Request fails Refusal {
