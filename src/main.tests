@@ -2,10 +2,21 @@
 import json
 import tasks
 import server/scenarios { checkpoint, send_sigterm, write_bytes }
+import /test/requests {
+  abbreviation, detail, interrupt, line, no_pace, pace, restart, spoken, where_am_i,
+}
 import ./protocol { Reply }
 
 fn with_server(scenario: fn()) {
   scenarios.run(main, settings: ["--listen", "127.0.0.1:8090"], scenario)
+}
+
+// Runs a scenario in which connection "a" has already made these settings.
+fn with_editor(settings: [Text], scenario: fn()) {
+  with_server(() => {
+    expect hear("a", settings) == settings.map(_ => "<ok>").join(", ")
+    scenario()
+  })
 }
 
 // Sends messages on the named connection, and returns what arrives within a second.
@@ -39,30 +50,20 @@ fn located(reply: Str) -> Text {
   "{phrase.text} ({phrase.line}, {phrase.start}-{phrase.end})"
 }
 
-fn line(text: Str, number: Int = 1) -> Text {
-  json.object().put("type", "line").put("number", number).put("text", text).finish()
-}
-
-fn quiet_line(text: Str, number: Int = 1) -> Text {
-  json.object()
-    .put("type", "line")
-    .put("number", number)
-    .put("text", text)
-    .put("quiet", true)
-    .finish()
-}
-
-fn pace(ahead: Int) -> Text {
-  json.object().put("type", "pace").put("ahead", ahead).finish()
-}
-
-fn spoken(id: Int) -> Text { json.object().put("type", "spoken").put("id", id).finish() }
-
-const interrupt = `{"type":"interrupt"}`
-const restart = `{"type":"restart"}`
-const where_am_i = `{"type":"where"}`
-const no_pace = `{"type":"pace"}`
 const quotes = `{"type":"language","strings":[{"open":"'","close":"'","escape":"^"}]}`
+
+const brackets_in_operators = `{"type":"language","blocks":["if"],`
+  + `"operators":{"=":"gets","#{":"set","[|":"open array","|]":"close array"}}`
+
+const like_c = `{"type":"language","block_comments":[{"open":"/*","close":"*/"}],`
+  + `"strings":[{"open":"'","close":"'"}],"operators":{"=":"gets"},`
+  + `"blocks":["if"],"definitions":["class"]}`
+
+const like_python = `{"type":"language","line_comments":["#"],"indented_blocks":true,`
+  + `"strings":[{"open":"'''","close":"'''","multiline":true}],`
+  + `"blocks":["if","else","for","async"],"definitions":["def","class"]}`
+
+const unindented_python = like_python.replace(`"indented_blocks":true,`, "")
 
 test "a line comes back as phrases, tied to their columns" with scenarios {
   with_server(() => {
@@ -83,24 +84,21 @@ test "each editor has its own language" with scenarios {
 
 test "a level of detail applies to the lines that follow it" with scenarios {
   with_server(() => {
-    full = `{"type":"detail","level":"full"}`
     expect hear("a", [line("isOn")]) == "is on"
-    expect hear("a", [full, line("isOn")]) == "<ok>, is, cap on"
+    expect hear("a", [detail("full"), line("isOn")]) == "<ok>, is, cap on"
   })
 }
 
 test "a list of abbreviations replaces the one before" with scenarios {
   with_server(() => {
-    first = `{"type":"abbreviations","words":{"idx":"index"}}`
-    second = `{"type":"abbreviations","words":{"max":"maximum"}}`
-    expect hear("a", [first, line("maxIdx")]) == "<ok>, max index"
-    expect hear("a", [second, line("maxIdx")]) == "<ok>, maximum idx"
+    expect hear("a", [abbreviation("idx", "index"), line("maxIdx")]) == "<ok>, max index"
+    expect hear("a", [abbreviation("max", "maximum"), line("maxIdx")]) == "<ok>, maximum idx"
   })
 }
 
 test "a quiet line counts as context, until a restart" with scenarios {
   with_server(() => {
-    quiet = quiet_line("'^")
+    quiet = line("'^", quiet: true)
     expect hear("a", [quotes, quiet, line("x")]) == "<ok>, x, unclosed string"
     expect hear("a", [quiet, restart, line("x")]) == "<ok>, x"
   })
@@ -125,18 +123,8 @@ test "an interrupt discards the queue, and a late report doesn't bring it back" 
   })
 }
 
-// Connection "a" is at brief detail, in a language with brackets in its operators.
-fn with_brief_editor(scenario: fn()) {
-  with_server(() => {
-    language = `{"type":"language","blocks":["if"],`
-      + `"operators":{"=":"gets","#{":"set","[|":"open array","|]":"close array"}}`
-    expect hear("a", [language, `{"type":"detail","level":"brief"}`]) == "<ok>, <ok>"
-    scenario()
-  })
-}
-
 test "indentation that an interrupt discards is given by the next line with any" with scenarios {
-  with_brief_editor(() => {
+  with_editor([brackets_in_operators, detail("brief")], () => {
     expect hear("a", [line("        a")]) == "indent to 8, a"
     expect hear("a", [pace(0), line("    b"), interrupt]) == "<ok>, <discarded 2>"
     expect hear("a", [no_pace, line("")]) == "<ok>, blank"
@@ -149,7 +137,7 @@ test "indentation that an interrupt discards is given by the next line with any"
 }
 
 test "a paced editor is owed its indentation until it reports it as spoken" with scenarios {
-  with_brief_editor(() => {
+  with_editor([brackets_in_operators, detail("brief")], () => {
     expect hear("a", [pace(5), line("    a")]) == "<ok>, indent to 4, a"
     expect hear("a", [interrupt, line("b")]) == "<discarded 0>, indent at 0, b"
     expect hear("a", [interrupt]) == "<discarded 0>"
@@ -162,22 +150,23 @@ test "a paced editor is owed its indentation until it reports it as spoken" with
 }
 
 test "with no pace, indentation that was sent counts as heard" with scenarios {
-  with_brief_editor(() => {
+  with_editor([brackets_in_operators, detail("brief")], () => {
     expect hear("a", [line("    a")]) == "indent to 4, a"
     expect hear("a", [interrupt, line("    b")]) == "<discarded 0>, b"
   })
 }
 
 test "indentation that a quiet line changes is owed, until a restart" with scenarios {
-  with_brief_editor(() => {
-    expect hear("a", [quiet_line(`if a {`), quiet_line("    b"), line("    c")]) == "indent at 4, c"
+  with_editor([brackets_in_operators, detail("brief")], () => {
+    expect hear("a", [line(`if a {`, quiet: true), line("    b", quiet: true), line("    c")])
+      == "indent at 4, c"
     expect hear("a", [line("}")]) == "outdent to 0, end if"
-    expect hear("a", [quiet_line("    d"), restart, line("e")]) == "<ok>, e"
+    expect hear("a", [line("    d", quiet: true), restart, line("e")]) == "<ok>, e"
   })
 }
 
 test "a bracket in an operator doesn't make the wrong block end" with scenarios {
-  with_brief_editor(() => {
+  with_editor([brackets_in_operators, detail("brief")], () => {
     expect hear("a", [line(`if (a) {`)]) == "if, a, open brace"
     expect hear("a", [line(`  x = #{1}`)]) == "indent to 2, x, gets, set, 1"
     expect hear("a", [line("}")]) == "outdent to 0, end if"
@@ -185,7 +174,7 @@ test "a bracket in an operator doesn't make the wrong block end" with scenarios 
 }
 
 test "a bracket in an operator is spoken after it, unless it has a partner" with scenarios {
-  with_brief_editor(() => {
+  with_editor([brackets_in_operators, detail("brief")], () => {
     expect hear("a", [line("|]")]) == "close array, unmatched close bracket"
     expect hear("a", [line("x = [| 1 |]")]) == "x, gets, open array, 1, close array"
     expect hear("a", [line("[|")]) == "open array, open bracket"
@@ -193,27 +182,11 @@ test "a bracket in an operator is spoken after it, unless it has a partner" with
 }
 
 test "brief speech keeps a dot that's next to another" with scenarios {
-  with_brief_editor(() => {
+  with_editor([brackets_in_operators, detail("brief")], () => {
     expect hear("a", [line("f(...rest)")]) == "f, dot, dot, dot, rest"
     expect hear("a", [line("x = ...")]) == "x, gets, dot, dot, dot"
     expect hear("a", [line("0..9")]) == "0, dot, dot, 9"
     expect hear("a", [line("a.b")]) == "a, b"
-  })
-}
-
-// Connection "a" has an abbreviation, and a language like Python.
-fn with_python_editor(level: Str, is_indented: Bool = true, scenario: fn()) {
-  with_server(() => {
-    settings = [
-      `{"type":"language","line_comments":["#"],`
-        + (if is_indented { `"indented_blocks":true,` } else { "" })
-        + `"strings":[{"open":"'''","close":"'''","multiline":true}],`
-        + `"blocks":["if","else","for","async"],"definitions":["def","class"]}`,
-      `{"type":"abbreviations","words":{"buf":"buffer"}}`,
-      `{"type":"detail","level":"` + level + `"}`,
-    ]
-    expect hear("a", settings) == "<ok>, <ok>, <ok>"
-    scenario()
   })
 }
 
@@ -222,7 +195,7 @@ fn numbered(texts: [Text]) -> List<Text> {
 }
 
 test "where gives each open bracket, innermost first, and nothing for indentation" with scenarios {
-  with_python_editor(each("brief", "normal", "full"), is_indented: false, () => {
+  with_editor([unindented_python, detail(each("brief", "normal", "full"))], () => {
     _ = send("a", numbered([`class Parser {`, `if (a) {`, "run(items["]))
     expect locate("a", [where_am_i])
       == "inside bracket of items (3, 9-10) / inside paren of run (3, 3-4)"
@@ -235,8 +208,8 @@ test "where gives each open bracket, innermost first, and nothing for indentatio
 }
 
 test "where gives a bracket with no name by its shape, and uses her latest words" with scenarios {
-  with_brief_editor(() => {
-    _ = send("a", [line(`#{ [| ( buf(`, 7), `{"type":"abbreviations","words":{"buf":"buffer"}}`])
+  with_editor([brackets_in_operators, detail("brief")], () => {
+    _ = send("a", [line(`#{ [| ( buf(`, 7), abbreviation("buf", "buffer")])
     expect locate("a", [where_am_i])
       == "inside paren of buffer (7, 11-12) / inside paren (7, 6-7)"
         + " / inside bracket (7, 3-4) / inside brace (7, 1-2)"
@@ -244,7 +217,7 @@ test "where gives a bracket with no name by its shape, and uses her latest words
 }
 
 test "an answer to where waits, takes ids and is discarded like any phrases" with scenarios {
-  with_python_editor("brief", () => {
+  with_editor([like_python, detail("brief")], () => {
     expect hear("a", [pace(0), line(`if a {`), where_am_i, interrupt]) == "<ok>, <discarded 4>"
     expect send("a", [no_pace, where_am_i]).lines() == [
       `{"type":"ok"}`,
@@ -254,8 +227,8 @@ test "an answer to where waits, takes ids and is discarded like any phrases" wit
 }
 
 test "where counts all but the innermost 20, even while lines are too deep" with scenarios {
-  with_python_editor("brief", () => {
-    expect hear("a", [quiet_line("(".repeat(10_001)), line("a", 2)]) == "<too_deep>"
+  with_editor([like_python, detail("brief")], () => {
+    expect hear("a", [line("(".repeat(10_001), quiet: true), line("a", 2)]) == "<too_deep>"
     named = List.filled_by(20, at => "inside paren (1, {10_000 - at}-{10_001 - at})")
     expect locate("a", [where_am_i]) == named.join(" / ") + " / 9981 more (1, 9980-9981)"
   })
@@ -269,7 +242,7 @@ const parser_class: List<Text> = [
 ]
 
 test "where gives the indented blocks outside the brackets, until a restart" with scenarios {
-  with_python_editor("brief", () => {
+  with_editor([like_python, abbreviation("buf", "buffer"), detail("brief")], () => {
     expect hear("a", numbered(parser_class)).ends_with("y, indent to 6, go, empty parens")
     expect locate("a", [where_am_i])
       == "inside for (3, 4-7) / inside async def read buffer (2, 2-7)"
@@ -278,7 +251,7 @@ test "where gives the indented blocks outside the brackets, until a restart" wit
     expect locate("a", [line("  z", 5)])
       == "outdent to 2 (5, 0-2) / end async def read buffer (5, 0-2) / z (5, 2-3)"
     expect locate("a", [where_am_i]) == "inside class parser (1, 0-5)"
-    expect locate("a", [quiet_line("  f(", 6), where_am_i])
+    expect locate("a", [line("  f(", 6, quiet: true), where_am_i])
       == "inside paren of f (6, 3-4) / inside class parser (1, 0-5)"
     expect locate("a", [restart, where_am_i]) == "<ok> / top level (0, 0-0)"
   })
@@ -289,7 +262,7 @@ test "above brief detail, a statement says every block that it ends" with scenar
     ("normal", "outdent to 2, end for, end async def read buffer, z"),
     ("full", "outdent to 2, closes for, closes async def read buffer, 2 spaces, z"),
   )
-  with_python_editor(level, () => {
+  with_editor([like_python, abbreviation("buf", "buffer"), detail(level)], () => {
     _ = send("a", numbered(parser_class))
     expect hear("a", [line("  z", 5)]) == expected
   })
@@ -297,7 +270,7 @@ test "above brief detail, a statement says every block that it ends" with scenar
 
 test "only a statement ends a block, even if it has no indentation to announce" with scenarios {
   is_indented = each(false, true)
-  with_python_editor("brief", is_indented, () => {
+  with_editor([if is_indented { like_python } else { unindented_python }, detail("brief")], () => {
     lines = numbered([
       "def f(a,", "b):", "  if a: b", "  s = '''", "text'''", "", "# note", "  c", "# more",
     ])
@@ -314,8 +287,12 @@ test "only a statement ends a block, even if it has no indentation to announce" 
 }
 
 test "after quiet lines, she hears which block she's in" with scenarios {
-  with_python_editor("brief", () => {
-    context = [quiet_line("def f():", 1), quiet_line("  if a:", 2), quiet_line("    b", 3)]
+  with_editor([like_python, detail("brief")], () => {
+    context = [
+      line("def f():", 1, quiet: true),
+      line("  if a:", 2, quiet: true),
+      line("    b", 3, quiet: true),
+    ]
     expect locate("a", context + [where_am_i]) == "inside if (2, 2-4) / inside def f (1, 0-3)"
     expect locate("a", [line("  else:", 4)])
       == "indent at 2 (4, 0-2) / end if (4, 0-2) / inside def f (4, 0-2) / else (4, 2-6)"
@@ -325,7 +302,7 @@ test "after quiet lines, she hears which block she's in" with scenarios {
 
 test "an ending that's discarded isn't repeated, and any line may say what's left" with scenarios {
   (level, comment) = each(("brief", "comment"), ("normal", "comment"), ("full", "hash"))
-  with_python_editor(level, () => {
+  with_editor([like_python, abbreviation("buf", "buffer"), detail(level)], () => {
     _ = send("a", numbered(parser_class))
     _ = send("a", [pace(0), line("  z"), interrupt, no_pace])
     expect hear("a", [line(""), line("#")]) == "blank, indent at 0, inside class parser, {comment}"
@@ -334,8 +311,7 @@ test "an ending that's discarded isn't repeated, and any line may say what's lef
 }
 
 test "where indentation makes blocks, a keyword doesn't name a brace" with scenarios {
-  with_server(() => {
-    _ = send("a", [`{"type":"language","indented_blocks":true,"blocks":["if"]}`])
+  with_editor([`{"type":"language","indented_blocks":true,"blocks":["if"]}`], () => {
     expect hear("a", [line(`if x in {1, 2}:`, 1)])
       == "if, x, in, open brace, 1, comma, 2, close brace, colon"
     expect hear("a", [line(`    y = {3}`, 2)]) == "indent to 4, y, equals, open brace, 3, end y"
@@ -348,27 +324,16 @@ test "where indentation makes blocks, a keyword doesn't name a brace" with scena
 }
 
 test "indented blocks count toward the limit along with brackets" with scenarios {
-  with_python_editor("brief", () => {
-    deep = [quiet_line("if a:"), quiet_line(" if " + "(".repeat(9999))]
-    expect hear("a", deep + [quiet_line("(")]) == ""
+  with_editor([like_python, detail("brief")], () => {
+    deep = [line("if a:", quiet: true), line(" if " + "(".repeat(9999), quiet: true)]
+    expect hear("a", deep + [line("(", quiet: true)]) == ""
     expect hear("a", [line(")")]) == "<too_deep>"
     expect hear("a", [where_am_i]).ends_with("inside paren, 9981 more")
   })
 }
 
-// Connection "a" has a language like C.
-fn with_c_editor(level: Str, scenario: fn()) {
-  with_server(() => {
-    language = `{"type":"language","block_comments":[{"open":"/*","close":"*/"}],`
-      + `"strings":[{"open":"'","close":"'"}],"operators":{"=":"gets"},`
-      + `"blocks":["if"],"definitions":["class"]}`
-    expect hear("a", [language, `{"type":"detail","level":"` + level + `"}`]) == "<ok>, <ok>"
-    scenario()
-  })
-}
-
 test "an empty pair is one phrase, at the columns of all of it" with scenarios {
-  with_c_editor(each("brief", "normal"), () => {
+  with_editor([like_c, detail(each("brief", "normal"))], () => {
     expect send("a", [line("queue = [];")]).lines() == [
       `{"type":"phrase","id":1,"line":1,"start":0,"end":5,"text":"queue","last":false}`,
       `{"type":"phrase","id":2,"line":1,"start":6,"end":7,"text":"gets","last":false}`,
@@ -383,7 +348,7 @@ test "an empty pair is one phrase, at the columns of all of it" with scenarios {
 }
 
 test "an empty pair is one phrase at full detail too, and closes no name" with scenarios {
-  with_c_editor("full", () => {
+  with_editor([like_c, detail("full")], () => {
     expect hear("a", [line("queue = [];")])
       == "queue, space, equals, space, empty brackets, semicolon"
     expect locate("a", [line(`class Box {}`)])
@@ -393,7 +358,7 @@ test "an empty pair is one phrase at full detail too, and closes no name" with s
 }
 
 test "brackets around an empty pair are spoken as they would be around a name" with scenarios {
-  with_c_editor("normal", () => {
+  with_editor([like_c, detail("normal")], () => {
     expect locate("a", [line("f(g(), [[]])")])
       == "f (1, 0-1) / g (1, 2-3) / empty parens (1, 3-5) / comma (1, 5-6)"
         + " / empty brackets (1, 8-10)"
@@ -404,7 +369,7 @@ test "brackets around an empty pair are spoken as they would be around a name" w
 
 test "brackets aren't an empty pair if they hold a comment, are text or don't match"
     with scenarios {
-  with_c_editor("normal", () => {
+  with_editor([like_c, detail("normal")], () => {
     expect hear("a", [line("f(/* c */)")]) == "f, comment, c, end comment"
     expect hear("a", [line("'()'")]) == "string, open paren, close paren, end string"
     expect hear("a", [line("(]")]) == "open paren, unmatched close bracket"
@@ -412,7 +377,7 @@ test "brackets aren't an empty pair if they hold a comment, are text or don't ma
 }
 
 test "an empty pair renames no block, and a pair that's split isn't empty" with scenarios {
-  with_c_editor("brief", () => {
+  with_editor([like_c, detail("brief")], () => {
     expect hear("a", [line(`if ready() {`, 1)]) == "if, ready, empty parens, open brace"
     expect hear("a", [line("run(", 2)]) == "run, open paren"
     expect hear("a", [line(")", 3)]) == "close paren of run"
@@ -422,10 +387,10 @@ test "an empty pair renames no block, and a pair that's split isn't empty" with 
 }
 
 test "a string doesn't end in the middle of a word" with scenarios {
-  with_server(() => {
-    language = `{"type":"language","blocks":["if"],`
-      + `"strings":[{"open":"<<EOF","close":"EOF","multiline":true}]}`
-    _ = send("a", [language] + numbered([`if (a) {`, "print <<EOF"]))
+  language = `{"type":"language","blocks":["if"],`
+    + `"strings":[{"open":"<<EOF","close":"EOF","multiline":true}]}`
+  with_editor([language], () => {
+    _ = send("a", numbered([`if (a) {`, "print <<EOF"]))
     expect hear("a", [line("got EOFError }", 3)]) == "got, eof error, close brace"
     expect hear("a", [line("MyEOF EOF_2", 4)]) == "my eof, eof 2"
     expect locate("a", [line("EOF;", 5)]) == "end string (5, 0-3)"
@@ -435,10 +400,9 @@ test "a string doesn't end in the middle of a word" with scenarios {
 }
 
 test "a comment doesn't end or nest in the middle of a word" with scenarios {
-  with_server(() => {
-    language =
-      `{"type":"language","block_comments":[{"open":"=begin","close":"=end","nests":true}]}`
-    expect hear("a", [language, line("=begin")]) == "<ok>, comment"
+  language = `{"type":"language","block_comments":[{"open":"=begin","close":"=end","nests":true}]}`
+  with_editor([language], () => {
+    expect hear("a", [line("=begin")]) == "comment"
     expect hear("a", [line("url=endpoint")]) == "url, equals, endpoint"
     expect hear("a", [line("x=beginning")]) == "x, equals, beginning"
     expect hear("a", [line("=end")]) == "end comment"
@@ -447,10 +411,9 @@ test "a comment doesn't end or nest in the middle of a word" with scenarios {
 }
 
 test "a keyword that's also an operator keeps its wording, and names its braces" with scenarios {
-  with_server(() => {
-    language = `{"type":"language","blocks":["if","else"],"definitions":["fn"],`
-      + `"operators":{"else":"otherwise","fn":"function"}}`
-    _ = send("a", [language, `{"type":"detail","level":"brief"}`])
+  language = `{"type":"language","blocks":["if","else"],"definitions":["fn"],`
+    + `"operators":{"else":"otherwise","fn":"function"}}`
+  with_editor([language, detail("brief")], () => {
     expect hear("a", [line(`if (a) { b(); } else {`)])
       == "if, a, b, empty parens, otherwise, open brace"
     expect locate("a", [where_am_i]) == "inside else (1, 21-22)"
@@ -461,9 +424,9 @@ test "a keyword that's also an operator keeps its wording, and names its braces"
 }
 
 test "a keyword in a function's result doesn't rename the function" with scenarios {
-  with_server(() => {
-    language = `{"type":"language","definitions":["fn","impl","class"],"operators":{"->":"arrow"}}`
-    _ = send("a", [language, line(`fn get() -> impl Iterator {`)])
+  language = `{"type":"language","definitions":["fn","impl","class"],"operators":{"->":"arrow"}}`
+  with_editor([language], () => {
+    _ = send("a", [line(`fn get() -> impl Iterator {`)])
     expect hear("a", [where_am_i]) == "inside f n get"
     expect hear("a", [line("}")]) == "end f n get"
 
@@ -475,8 +438,7 @@ test "a keyword in a function's result doesn't rename the function" with scenari
 }
 
 test "a number is one phrase, which gives its value" with scenarios {
-  with_server(() => {
-    _ = send("a", [`{"type":"detail","level":"` + each("brief", "normal") + `"}`])
+  with_editor([detail(each("brief", "normal"))], () => {
     for (number, words) in [
       ("1.0_8", "1.0 underscore 8"),
       ("1_000_000", "1000000"),
@@ -490,17 +452,13 @@ test "a number is one phrase, which gives its value" with scenarios {
       expect locate("a", [line(number)]) == "{words} (1, 0-{number.size})"
     }
 
-    expect hear("a", [`{"type":"detail","level":"full"}`, line("0xfe10")])
-      == "<ok>, number 0, xfe, number 10"
+    expect hear("a", [detail("full"), line("0xfe10")]) == "<ok>, number 0, xfe, number 10"
   })
 }
 
 test "a hexadecimal number in a comment or a string takes no abbreviation" with scenarios {
-  with_server(() => {
-    _ = send("a", [
-      `{"type":"language","line_comments":["#"],"strings":[{"open":"'","close":"'"}]}`,
-      `{"type":"abbreviations","words":{"db":"database"}}`,
-    ])
+  language = `{"type":"language","line_comments":["#"],"strings":[{"open":"'","close":"'"}]}`
+  with_editor([language, abbreviation("db", "database")], () => {
     expect hear("a", [line("# mask 0xDB db")]) == "comment, mask, 0 x d b, database"
     expect hear("a", [line("'0xDB'")]) == "string, 0 x d b, end string"
   })
@@ -571,7 +529,7 @@ test "editors that act at once don't interrupt each other" with scenarios {
 
 test "too many open brackets are refused, until a restart" with scenarios {
   with_server(() => {
-    deep = `{"type":"line","number":1,"quiet":true,"text":"` + "(".repeat(10_000) + `"}`
+    deep = line("(".repeat(10_000), quiet: true)
     expect hear("a", [deep, line("(")]) == "open paren"
     expect hear("a", [line("x")]) == "<too_deep>"
     expect hear("a", [restart, line("x")]) == "<ok>, x"
@@ -588,9 +546,9 @@ test "an invalid request is refused, and the connection carries on" with scenari
       `{"type":"language","operators":{"+":" "}}`,
       `{"type":"language","line_comments":["#"],"operators":{"#":"length"}}`,
       `{"type":"language","operators":{"+":"plus","+":"add"}}`,
-      `{"type":"abbreviations","words":{"my_buf":"my buffer"}}`,
+      abbreviation("my_buf", "my buffer"),
       `{"type":"abbreviations","words":{"buf":"buffer","buf":"buffer"}}`,
-      `{"type":"abbreviations","words":{"buf":"` + "x".repeat(101) + `"}}`,
+      abbreviation("buf", "x".repeat(101)),
       `{"type":"language","line_comments":["` + "#".repeat(33) + `"]}`,
       `{"type":"language","tab_width":0}`,
       spoken(1),
