@@ -5,28 +5,21 @@
 import exec
 import json
 import net
-import settings
 import sockets
 import streams { LineReader }
 import tasks
+import /test/built_server
+import /test/requests
 
 const line_count = 400
 const line_text = "total = total + price * count;"
 const line_phrases: List<Text> = ["total", "equals", "total", "plus", "price", "star", "count"]
 
 fn main() {
-  program = Env.get("PROGRAM") else panic("PROGRAM isn't set")
-  port = settings.port("PORT") else panic("PORT isn't set")
-  command = exec.any_program(program, ["--listen", "127.0.0.1:{port}"])
-  :started(server) = exec.start(command, exec.Start { output: :pipe, error: :inherit })
-    else panic("the server didn't start")
-  if Exec.stream(server, :output)?.next() is none { panic("the server didn't start") }
+  (server, port) = built_server.start()
 
   editor = connect(port)
-  for number in 1..=line_count {
-    line = json.object().put("type", "line").put("number", number).put("text", line_text).finish()
-    editor.add("{line}\n")
-  }
+  for number in 1..=line_count { editor.add(requests.line(line_text, number) + "\n") }
 
   Net.shutdown(editor)
   _ = tasks.sleep(7m)

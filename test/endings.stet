@@ -3,13 +3,14 @@
 import exec
 import io
 import net
-import settings
 import streams { LineReader }
 import tasks
 import unix
+import ./built_server
+import ./requests
 
 // These have more phrases than the editor's socket holds, and fewer than the two sockets do.
-const line = `{"type":"line","number":1,"text":"total = total + price * count;"}`
+const line = requests.line("total = total + price * count;")
 const line_count = 400
 const phrase_count = 2800
 
@@ -27,12 +28,7 @@ fn main() {
     return io.save("{skip_file}", "it counts the server's sockets in /proc")
   }
 
-  program = Env.get("PROGRAM") else panic("PROGRAM isn't set")
-  port = settings.port("PORT") else panic("PORT isn't set")
-  command = exec.any_program(program, ["--listen", "127.0.0.1:{port}"])
-  :started(server) = exec.start(command, exec.Start { output: :pipe, error: :inherit })
-    else panic("the server didn't start")
-  if Exec.stream(server, :output)?.next() is none { panic("the server didn't start") }
+  (server, port) = built_server.start()
 
   readers = Ending.all.map(ending => finished_editor(port, ending))
   leavers = Ending.all.map(ending => finished_editor(port, ending))

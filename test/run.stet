@@ -2,20 +2,16 @@
 import exec
 import json
 import net
-import settings
 import streams { LineReader }
 import unix
+import ./built_server
+import ./requests { abbreviation, detail, interrupt, line, no_pace, pace, where_am_i }
 
 const max_line_size = 65_536
 const max_open_blocks = 10_000
 
 fn main() {
-  program = Env.get("PROGRAM") else panic("PROGRAM isn't set")
-  port = settings.port("PORT") else panic("PORT isn't set")
-  command = exec.any_program(program, ["--listen", "127.0.0.1:{port}"])
-  :started(server) = exec.start(command, exec.Start { output: :pipe, error: :inherit })
-    else panic("the server didn't start")
-  if Exec.stream(server, :output)?.next() is none { panic("the server didn't start") }
+  (server, port) = built_server.start()
 
   for level in ["brief", "normal", "full"] {
     check_longest_lines(port, level)
@@ -41,12 +37,12 @@ fn main() {
 // These overfill the queue several times, and none may be refused.
 fn check_longest_lines(port: net.Port, level: Str) {
   var editor = Editor(port)
-  editor.choose(`{"type":"detail","level":"` + level + `"}`)
-  editor.choose(`{"type":"abbreviations","words":{"a":"` + "x".repeat(100) + `"}}`)
+  editor.choose(detail(level))
+  editor.choose(abbreviation("a", "x".repeat(100)))
 
   patterns = ["+-", "a ", "a_", "aB", "é", ";;", "()", `{}`, `a{a}`, "))", "(("]
   for number, pattern in patterns {
-    editor.send(line(number, pattern.repeat(max_line_size / pattern.size)))
+    editor.send(line(pattern.repeat(max_line_size / pattern.size), number))
   }
 
   editor.expect_lines(patterns.size)
@@ -55,7 +51,7 @@ fn check_longest_lines(port: net.Port, level: Str) {
 // No proof covers a connection's limits on time and memory, which would end it as a panic would.
 fn check_longest_comments_and_strings(port: net.Port, level: Str) {
   var editor = Editor(port)
-  editor.choose(`{"type":"detail","level":"` + level + `"}`)
+  editor.choose(detail(level))
   editor.choose(
     `{"type":"language","block_comments":[{"open":"/*","close":"*/","nests":true}],`
       + `"strings":[{"open":"'","close":"'","escape":"^","multiline":true}]}`
@@ -64,7 +60,7 @@ fn check_longest_comments_and_strings(port: net.Port, level: Str) {
   in_comment = ["/* ", "a'b ", "é-+", "*/ "].map(pattern => pattern.repeat(max_line_size / 4))
   in_string = ["^'", "aB", " \t", "''"].map(pattern => pattern.repeat(max_line_size / 2))
   lines = in_comment + ["'"] + in_string
-  for number, text in lines { editor.send(line(number, text)) }
+  for number, text in lines { editor.send(line(text, number)) }
 
   editor.expect_lines(lines.size)
 }
@@ -72,12 +68,12 @@ fn check_longest_comments_and_strings(port: net.Port, level: Str) {
 // Each is one number or word, in code and then in a string, where the last is full of its marker.
 fn check_longest_words(port: net.Port, level: Str) {
   var editor = Editor(port)
-  editor.choose(`{"type":"detail","level":"` + level + `"}`)
+  editor.choose(detail(level))
   editor.choose(`{"type":"language","strings":[{"open":"'","close":"E","multiline":true}]}`)
 
   words = ["1_", "1e", "0x", "EE"].map(pattern => pattern.repeat(max_line_size / 2))
   lines = words + ["'"] + words
-  for number, text in lines { editor.send(line(number, text)) }
+  for number, text in lines { editor.send(line(text, number)) }
 
   editor.expect_lines(lines.size)
 }
@@ -85,13 +81,13 @@ fn check_longest_words(port: net.Port, level: Str) {
 // Each character is both an operator and a bracket, and so may have two phrases.
 fn check_longest_lines_of_operators(port: net.Port, level: Str) {
   var editor = Editor(port)
-  editor.choose(`{"type":"detail","level":"` + level + `"}`)
+  editor.choose(detail(level))
   operators =
     ["\{", "}", "()".repeat(16)].map(marker => "{json.quote(marker)}:{json.quote("x".repeat(100))}")
   editor.choose(`{"type":"language","operators":{` + operators.join(",") + "}}")
 
   patterns = ["}}", `{}`, "()", `{{`]
-  for number, pattern in patterns { editor.send(line(number, pattern.repeat(max_line_size / 2))) }
+  for number, pattern in patterns { editor.send(line(pattern.repeat(max_line_size / 2), number)) }
 
   editor.expect_lines(patterns.size)
 }
@@ -99,9 +95,9 @@ fn check_longest_lines_of_operators(port: net.Port, level: Str) {
 // At full detail, the one phrase names every run of spaces and tabs.
 fn check_widest_empty_pairs(port: net.Port, level: Str) {
   var editor = Editor(port)
-  editor.choose(`{"type":"detail","level":"` + level + `"}`)
+  editor.choose(detail(level))
   for pattern in ["  ", " \t"] {
-    editor.send(line(0, "(" + pattern.repeat(max_line_size / 2 - 1) + ")"))
+    editor.send(line("(" + pattern.repeat(max_line_size / 2 - 1) + ")", 0))
     phrase = editor.receive()
     is_whole = phrase.at("end").int() == max_line_size and phrase.at("last").bool()
     if not is_whole or not phrase.at("text").text().starts_with("empty parens") {
@@ -113,24 +109,24 @@ fn check_widest_empty_pairs(port: net.Port, level: Str) {
 // One line ends as many indented blocks as may be open, and each has the longest of names.
 fn check_deepest_blocks(port: net.Port, level: Str) {
   var editor = Editor(port)
-  editor.choose(`{"type":"detail","level":"` + level + `"}`)
-  editor.choose(`{"type":"abbreviations","words":{"a":"` + "x".repeat(100) + `"}}`)
+  editor.choose(detail(level))
+  editor.choose(abbreviation("a", "x".repeat(100)))
   editor.choose(`{"type":"language","indented_blocks":true,"definitions":["def"],"tab_width":100}`)
   for width in 0..=max_open_blocks {
     heading = "\t".repeat(width / 100) + " ".repeat(width % 100) + "def " + "a_".repeat(32)
-    editor.send(line(0, heading, quiet: true))
+    editor.send(line(heading, 0, quiet: true))
   }
 
   // The answer points to the headings, so it passes for line 0.
-  editor.send(`{"type":"where"}`)
-  editor.send(line(1, "(".repeat(max_line_size)))
+  editor.send(where_am_i)
+  editor.send(line("(".repeat(max_line_size), 1))
   editor.expect_lines(2)
 }
 
 // The editor writes all of it before it reads anything.
 fn check_long_file(port: net.Port) {
   var editor = Editor(port)
-  lines = List.filled_by(50_000, number => line(number, "  total += priceOf(items[i]) * 2;"))
+  lines = List.filled_by(50_000, number => line("  total += priceOf(items[i]) * 2;", number))
   editor.send(lines.join("\n"))
   editor.expect_lines(lines.size)
 }
@@ -138,20 +134,20 @@ fn check_long_file(port: net.Port) {
 // The lines fill the queue, but the editor isn't holding it back, so nothing may be refused.
 fn check_where_under_load(port: net.Port) {
   var editor = Editor(port)
-  editor.choose(`{"type":"pace","ahead":0}`)
-  for number in 0..2 { editor.send(line(number, "+".repeat(max_line_size))) }
+  editor.choose(pace(0))
+  for number in 0..2 { editor.send(line("+".repeat(max_line_size), number)) }
 
-  editor.choose(`{"type":"pace"}` + "\n" + `{"type":"where"}`)
+  editor.choose("{no_pace}\n{where_am_i}")
   editor.expect_lines(2)
   if editor.receive().at("text").text() != "top level" { panic("where wasn't answered") }
 }
 
 fn check_interrupt_under_load(port: net.Port) {
   var editor = Editor(port)
-  editor.send(line(1, "+".repeat(max_line_size)))
+  editor.send(line("+".repeat(max_line_size), 1))
   _ = editor.receive()
-  editor.send(`{"type":"interrupt"}`)
-  editor.send(line(2, "after"))
+  editor.send(interrupt)
+  editor.send(line("after", 2))
 
   var heard = 1, reply = editor.receive()
   while reply.at("type").text() == "phrase" {
@@ -165,18 +161,9 @@ fn check_interrupt_under_load(port: net.Port) {
 
 fn check_closed_sending_side(port: net.Port) {
   var editor = Editor(port)
-  editor.send(line(0, "+".repeat(max_line_size)))
+  editor.send(line("+".repeat(max_line_size), 0))
   Net.shutdown(editor.socket)
   editor.expect_lines(1)
-}
-
-fn line(number: Int, text: Str, quiet: Bool = false) -> Text {
-  json.object()
-    .put("type", "line")
-    .put("number", number)
-    .put("text", text)
-    .put("quiet", quiet)
-    .finish()
 }
 
 type Editor { socket: net.Conn, replies: LineReader }

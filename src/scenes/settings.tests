@@ -32,3 +32,9 @@ test "a quiet line counts as context, until a restart" with scenarios {
     expect hear("a", [quiet, restart, line("x")]) == "<ok>, x"
   })
 }
+
+test "a line may say that it isn't quiet" with scenarios {
+  with_server(() => {
+    expect hear("a", [`{"type":"line","number":1,"text":"x","quiet":false}`]) == "x"
+  })
+}
