@@ -1,12 +1,10 @@
-import ./document { Document }
 import ./language { BlockComment, Description }
-import ./samples { sample_language }
+import ./reader { document_after, open_labels, read_lines }
 
-// Reads lines that are separated by " ~ ", and lists what each closing brace ends.
-fn ended(code: Str) -> Text {
-  var document = Document(), labels = List<Text>()
-  for line in code.split_text(" ~ ") {
-    reading = document.read(sample_language(), line)
+// Lists what each closing brace ends.
+fn ended(lines: [Text]) -> Text {
+  var labels = List<Text>()
+  for reading in read_lines(lines).readings {
     for at, token in reading.tokens {
       if token.kind is not :close(:brace) { continue }
       labels.push(
@@ -19,46 +17,46 @@ fn ended(code: Str) -> Text {
 }
 
 test "nested blocks end in order" {
-  expect ended(`class A { ~ fn b(x) -> Int { ~ if c(x) { ~ } ~ } ~ } ~ }`)
+  expect ended([`class A {`, `fn b(x) -> Int {`, `if c(x) {`, `}`, `}`, `}`, `}`])
     == "if, fn b, class A, stray"
 }
 
 test "each branch has its own name" {
-  expect ended(`if a { ~ } else if b { ~ } else { ~ }`) == "if, else if, else"
-  expect ended(`try { a } catch { b }`) == "try, catch"
+  expect ended([`if a {`, `} else if b {`, `} else {`, `}`]) == "if, else if, else"
+  expect ended([`try { a } catch { b }`]) == "try, catch"
 }
 
 test "a heading may take several lines" {
-  expect ended(`if (a) // why ~  ~ { ~ }`) == "if"
-  expect ended(`if (a or ~ b) { ~ }`) == "if"
-  expect ended(`if a or ~ b ~ .c() ~ or d { ~ }`) == "if"
-  expect ended(`fn f( ~ a, ~ ) -> B { ~ }`) == "fn f"
+  expect ended([`if (a) // why`, "", `{`, `}`]) == "if"
+  expect ended([`if (a or`, `b) {`, `}`]) == "if"
+  expect ended([`if a or`, `b`, `.c()`, `or d {`, `}`]) == "if"
+  expect ended([`fn f(`, `a,`, `) -> B {`, `}`]) == "fn f"
 }
 
 test "a heading may hold separators, braces and other keywords" {
-  expect ended(`for i, j = 0; i < n; next(i) { ~ }`) == "for"
-  expect ended(`if let P { x } = p { ~ }`).ends_with(", if")
-  expect ended(`impl Show for Point { ~ }`) == "impl Show"
+  expect ended([`for i, j = 0; i < n; next(i) {`, `}`]) == "for"
+  expect ended([`if let P { x } = p {`, `}`]).ends_with(", if")
+  expect ended([`impl Show for Point {`, `}`]) == "impl Show"
 }
 
 test "a block with no keyword goes by the nearest name" {
-  expect ended(`int main(void) const { ~ }`) == "main"
-  expect ended(`setup(); colors = { ~ }`) == "colors"
-  expect ended(`{ ~ "a": f(), "scripts": { ~ } ~ }`) == "scripts, "
+  expect ended([`int main(void) const {`, `}`]) == "main"
+  expect ended([`setup(); colors = {`, `}`]) == "colors"
+  expect ended([`{`, `"a": f(), "scripts": {`, `}`, `}`]) == "scripts, "
 }
 
 test "a finished statement doesn't name the next block" {
-  expect ended(`if (a) b(); ~ { ~ }`) == ""
-  expect ended(`if a: ~ colors = { ~ }`) == "colors"
+  expect ended([`if (a) b();`, `{`, `}`]) == ""
+  expect ended([`if a:`, `colors = {`, `}`]) == "colors"
 }
 
 test "brackets in strings and comments don't count" {
-  expect ended(`if a { ~ "}" + '{' /* } ~ { */ // { ~ }`) == "if"
+  expect ended([`if a {`, `"}" + '{' /* }`, `{ */ // {`, `}`]) == "if"
 }
 
 test "one slip doesn't misname the blocks after it" {
-  expect ended(`fn f() { ~ if a { ~ g(b ~ } ~ }`) == "if, fn f"
-  expect ended(`fn f() { ~ if a { ~ g(b)) ~ } ~ }`) == "if, fn f"
+  expect ended([`fn f() {`, `if a {`, `g(b`, `}`, `}`]) == "if, fn f"
+  expect ended([`fn f() {`, `if a {`, `g(b))`, `}`, `}`]) == "if, fn f"
 }
 
 // `case` is in both lists, and `2d` is a number, whatever list it's in.
@@ -86,30 +84,29 @@ fn language_with(operators: [KeywordChoice], indented_blocks: Bool = false) -> L
   Language(description)
 }
 
-// For each line, lists the names of the blocks that it ends, and of those that are open after it.
-fn names_in(language: Language, code: Str) -> List<(List<Ending?>, List<Label>)> {
-  var document = Document(), names = List<(List<Ending?>, List<Label>)>()
-  for line in code.split('\n') {
-    endings = document.read(language, line).endings
-    names.push((endings, List.filled_by(document.depth(), at => document.open_block(at).label)))
-  }
+// A line break is drawn like any other word, so that it can come anywhere.
+fn lines_of(drawn: Str) -> List<Text> { drawn.split('\n').map(line => copy line) }
 
-  names
+// For each line, lists the names of the blocks that it ends, and of those that are open after it.
+fn names_in(language: Language, lines: [Text]) -> List<(List<Ending?>, List<Label>)> {
+  file = read_lines(lines, language)
+  List.filled_by(lines.size, at => (file.readings[at].endings, open_labels(file.documents[at])))
 }
 
 test "describing keywords as operators too changes no block's name" (
   operators: List<KeywordChoice>,
-  lines: List<List<CodeWord>>,
+  drawn: List<List<CodeWord>>,
 ) {
   is_indented = each(false, true)
   ending = each(" \{\n", "\n")
   var code = ""
-  for depth, parts in lines {
+  for depth, parts in drawn {
     code += " ".repeat(depth) + parts.map(at => code_words[at]).join(" ") + ending
   }
 
-  expect names_in(language_with(operators, is_indented), code)
-    == names_in(language_with([], is_indented), code)
+  lines = lines_of(code)
+  expect names_in(language_with(operators, is_indented), lines)
+    == names_in(language_with([], is_indented), lines)
 }
 
 test "nor does it in any heading of three keywords or names" {
@@ -118,14 +115,13 @@ test "nor does it in any heading of three keywords or names" {
   described = language_with(List.filled_by(keywords.size, at => at), is_indented)
   words = keywords + ["a", "\n"]
   for heading in words.flat_map(a => words.flat_map(b => words.map(c => "{a} {b} {c}"))) {
-    code = "{heading}\n    \{"
-    expect (code, names_in(described, code)) == (code, names_in(plain, code))
+    lines = lines_of(heading) + [`    {`]
+    expect (lines, names_in(described, lines)) == (lines, names_in(plain, lines))
   }
 }
 
-fn innermost_name(operators: [KeywordChoice], code: Str) -> Text {
-  names = names_in(language_with(operators), code)
-  names[names.size - 1].1[0].join(" ")
+fn innermost_name(operators: [KeywordChoice], lines: [Text]) -> Text {
+  open_labels(document_after(lines, language_with(operators)))[0].join(" ")
 }
 
 test "once a definition's name has been followed by a paren, nothing renames its first brace" (
@@ -135,10 +131,10 @@ test "once a definition's name has been followed by a paren, nothing renames its
   start = each("", "pub(a) ", "impl b ", `fn a() {} `)
   parameters = each("()", "<b> (impl a)", "(\nb = \{}\n)", "()\n->")
   code = "{start}fn get {parameters} {rest.map(at => heading_words[at]).join(" ")} \{"
-  expect innermost_name(operators, code) == "fn get"
+  expect innermost_name(operators, lines_of(code)) == "fn get"
 }
 
 test "after its first brace, a definition gives way to the next" {
   code = "fn a {each("", "()")} \{} {each("", "(b)")} impl get \{"
-  expect innermost_name([], code) == "impl get"
+  expect innermost_name([], [code]) == "impl get"
 }

@@ -1,9 +1,9 @@
 // Compares what she hears with a plain reading of the line's characters.
 import ./delivery
-import ./document { Document, Reading }
+import ./document { Reading }
 import ./drawn { Part, Rule }
 import ./language { Description, Language }
-import ./protocol { Phrase }
+import ./reader { last_reading, phrases_of, read_lines }
 import ./voice { Detail, Voice }
 
 table Brackets | open: Char | close: Char {
@@ -61,12 +61,9 @@ test "in any language, each empty pair is one phrase at every level, and nothing
   lines: List<List<Piece>>,
 ) {
   description = drawn.description_of(rules)
-  language = Language(description)
   detail = each(Detail.all)
-  var document = Document()
-  for pieces in lines {
-    line = line_of(description, pieces)
-    reading = document.read(language, line)
+  texts = lines.map(pieces => line_of(description, pieces))
+  for reading in read_lines(texts, Language(description)).readings {
     phrases = delivery.phrases_for(0, reading, Voice { detail })
       .filter(phrase => phrase.text.cut(' ').0 is not "operator" | "indent" | "outdent")
     expected = plain_empty_pairs(reading)
@@ -81,14 +78,9 @@ test "in any language, each empty pair is one phrase at every level, and nothing
   }
 }
 
-fn phrases_of(line: Str, detail: Detail) -> List<Phrase> {
-  var document = Document()
-  delivery.phrases_for(0, document.read(language.plain(), line), Voice { detail })
-}
-
 // Returns whether the line has a phrase at each column where `layout` has punctuation.
 fn punctuation_spoken(line: Str, layout: [Char], detail: Detail) -> List<Bool> {
-  starts = phrases_of(line, detail).map(phrase => phrase.start)
+  starts = phrases_of(detail, [line], language.plain()).map(phrase => phrase.start)
   var spoken = List<Bool>()
   for column, c in layout {
     if `()[]{},.:;`.contains("{c}") { spoken.push(starts.has(column)) }
@@ -100,8 +92,8 @@ fn punctuation_spoken(line: Str, layout: [Char], detail: Detail) -> List<Bool> {
 test "the same punctuation is spoken as if each empty pair were a name" (pieces: List<Piece>) {
   detail: Detail = each(:brief, :normal)
   line = line_of(Description {}, pieces)
-  var document = Document(), layout = line.char_list()
-  for pair in plain_empty_pairs(document.read(language.plain(), line)) {
+  var layout = line.char_list()
+  for pair in plain_empty_pairs(last_reading([line], language.plain())) {
     for column in pair.start..pair.end { layout[column] = 'x' }
   }
 
@@ -117,7 +109,7 @@ test "at full detail, what's in a pair never sounds like what follows it, even w
   tails = gaps.flat_map(gap => [gap, "with{gap}", "with{gap}in between", "{gap}in between"])
   var lines_by_sound = Map<Text, Text>()
   for line in gaps.flat_map(gap => tails.map(tail => "({gap}){tail}")) {
-    sound = phrases_of(line, :full).map(phrase => phrase.text).join(" ")
+    sound = phrases_of(:full, [line], language.plain()).map(phrase => phrase.text).join(" ")
     expect lines_by_sound.get_or_insert(sound, line) == line
   }
 }

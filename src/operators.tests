@@ -1,8 +1,8 @@
 // Compares brackets that are inside operators with the same brackets standing alone.
 import ./delivery
-import ./document { Document }
 import ./language { Description, Language }
 import ./protocol { Phrase }
+import ./reader { read_lines, said, with_columns }
 import ./voice { Detail, Voice }
 
 type Bracket = Int where 0 <= it < 6
@@ -61,19 +61,15 @@ fn operators_in(lines: [List<Piece>]) -> List<Text> {
 }
 
 // The comment keeps a line of nothing but brackets from being read out in full.
-fn phrases_of(language: Language, lines: [List<Text>], detail: Detail) -> List<List<Phrase>> {
-  var document = Document(), phrases = List<List<Phrase>>()
-  for words in lines {
-    text = words.join(" ") + " //"
-    phrases.push(delivery.phrases_for(0, document.read(language, text), Voice { detail }))
-  }
-
-  phrases
+fn phrases_by_line(language: Language, lines: [List<Text>], detail: Detail) -> List<List<Phrase>> {
+  texts = lines.map(words => words.join(" ") + " //")
+  read_lines(texts, language).readings
+    .map(reading => delivery.phrases_for(0, reading, Voice { detail }))
 }
 
 fn with_operators(lines: [List<Piece>], detail: Detail) -> List<List<Phrase>> {
   texts = lines.map(pieces => pieces.map(piece => piece.text()))
-  phrases_of(language_with(operators_in(lines)), texts, detail)
+  phrases_by_line(language_with(operators_in(lines)), texts, detail)
 }
 
 fn alone(lines: [List<Piece>], detail: Detail) -> List<List<Phrase>> {
@@ -86,7 +82,7 @@ fn alone(lines: [List<Piece>], detail: Detail) -> List<List<Phrase>> {
     }
   }
 
-  phrases_of(language_with([]), texts, detail)
+  phrases_by_line(language_with([]), texts, detail)
     .map(phrases => phrases.filter(phrase => phrase.text != "percent"))
 }
 
@@ -94,7 +90,7 @@ fn said_within(phrases: [Phrase], start: Int, end: Int) -> List<Text> {
   phrases
     .filter(phrase => start <= phrase.start < end and not phrase.text.starts_with("indent"))
     .filter(phrase => not phrase.text.starts_with("outdent"))
-    .map(phrase => "{phrase.text} {phrase.start}-{phrase.end}")
+    .map(phrase => with_columns(phrase))
 }
 
 // Brief speech has just the brackets that have no partner on their line.
@@ -135,47 +131,41 @@ test "at full detail, each bracket is spelled and says what it closes as it woul
   }
 }
 
-// Returns the phrases of the last line.
-fn said(detail: Detail, lines: [Text]) -> Text {
-  language = language_with([`#{`, "[|", "|]", "[]", "))", `}|}`])
-  var document = Document(), phrases = List<Phrase>()
-  for line in lines {
-    phrases = delivery.phrases_for(0, document.read(language, line), Voice { detail })
-  }
-
-  phrases.map(phrase => phrase.text).join(", ")
-}
+const bracketed = language_with([`#{`, "[|", "|]", "[]", "))", `}|}`])
 
 test "at normal detail, a plain partner is spoken as if the operator's bracket stood alone" {
-  expect said(:normal, [`x = #{1}`]) == "x, gets, wording, 1, end x"
-  expect said(:normal, ["[| a ]"]) == "wording, a"
-  expect said(:normal, ["[| a = b ]"]) == "wording, a, gets, b, close bracket"
-  expect said(:normal, ["f(g(a))"]) == "f, g, a, wording"
+  expect said(:normal, [`x = #{1}`], bracketed) == "x, gets, wording, 1, end x"
+  expect said(:normal, ["[| a ]"], bracketed) == "wording, a"
+  expect said(:normal, ["[| a = b ]"], bracketed) == "wording, a, gets, b, close bracket"
+  expect said(:normal, ["f(g(a))"], bracketed) == "f, g, a, wording"
 }
 
 test "at normal detail, the pair that's around all of an operator is spoken" {
-  expect said(:normal, ["(a [] b)"]) == "open paren, a, wording, empty brackets, b, close paren"
-  expect said(:normal, ["([| a |])"]) == "open paren, wording, a, wording, close paren"
-  expect said(:normal, ["([ a |])"]) == "open paren, a, wording, close paren"
+  expect said(:normal, ["(a [] b)"], bracketed)
+    == "open paren, a, wording, empty brackets, b, close paren"
+  expect said(:normal, ["([| a |])"], bracketed) == "open paren, wording, a, wording, close paren"
+  expect said(:normal, ["([ a |])"], bracketed) == "open paren, a, wording, close paren"
 }
 
 test "one operator may end several blocks" {
   lines: List<Text> = [`if a {`, `b = #{ f(`, `}|}`]
-  expect said(each(:brief, :normal), lines) == "wording, end b, missing close paren, end if"
-  expect said(:full, lines)
+  expect said(each(:brief, :normal), lines, bracketed)
+    == "wording, end b, missing close paren, end if"
+  expect said(:full, lines, bracketed)
     == "close brace, closes b, missing close paren, pipe, close brace, closes if"
 }
 
 test "an operator keeps its wording beside an empty pair that has any of its brackets" {
   detail: Detail = each(:brief, :normal)
-  expect said(detail, ["[]"]) == "wording, empty brackets"
-  expect said(detail, [`x = #{ }`]) == "x, gets, wording, empty braces"
-  expect said(detail, ["f(g())"]) == "f, g, empty parens, wording"
-  expect said(detail, ["[||]"]) == "wording, wording"
+  expect said(detail, ["[]"], bracketed) == "wording, empty brackets"
+  expect said(detail, [`x = #{ }`], bracketed) == "x, gets, wording, empty braces"
+  expect said(detail, ["f(g())"], bracketed) == "f, g, empty parens, wording"
+  expect said(detail, ["[||]"], bracketed) == "wording, wording"
 }
 
 test "at full detail, the rest of an operator is spelled around an empty pair" {
-  expect said(:full, ["[]"]) == "empty brackets"
-  expect said(:full, [`x#{ }`]) == "x, hash, empty braces with space in between"
-  expect said(:full, [`a{{}|}`]) == "a, open brace, empty braces, pipe, close brace, closes a"
+  expect said(:full, ["[]"], bracketed) == "empty brackets"
+  expect said(:full, [`x#{ }`], bracketed) == "x, hash, empty braces with space in between"
+  expect said(:full, [`a{{}|}`], bracketed)
+    == "a, open brace, empty braces, pipe, close brace, closes a"
 }

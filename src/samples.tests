@@ -1,8 +1,11 @@
-// A language, and ways to generate lines of it, for the other tests to share.
+// Languages, a voice and ways to generate lines, for the other tests to share.
 import json
 import ./language { Description, Language }
+import ./voice { Detail, Voice }
 
-pub fn sample_language() -> Language {
+pub const sample_language: Language = language_like_rust()
+
+fn language_like_rust() -> Language {
   description = json.try_decode<Description>(
     [
       `{"line_comments": ["//"],`,
@@ -29,6 +32,10 @@ pub fn indented_description() -> Description {
       ` "strings": [{"open": "'", "close": "'", "multiline": true}]}`,
     ].join("")
   ) else panic("the description is invalid")
+}
+
+pub fn voice_at(detail: Detail) -> Voice {
+  Voice { detail, abbreviations: Map.of_pairs([("buf", "buffer"), ("fn", "function")]) }
 }
 
 // These are chosen to be mistaken for each other.

@@ -5,8 +5,8 @@ import ./samples { sample_language }
 // Scans the lines in order, and shows the last one's tokens, apart from spaces.
 fn scanned(lines: [Str]) -> Text {
   var scanner = Scanner()
-  for line in lines[..lines.size - 1] { _ = scanner.scan(sample_language(), line) }
-  last = scanner.scan(sample_language(), lines[lines.size - 1])
+  for line in lines[..lines.size - 1] { _ = scanner.scan(sample_language, line) }
+  last = scanner.scan(sample_language, lines[lines.size - 1])
   last.tokens.filter_map(shown).join(" ") + if last.has_unclosed_string { " unclosed" } else { "" }
 }
 

@@ -1,10 +1,8 @@
-import ./samples { sample_language }
+import ./reader { document_after }
 
 // Returns how many phrases there are inside this many parentheses, and those marked as last.
 fn answer_at(depth: Size) -> (Int, Text) {
-  var document = Document()
-  _ = document.read(sample_language(), "(".repeat(depth))
-  phrases = answer(document, Voice {})
+  phrases = answer(document_after(["(".repeat(depth)]), Voice {})
   (phrases.size, phrases.filter(phrase => phrase.last).map(phrase => phrase.text).join(", "))
 }
 
