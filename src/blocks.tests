@@ -138,3 +138,7 @@ test "after its first brace, a definition gives way to the next" {
   code = "fn a {each("", "()")} \{} {each("", "(b)")} impl get \{"
   expect innermost_name([], [code]) == "impl get"
 }
+
+test "a definition waits for its name, even past a pair of brackets" {
+  expect innermost_name([], ["fn {each("()", "\{}")} get \{"]) == "fn get"
+}

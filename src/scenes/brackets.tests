@@ -1,6 +1,6 @@
 // Empty pairs, brackets in operators, and the names that braces get.
 import server/scenarios
-import /test/requests { detail, line, where_am_i }
+import /test/requests { abbreviation, detail, line, where_am_i }
 import ./editor { hear, locate, send, with_editor }
 import ./languages { brackets_in_operators }
 
@@ -102,5 +102,12 @@ test "a keyword in a function's result doesn't rename the function" with scenari
     expect hear("a", [line("}")]) == "end class box"
     _ = send("a", [line(`fn a() {} fn b() {`)])
     expect hear("a", [line("}")]) == "end f n b"
+  })
+}
+
+test "a block's name is cut short at 200 bytes as spoken" with scenarios {
+  with_editor([abbreviation("a", "x".repeat(100))], () => {
+    _ = send("a", [line(`a_a_a {`)])
+    expect hear("a", [line("}", 2)]) == "end {"x".repeat(100)} {"x".repeat(99)}"
   })
 }

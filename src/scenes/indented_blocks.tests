@@ -4,6 +4,8 @@ import /test/requests { abbreviation, detail, interrupt, line, no_pace, pace, wh
 import ./editor { hear, locate, numbered, send, with_editor }
 import ./languages { like_python, parser_class, unindented_python }
 
+const only_if = `{"type":"language","indented_blocks":true,"blocks":["if"]}`
+
 test "above brief detail, a statement says every block that it ends" with scenarios {
   (level, expected) = each(
     ("normal", "outdent to 2, end for, end async def read buffer, z"),
@@ -58,7 +60,7 @@ test "an ending that's discarded isn't repeated, and any line may say what's lef
 }
 
 test "where indentation makes blocks, a keyword doesn't name a brace" with scenarios {
-  with_editor([`{"type":"language","indented_blocks":true,"blocks":["if"]}`], () => {
+  with_editor([only_if], () => {
     expect hear("a", [line(`if x in {1, 2}:`, 1)])
       == "if, x, in, open brace, 1, comma, 2, close brace, colon"
     expect hear("a", [line(`    y = {3}`, 2)]) == "indent to 4, y, equals, open brace, 3, end y"
@@ -67,5 +69,26 @@ test "where indentation makes blocks, a keyword doesn't name a brace" with scena
     expect hear("a", [line("}:", 4)]) == "close brace, colon"
     expect hear("a", [line("    z", 5)]) == "indent to 4, z"
     expect locate("a", [where_am_i]) == "inside if (3, 0-2)"
+  })
+}
+
+test "where indentation makes blocks, a keyword still names a paren" with scenarios {
+  with_editor([only_if], () => {
+    _ = send("a", [line("if (a and")])
+    expect locate("a", [where_am_i]) == "inside paren of if (1, 3-4)"
+    expect hear("a", [line("b):", 2)]) == "b, close paren of if, colon"
+    expect hear("a", [line("  c", 3)]) == "indent to 2, c"
+    expect hear("a", [line("d", 4)]) == "outdent to 0, end if, d"
+
+    _ = send("b", [only_if, detail("full"), line("if (a and")])
+    expect hear("b", [line("b):", 2)]) == "b, close paren, closes if, colon"
+  })
+}
+
+test "a line of just a form feed is a statement" with scenarios {
+  with_editor([only_if], () => {
+    _ = send("a", numbered(["if a:", "  b"]))
+    expect hear("a", [line("\u{c}", 3)]) == "outdent to 0, end if, character 12"
+    expect hear("a", [where_am_i]) == "top level"
   })
 }

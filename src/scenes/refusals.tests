@@ -1,8 +1,10 @@
 // The requests that are refused, and which of them close the connection.
 import json
 import server/scenarios { write_bytes }
-import /test/requests { abbreviation, detail, line, restart, spoken, where_am_i }
-import ./editor { hear, send, summary, with_editor, with_server }
+import /test/requests {
+  abbreviation, detail, interrupt, line, no_pace, pace, restart, spoken, where_am_i,
+}
+import ./editor { hear, numbered, send, summary, with_editor, with_server }
 import ./languages { like_python }
 
 test "an invalid request is refused, and the connection carries on" with scenarios {
@@ -34,6 +36,37 @@ test "a refused line is named" with scenarios {
     reply = json.parse(send("a", [line("two\nlines", 12)]))
     expect reply.at("line").int() == 12
     expect reply.at("message").text() == `"text": must be a single line`
+  })
+}
+
+test "an invalid request's number comes back as a line, even if it isn't one" with scenarios {
+  with_server(() => {
+    reply = json.parse(send("a", [`{"type":"where","number":4}`]))
+    expect reply.at("code").text() == "invalid" and reply.at("line").int() == 4
+  })
+}
+
+test "a language that's refused leaves the old one, and its open blocks" with scenarios {
+  with_editor([`{"type":"language","blocks":["if"],"operators":{"=":"gets"}}`], () => {
+    _ = send("a", [line(`if a {`)])
+    ambiguous = `{"type":"language","line_comments":["#"],"operators":{"#":"length"}}`
+    expect send("a", [ambiguous]).lines()
+      == [`{"type":"error","code":"invalid","message":"# has two meanings"}`]
+    expect hear("a", [line("b = c }", 2)]) == "b, gets, c, end if"
+  })
+}
+
+test "a paused editor's full queue refuses a line, which still opens its block" with scenarios {
+  with_editor([pace(0)], () => {
+    longest = "+".repeat(65_536)
+    refusal = json.parse(send("a", numbered([longest, longest, `colors = {`])))
+    expect refusal.at("code").text() == "queue_full" and refusal.at("line").int() == 3
+    expect send("a", [interrupt]).lines()
+      == [`{"type":"interrupted","through":131072,"discarded":131072}`]
+    expect send("a", [no_pace, line("}", 4)]).lines() == [
+      `{"type":"ok"}`,
+      `{"type":"phrase","id":131073,"line":4,"start":0,"end":1,"text":"end colors","last":true}`,
+    ]
   })
 }
 

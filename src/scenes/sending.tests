@@ -1,8 +1,8 @@
 // Sending phrases at the editor's pace, and interrupting them.
 import tasks
 import server/scenarios { write_bytes }
-import /test/requests { interrupt, line, no_pace, pace, spoken }
-import ./editor { hear, send, summary, with_server }
+import /test/requests { interrupt, line, no_pace, pace, spoken, where_am_i }
+import ./editor { hear, send, summary, with_editor, with_server }
 
 test "a paced editor is sent phrases as it speaks them" with scenarios {
   with_server(() => {
@@ -11,6 +11,16 @@ test "a paced editor is sent phrases as it speaks them" with scenarios {
     expect hear("a", [spoken(1)]) == ""
     expect hear("a", [spoken(3)]) == "d, e"
     expect hear("a", [no_pace]) == "<ok>, f, g"
+  })
+}
+
+test "an answer to where counts toward the pace, until a report covers it" with scenarios {
+  with_editor([pace(2)], () => {
+    expect send("a", [where_am_i]).lines()
+      == [`{"type":"phrase","id":1,"line":0,"start":0,"end":0,"text":"top level","last":true}`]
+    expect hear("a", [line("a b c d e")]) == "a"
+    expect hear("a", [spoken(2)]) == "b, c"
+    expect hear("a", [spoken(3)]) == "d"
   })
 }
 

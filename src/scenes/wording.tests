@@ -4,6 +4,8 @@ import /test/requests { abbreviation, detail, line, where_am_i }
 import ./editor { hear, locate, numbered, send, with_editor }
 import ./languages { brackets_in_operators }
 
+const hash_comments = `{"type":"language","line_comments":["#"]}`
+
 test "brief speech keeps a dot that's next to another" with scenarios {
   with_editor([brackets_in_operators, detail("brief")], () => {
     expect hear("a", [line("f(...rest)")]) == "f, dot, dot, dot, rest"
@@ -37,6 +39,35 @@ test "a hexadecimal number in a comment or a string takes no abbreviation" with 
   with_editor([language, abbreviation("db", "database")], () => {
     expect hear("a", [line("# mask 0xDB db")]) == "comment, mask, 0 x d b, database"
     expect hear("a", [line("'0xDB'")]) == "string, 0 x d b, end string"
+  })
+}
+
+test "an underscore joins hexadecimal digits in code, and parts them in a comment" with scenarios {
+  with_editor([hash_comments], () => {
+    expect hear("a", [line("0x12_34")]) == "0 x 1234"
+    expect hear("a", [line("# 0x12_34")]) == "comment, 0 x 12 34"
+  })
+}
+
+test "a doubled underscore is silent, and a fraction of letters is a name" with scenarios {
+  with_editor([hash_comments], () => {
+    expect hear("a", [line("1__2")]) == "12"
+    expect hear("a", [line("0x1.fep3")]) == "0 x 1, dot, fep 3"
+  })
+}
+
+test "a run of one symbol in a comment is counted, even if it's punctuation" with scenarios {
+  with_editor([hash_comments], () => {
+    expect locate("a", [line("# 2**8 a::b")])
+      == "comment (1, 0-1) / 2 (1, 2-3) / 2 star (1, 3-5) / 8 (1, 5-6)"
+        + " / a (1, 7-8) / 2 colon (1, 8-10) / b (1, 10-11)"
+  })
+}
+
+test "an accent that's taken for the end of a contraction isn't named" with scenarios {
+  with_editor([hash_comments], () => {
+    expect hear("a", [line("# u'\u{301}'")]) == "comment, u'\u{301}, tick"
+    expect hear("a", [line("# '\u{301}'")]) == "comment, tick, character 769, tick"
   })
 }
 
