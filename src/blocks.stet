@@ -1,8 +1,9 @@
 // Keeps track of the brackets that are open, to say what each closing one ends.
+import ./label { Label }
 import ./language { Language }
 import ./pairs { Pairing }
 import ./span { Place }
-import ./statement { Label, Statement }
+import ./statement { Statement }
 import ./token { Shape, Token }
 
 // What a closing bracket does. `missing` lists the brackets inside the block that were never

@@ -2,12 +2,12 @@
 import ./blocks { Blocks, Ending }
 import ./empty_pairs
 import ./indentation { Indent, IndentChange }
+import ./label { Label }
 import ./language { Language }
 import ./outline { Heading, Outline }
 import ./pairs { Pairing }
 import ./scanner { Scanner }
 import ./span { Place, Span }
-import ./statement { Label }
 import ./token { Shape, Token, are_in_order, brackets_are_visible, hide_no_bracket, text_of }
 
 pub type Document {

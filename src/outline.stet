@@ -1,7 +1,7 @@
 // Keeps track of the blocks that indentation makes, and guesses their headings without a grammar.
+import ./label { Label, counts_as_name, max_name_chars }
 import ./language { Language }
 import ./span { Place }
-import ./statement { Label, counts_as_name, max_name_chars }
 import ./token { Token }
 
 // As in `async def fetch`.

@@ -1,10 +1,10 @@
 // Reads a list of lines as a new file, for the tests that need no connection.
 import ./delivery
 import ./document { Document, Reading }
+import ./label { Label }
 import ./language { Language }
 import ./protocol { Phrase }
 import ./samples { sample_language, voice_at }
-import ./statement { Label }
 import ./voice { Detail }
 
 // For each line, this has its reading, and the document as that line left it.

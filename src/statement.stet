@@ -1,13 +1,8 @@
 // Guesses what to call a block from the code that leads up to it, without a grammar.
+import ./label { Label, counts_as_name, max_name_chars }
 import ./language { Language }
 import ./token { Shape, Token }
 import ./words
-
-// Each open block keeps a copy of its label.
-pub const max_name_chars = 64
-
-// The names that a block is known by, such as ["fn", "main"] or ["else", "if"]. There may be none.
-pub type Label = List<Text>
 
 // Where a statement's title came from.
 type Source = guess | block_keyword | unnamed_definition | definition(Stage)
@@ -26,16 +21,6 @@ pub type Statement {
 }
 
 pub fn Statement.new() -> Statement { Statement {} }
-
-// She may have described a keyword as an operator too, to choose how it's spoken. Blocks are named
-// as if she hadn't, so it's a name, or a number if it begins with a digit.
-pub fn counts_as_name(language: Language, token: Token) -> Bool {
-  text = token.span.text
-  token.kind is :name
-    or (token.kind is :operator(_)
-      and language.is_keyword(text)
-      and text.get(0) is not some('0'..='9'))
-}
 
 fn counts_as_operator(language: Language, token: Token) -> Bool {
   token.kind is :operator(_) and not language.is_keyword(token.span.text)

@@ -1,9 +1,9 @@
 // How the listener has chosen to hear her code.
 import unicode
+import ./label { Label }
 import ./language { Wording }
 import ./numbers
 import ./spelling
-import ./statement { Label }
 import ./words
 
 // Without a limit, expansions could turn a line of braces into a hundred megabytes of labels.
