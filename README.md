@@ -184,6 +184,6 @@ The proofs rely on the claims of Stet's own libraries. These are only tested too
 
 ## The code
 
-A request goes from src/talk.stet to session.stet. There document.stet works out a line's structure (with scanner, pairs, empty_pairs, blocks, indentation and outline), speech.stet words it (with concise and numbers, or exact), delivery.stet gives the phrases their columns, and queue.stet holds them until they're sent. whereabouts.stet answers `where`.
+A request goes from src/talk.stet to session.stet. There document.stet works out a line's structure (with scanner, pairs, empty_pairs, brackets, indentation and outline), speech.stet words it (with concise and numbers, or exact), delivery.stet gives the phrases their columns, and queue.stet holds them until they're sent. whereabouts.stet answers `where`.
 
 To read the main claims, start with `delivery.are_faithful`, and then `Session.handle`, `talk.handle_connection` and `talk.serve_editor`.

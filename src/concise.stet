@@ -1,6 +1,6 @@
 // Speech that leaves out what a listener can do without.
 import unicode
-import ./blocks { Ending }
+import ./brackets { Ending }
 import ./document { Reading }
 import ./language { Region }
 import ./numbers

@@ -1,5 +1,5 @@
 // Follows a file from line to line, and works out what there is to say about each.
-import ./blocks { Blocks, Ending }
+import ./brackets { Brackets, Ending }
 import ./empty_pairs
 import ./indentation { Indent, IndentChange }
 import ./label { Label }
@@ -10,9 +10,11 @@ import ./scanner { Scanner }
 import ./span { Place, Span }
 import ./token { Shape, Token, are_in_order, brackets_are_visible, hide_no_bracket, text_of }
 
+// There are two kinds of block. `brackets` has those that a bracket opens, and `outline` those that
+// indentation makes.
 pub type Document {
   scanner: Scanner = Scanner(),
-  blocks: Blocks = Blocks(),
+  brackets: Brackets = Brackets(),
   outline: Outline = Outline(),
   indent_width: Int = 0,
 }
@@ -20,7 +22,7 @@ pub type Document {
 pub fn Document.new() -> Document { Document {} }
 
 // Returns how many blocks are open, with or without brackets.
-pub fn Document.depth(self) -> Size { @blocks.depth() + @outline.open.size }
+pub fn Document.depth(self) -> Size { @brackets.depth() + @outline.open.size }
 
 // An indented block has no shape.
 pub data OpenBlock { shape: Shape?, label: Label, place: Place }
@@ -28,7 +30,7 @@ pub data OpenBlock { shape: Shape?, label: Label, place: Place }
 // The blocks that are open, outermost first.
 pub spec fn Document.open_blocks(self) -> [OpenBlock] {
   @outline.open.map(open => OpenBlock { shape: none, label: open.label, place: open.place })
-    + @blocks.open.map(open => OpenBlock {
+    + @brackets.open.map(open => OpenBlock {
       shape: open.shape,
       label: open.label,
       place: open.place,
@@ -41,8 +43,8 @@ pub fn Document.open_block(self, at: Size) -> OpenBlock {
   claim result == @open_blocks()[@open_blocks().size - 1 - at]
 
   // No statement begins inside a bracket, so every bracket is inside all the indented blocks.
-  if at < @blocks.depth() {
-    bracket = @blocks.open[@blocks.depth() - 1 - at]
+  if at < @brackets.depth() {
+    bracket = @brackets.open[@brackets.depth() - 1 - at]
     return OpenBlock { shape: bracket.shape, label: bracket.label, place: bracket.place }
   }
 
@@ -96,7 +98,7 @@ pub fn Document.read(
   // Only a statement opens or ends an indented block, and only in a language that has them.
   claim if language.indented_blocks
       and indentation.is_present(result.tokens)
-      and (old @blocks).open.is_empty()
+      and (old @brackets).open.is_empty()
       and any token in result.tokens { not token.is_filler() } {
     outline.nests_by_width(old @outline, @indent_width, result.ended, @outline)
   } else {
@@ -116,7 +118,7 @@ pub fn Document.read(
   }
 
   pairings = pairs.find(scanned.tokens)
-  endings = @blocks.follow(language, scanned.tokens, pairings, number)
+  endings = @brackets.follow(language, scanned.tokens, pairings, number)
   Reading {
     line,
     tokens: scanned.tokens,
@@ -133,7 +135,7 @@ pub fn Document.read(
 
 // Given that the next line has an indentation of its own, returns true if it's a statement.
 fn Document.is_statement(self, tokens: [Token]) -> Bool {
-  @blocks.depth() == 0 and tokens.any(token => not token.is_filler())
+  @brackets.depth() == 0 and tokens.any(token => not token.is_filler())
 }
 
 // Does what `read` does, to a copy, since a claim can't call a method that edits.

@@ -6,13 +6,13 @@ import ./language { Description, Language }
 import ./reader { last_reading, phrases_of, read_lines }
 import ./voice { Detail, Voice }
 
-table Brackets | open: Char | close: Char {
+table PairKind | open: Char | close: Char {
   parens       | '('        | ')'
   brackets     | '['        | ']'
   braces       | '{'        | '}'
 }
 
-data Found { kind: Brackets, start: Size, end: Size }
+data Found { kind: PairKind, start: Size, end: Size }
 
 fn plain_empty_pairs(reading: Reading) -> List<Found> {
   var code = reading.line.text.char_list()
@@ -23,7 +23,7 @@ fn plain_empty_pairs(reading: Reading) -> List<Found> {
 
   var found = List<Found>()
   for start, c in code {
-    kind = Brackets.all.first_where(pair => pair.open == c) else continue
+    kind = PairKind.all.first_where(pair => pair.open == c) else continue
     var next = start + 1
     while code.get(next) is some(' ' | '\t') { next += 1 }
     if code.get(next) == kind.close { found.push(Found { kind, start, end: next + 1 }) }
@@ -34,7 +34,7 @@ fn plain_empty_pairs(reading: Reading) -> List<Found> {
 
 // A pair usually holds only spaces and tabs, but may hold any part as well.
 type Blank = space | tab
-type Piece = part(Part) | pair(Brackets, gap: [Blank?; 3], held: Part?)
+type Piece = part(Part) | pair(PairKind, gap: [Blank?; 3], held: Part?)
 
 fn line_of(description: Description, pieces: [Piece]) -> Text {
   var line = ""

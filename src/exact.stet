@@ -1,5 +1,5 @@
 // Speech at full detail, from which a listener could type the line again.
-import ./blocks { Ending }
+import ./brackets { Ending }
 import ./document { Reading }
 import ./phrase { Phrase, are_exact, note, point_into, sources }
 import ./span { Span, joined }

@@ -62,8 +62,8 @@ pub type Meaning = operator(Wording) | opens(Enclosure)
 pub type Language {
   meanings: Map<Text, Meaning> = Map(),
   longest_marker: Size = 0,
-  pub readonly blocks: Set<Keyword> = Set(),
-  pub readonly definitions: Set<Keyword> = Set(),
+  pub readonly block_keywords: Set<Keyword> = Set(),
+  pub readonly definition_keywords: Set<Keyword> = Set(),
   pub readonly indented_blocks: Bool = false,
   pub readonly tab_width: TabWidth = default_tab_width,
 }
@@ -71,7 +71,9 @@ pub type Language {
 
 pub spec fn Language.meaning_of(self, marker: Str) -> Meaning? { @meanings.get(marker) }
 
-pub fn Language.is_keyword(self, word: Str) -> Bool { @blocks.has(word) or @definitions.has(word) }
+pub fn Language.is_keyword(self, word: Str) -> Bool {
+  @block_keywords.has(word) or @definition_keywords.has(word)
+}
 
 pub data AmbiguousMarker { marker: Text }
 
@@ -103,8 +105,8 @@ pub fn Language.new(description: Description) -> Language fails AmbiguousMarker 
   }
 
   var language = Language {
-    blocks: Set.of(description.blocks),
-    definitions: Set.of(description.definitions),
+    block_keywords: Set.of(description.blocks),
+    definition_keywords: Set.of(description.definitions),
     indented_blocks: description.indented_blocks,
     tab_width: description.tab_width,
   }

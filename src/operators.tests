@@ -75,7 +75,7 @@ fn with_operators(lines: [List<Piece>], detail: Detail) -> List<List<Phrase>> {
 fn alone(lines: [List<Piece>], detail: Detail) -> List<List<Phrase>> {
   var texts = lines.map(pieces => pieces.map(piece => piece.brackets_alone()))
 
-  // A `%` at the start of a line would part a brace from its heading on the line before.
+  // A `%` at the start of a line would part a brace from its lead-in on the line before.
   for edit words in texts {
     if words.size > 0 {
       words[0] = words[0].trim_start_chars("%").pad_start(words[0].size)

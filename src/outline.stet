@@ -56,13 +56,13 @@ fn heading_of(language: Language, tokens: [Token], width: Int, line_number: Size
   if not is_keyword(language, first) { return none }
 
   var words: List<Str> = [first.span.text]
-  if language.blocks.has(first.span.text)
+  if language.block_keywords.has(first.span.text)
       and code.get(1) is some(second)
       and is_keyword(language, second) {
     words.push(second.span.text)
   }
 
-  is_definition = language.definitions.has(words[words.size - 1])
+  is_definition = language.definition_keywords.has(words[words.size - 1])
   if is_definition and code.get(words.size) is some(next) and counts_as_name(language, next) {
     words.push(next.span.text)
   }

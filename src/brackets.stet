@@ -1,30 +1,32 @@
 // Keeps track of the brackets that are open, to say what each closing one ends.
 import ./label { Label }
 import ./language { Language }
+import ./lead_in { LeadIn }
 import ./pairs { Pairing }
 import ./span { Place }
-import ./statement { Statement }
 import ./token { Shape, Token }
 
-// What a closing bracket does. `missing` lists the brackets inside the block that were never
+// What a closing bracket does. `missing` lists the brackets inside its pair that were never
 // closed, innermost first.
 pub type Ending = stray | closes(label: Label, missing: List<Shape>)
 
-// `outer` is the statement that carries on once the block is closed.
-pub data Block { shape: Shape, label: Label, place: Place, outer: Statement, is_in_brace: Bool }
+// `outer` is the lead-in that carries on once the bracket is closed.
+pub data OpenBracket { shape: Shape, label: Label, place: Place, outer: LeadIn, is_in_brace: Bool }
 
-fn Block.has_brace(self) -> Bool { @shape is :brace or @is_in_brace }
+fn OpenBracket.has_brace(self) -> Bool { @shape is :brace or @is_in_brace }
 
-pub type Blocks { pub readonly open: List<Block> = [], statement: Statement = Statement() }
-  claim every at, block in @open { block.is_in_brace == (at > 0 and @open[at - 1].has_brace()) }
+pub type Brackets { pub readonly open: List<OpenBracket> = [], lead_in: LeadIn = LeadIn() }
+  claim every at, bracket in @open {
+    bracket.is_in_brace == (at > 0 and @open[at - 1].has_brace())
+  }
 
-pub fn Blocks.new() -> Blocks { Blocks {} }
+pub fn Brackets.new() -> Brackets { Brackets {} }
 
-pub fn Blocks.depth(self) -> Size { @open.size }
+pub fn Brackets.depth(self) -> Size { @open.size }
 
 // Takes in a line, and returns an entry for each token, which is none unless it's a closing
 // bracket.
-pub fn Blocks.follow(
+pub fn Brackets.follow(
   edit self,
   language: Language,
   tokens: [Token],
@@ -34,14 +36,12 @@ pub fn Blocks.follow(
   require pairings.size == tokens.size
 
   first = tokens.first_where(token => not is_passed_over(token))
-  if first is some(token) and not @statement.continues_with(language, token) {
-    @statement = Statement()
-  }
+  if first is some(token) and not @lead_in.continues_with(language, token) { @lead_in = LeadIn() }
 
   var endings: List<Ending?> = List.filled(tokens.size, none)
   for at, token in tokens {
     if is_passed_over(token) { continue }
-    @statement.add(language, token)
+    @lead_in.add(language, token)
     if token.kind is :open(shape) { @enter(language, shape, token.span.place_on(line_number)) }
     if token.kind is :close(shape) { endings[at] = @leave(shape, pairings[at] is not none) }
   }
@@ -53,16 +53,16 @@ pub fn Blocks.follow(
 // alone.
 fn is_passed_over(token: Token) -> Bool { token.is_filler() or token.holds_brackets() }
 
-fn Blocks.enter(edit self, language: Language, shape: Shape, place: Place) {
-  label = @statement.label_for(language, shape)
+fn Brackets.enter(edit self, language: Language, shape: Shape, place: Place) {
+  label = @lead_in.label_for(language, shape)
   is_in_brace = @open.last() is some(last) and last.has_brace()
-  outer = replace(edit @statement, Statement())
-  @open.push(Block { shape, label, place, outer, is_in_brace })
+  outer = replace(edit @lead_in, LeadIn())
+  @open.push(OpenBracket { shape, label, place, outer, is_in_brace })
 }
 
 // A brace also ends any other brackets that were left open inside it, so that one slip doesn't
 // misname every block in the rest of the file.
-fn Blocks.leave(edit self, shape: Shape, is_on_one_line: Bool) -> Ending {
+fn Brackets.leave(edit self, shape: Shape, is_on_one_line: Bool) -> Ending {
   innermost = @open.last() else return :stray
   if innermost.shape != shape and not (shape is :brace and innermost.is_in_brace) { return :stray }
 
@@ -71,13 +71,13 @@ fn Blocks.leave(edit self, shape: Shape, is_on_one_line: Bool) -> Ending {
     invariant @open.last() is some(last)
       and (last.shape == shape or (shape is :brace and last.is_in_brace))
 
-    block = @open.pop() else never
-    if block.shape == shape {
-      @statement = block.outer
-      if shape is :brace { @statement.close_brace(is_on_one_line) }
-      return :closes(block.label, missing)
+    bracket = @open.pop() else never
+    if bracket.shape == shape {
+      @lead_in = bracket.outer
+      if shape is :brace { @lead_in.close_brace(is_on_one_line) }
+      return :closes(bracket.label, missing)
     }
 
-    missing.push(block.shape)
+    missing.push(bracket.shape)
   }
 }

@@ -26,14 +26,14 @@ test "each branch has its own name" {
   expect ended([`try { a } catch { b }`]) == "try, catch"
 }
 
-test "a heading may take several lines" {
+test "a lead-in may take several lines" {
   expect ended([`if (a) // why`, "", `{`, `}`]) == "if"
   expect ended([`if (a or`, `b) {`, `}`]) == "if"
   expect ended([`if a or`, `b`, `.c()`, `or d {`, `}`]) == "if"
   expect ended([`fn f(`, `a,`, `) -> B {`, `}`]) == "fn f"
 }
 
-test "a heading may hold separators, braces and other keywords" {
+test "a lead-in may hold separators, braces and other keywords" {
   expect ended([`for i, j = 0; i < n; next(i) {`, `}`]) == "for"
   expect ended([`if let P { x } = p {`, `}`]).ends_with(", if")
   expect ended([`impl Show for Point {`, `}`]) == "impl Show"
@@ -45,7 +45,7 @@ test "a block with no keyword goes by the nearest name" {
   expect ended([`{`, `"a": f(), "scripts": {`, `}`, `}`]) == "scripts, "
 }
 
-test "a finished statement doesn't name the next block" {
+test "a finished lead-in doesn't name the next block" {
   expect ended([`if (a) b();`, `{`, `}`]) == ""
   expect ended([`if a:`, `colors = {`, `}`]) == "colors"
 }
@@ -63,11 +63,11 @@ test "one slip doesn't misname the blocks after it" {
 const block_keywords: List<Text> = ["if", "else", "case", "2d"]
 const definition_keywords: List<Text> = ["fn", "impl", "case"]
 const keywords = block_keywords + definition_keywords
-const heading_words = keywords + ["a", "b", "->", ".", "<", "(a)", "[b]", "/* c */"]
-const code_words = heading_words + ["(", ")", "\{", "}", ",", ";", "\n", "\n "]
+const lead_in_words = keywords + ["a", "b", "->", ".", "<", "(a)", "[b]", "/* c */"]
+const code_words = lead_in_words + ["(", ")", "\{", "}", ",", ";", "\n", "\n "]
 
 type KeywordChoice = Int where 0 <= it < keywords.size
-type HeadingWord = Int where 0 <= it < heading_words.size
+type LeadInWord = Int where 0 <= it < lead_in_words.size
 type CodeWord = Int where 0 <= it < code_words.size
 
 fn language_with(operators: [KeywordChoice], indented_blocks: Bool = false) -> Language {
@@ -109,13 +109,13 @@ test "describing keywords as operators too changes no block's name" (
     == names_in(language_with([], is_indented), lines)
 }
 
-test "nor does it in any heading of three keywords or names" {
+test "nor does it in any lead-in of three keywords or names" {
   is_indented = each(false, true)
   plain = language_with([], is_indented)
   described = language_with(List.filled_by(keywords.size, at => at), is_indented)
   words = keywords + ["a", "\n"]
-  for heading in words.flat_map(a => words.flat_map(b => words.map(c => "{a} {b} {c}"))) {
-    lines = lines_of(heading) + [`    {`]
+  for start in words.flat_map(a => words.flat_map(b => words.map(c => "{a} {b} {c}"))) {
+    lines = lines_of(start) + [`    {`]
     expect (lines, names_in(described, lines)) == (lines, names_in(plain, lines))
   }
 }
@@ -126,11 +126,11 @@ fn innermost_name(operators: [KeywordChoice], lines: [Text]) -> Text {
 
 test "once a definition's name has been followed by a paren, nothing renames its first brace" (
   operators: List<KeywordChoice>,
-  rest: List<HeadingWord>,
+  rest: List<LeadInWord>,
 ) {
   start = each("", "pub(a) ", "impl b ", `fn a() {} `)
   parameters = each("()", "<b> (impl a)", "(\nb = \{}\n)", "()\n->")
-  code = "{start}fn get {parameters} {rest.map(at => heading_words[at]).join(" ")} \{"
+  code = "{start}fn get {parameters} {rest.map(at => lead_in_words[at]).join(" ")} \{"
   expect innermost_name(operators, lines_of(code)) == "fn get"
 }
 

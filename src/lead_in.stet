@@ -1,18 +1,19 @@
-// Guesses what to call a block from the code that leads up to it, without a grammar.
+// Guesses a bracket's label from its lead-in, without a grammar. A lead-in is the code that leads
+// up to a bracket, such as `fn get(a) -> B` for the brace that follows. It may take several lines.
 import ./label { Label, counts_as_name, max_name_chars }
 import ./language { Language }
 import ./token { Shape, Token }
 import ./words
 
-// Where a statement's title came from.
+// Where a lead-in's title came from.
 type Source = guess | block_keyword | unnamed_definition | definition(Stage)
 
 // How far a definition has got. Its signature runs from the first `(` after its name to its first
 // brace.
 type Stage = named | in_signature | past_brace
 
-// What has been seen of a statement so far, apart from the insides of its brackets.
-pub type Statement {
+// What has been seen of a lead-in so far, apart from the insides of its brackets.
+pub type LeadIn {
   title: Label = [],
   source: Source = :guess,
   last_name: Text? = none,
@@ -20,14 +21,14 @@ pub type Statement {
   ends_in_semicolon: Bool = false,
 }
 
-pub fn Statement.new() -> Statement { Statement {} }
+pub fn LeadIn.new() -> LeadIn { LeadIn {} }
 
 fn counts_as_operator(language: Language, token: Token) -> Bool {
   token.kind is :operator(_) and not language.is_keyword(token.span.text)
 }
 
-// Returns true if a line that begins with `first` is more of this statement.
-pub fn Statement.continues_with(self, language: Language, first: Token) -> Bool {
+// Returns true if a line that begins with `first` is more of this lead-in.
+pub fn LeadIn.continues_with(self, language: Language, first: Token) -> Bool {
   if @ends_in_semicolon { return false }
   @ends_in_operator
     or counts_as_operator(language, first)
@@ -35,7 +36,7 @@ pub fn Statement.continues_with(self, language: Language, first: Token) -> Bool 
     or first.span.text == "."
 }
 
-pub fn Statement.add(edit self, language: Language, token: Token) {
+pub fn LeadIn.add(edit self, language: Language, token: Token) {
   text = token.span.text
   match token.kind {
     _ if counts_as_name(language, token) => @add_name(language, text.first_chars(max_name_chars))
@@ -49,9 +50,9 @@ pub fn Statement.add(edit self, language: Language, token: Token) {
     :open(:paren) if @source is :definition(:named) => @source = :definition(:in_signature)
     :open(:brace) if @source is :definition(_) => @source = :definition(:past_brace)
 
-    // A heading can have separators in it, as Go's `for i, j := 0, 0; i < n; i++` does.
-    :separator if text == "," and @source is :guess => self = Statement()
-    :separator if text == ";" and @source is not :block_keyword => self = Statement()
+    // After a keyword there can be separators, as in Go's `for i, j := 0, 0; i < n; i++`.
+    :separator if text == "," and @source is :guess => self = LeadIn()
+    :separator if text == ";" and @source is not :block_keyword => self = LeadIn()
     else => {}
   }
 
@@ -59,15 +60,15 @@ pub fn Statement.add(edit self, language: Language, token: Token) {
   @ends_in_semicolon = token.kind is :separator and text == ";"
 }
 
-fn Statement.add_name(edit self, language: Language, name: Str) {
+fn LeadIn.add_name(edit self, language: Language, name: Str) {
   // In `fn get() -> impl Iterator {`, the second keyword is only part of a type.
-  if language.definitions.has(name) and @source is not :definition(:in_signature) {
+  if language.definition_keywords.has(name) and @source is not :definition(:in_signature) {
     @title = [name]
     @source = :unnamed_definition
   } else if @source is :unnamed_definition {
     @title.push(name)
     @source = :definition(:named)
-  } else if language.blocks.has(name) and @source is not :definition(_) {
+  } else if language.block_keywords.has(name) and @source is not :definition(_) {
     follows_keyword = @source is :block_keyword and @title.size == 1 and @last_name == @title[0]
     if follows_keyword { @title.push(name) } else { @title = [name] }
     @source = :block_keyword
@@ -77,15 +78,15 @@ fn Statement.add_name(edit self, language: Language, name: Str) {
 }
 
 // Returns the label of a bracket that opens at this point.
-pub fn Statement.label_for(self, language: Language, shape: Shape) -> Label {
+pub fn LeadIn.label_for(self, language: Language, shape: Shape) -> Label {
   // The keyword of `if x in {1, 2}:` belongs to the indented block that follows.
   if shape is :brace and language.indented_blocks and @source is not :guess { return [] }
   if shape is :brace and not @title.is_empty() { return @title }
   if @last_name is some(name) { [name] } else { [] }
 }
 
-// A closing brace ends its statement. But after a keyword, a pair on one line may only be part of
-// the heading, as in `if let Point { x } = p {`.
-pub fn Statement.close_brace(edit self, is_on_one_line: Bool) {
-  if is_on_one_line and @source is not :guess { @last_name = none } else { self = Statement() }
+// A closing brace ends its lead-in. But after a keyword, a pair on one line may only be part of
+// it, as in `if let Point { x } = p {`.
+pub fn LeadIn.close_brace(edit self, is_on_one_line: Bool) {
+  if is_on_one_line and @source is not :guess { @last_name = none } else { self = LeadIn() }
 }
