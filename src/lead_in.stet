@@ -6,11 +6,14 @@ import ./token { Shape, Token }
 import ./words
 
 // Where a lead-in's title came from.
-type Source = guess | block_keyword | unnamed_definition | definition(Stage)
+type Source = guess | block_keyword | definition(Stage)
 
-// How far a definition has got. Its signature runs from the first `(` after its name to its first
-// brace.
-type Stage = named | in_signature | past_brace
+// How far a definition has got.
+type Stage =
+  | unnamed       // `fn`
+  | named         // `fn get`
+  | in_signature  // `fn get(`, and on up to its first brace
+  | past_brace    // `fn get() {`
 
 // What has been seen of a lead-in so far, apart from the insides of its brackets.
 pub type LeadIn {
@@ -48,7 +51,8 @@ pub fn LeadIn.add(edit self, language: Language, token: Token) {
     // In C, a function's name is the one before its parameters.
     :open(:paren) if @title.is_empty() => @title = @label_for(language, :paren)
     :open(:paren) if @source is :definition(:named) => @source = :definition(:in_signature)
-    :open(:brace) if @source is :definition(_) => @source = :definition(:past_brace)
+    :open(:brace) if @source is :definition(:named | :in_signature) =>
+      @source = :definition(:past_brace)
 
     // After a keyword there can be separators, as in Go's `for i, j := 0, 0; i < n; i++`.
     :separator if text == "," and @source is :guess => self = LeadIn()
@@ -64,8 +68,8 @@ fn LeadIn.add_name(edit self, language: Language, name: Str) {
   // In `fn get() -> impl Iterator {`, the second keyword is only part of a type.
   if language.definition_keywords.has(name) and @source is not :definition(:in_signature) {
     @title = [name]
-    @source = :unnamed_definition
-  } else if @source is :unnamed_definition {
+    @source = :definition(:unnamed)
+  } else if @source is :definition(:unnamed) {
     @title.push(name)
     @source = :definition(:named)
   } else if language.block_keywords.has(name) and @source is not :definition(_) {
