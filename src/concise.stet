@@ -5,10 +5,10 @@ import ./document { Reading }
 import ./language { Region }
 import ./numbers
 import ./pairs { Pairing }
-import ./phrase { Phrase, point_into }
 import ./span { Span, is_cut }
 import ./spelling
 import ./token { Shape, Token, text_of }
+import ./utterance { Utterance, point_into }
 import ./voice { Detail, Voice }
 import ./words
 
@@ -41,45 +41,47 @@ pub spec fn are_words_for(text: Str, token: Token) -> Bool {
   }
 }
 
-pub spec fn says(phrase: Phrase, token: Token) -> Bool {
-  phrase.span == token.span and are_words_for(phrase.text, token)
+pub spec fn says(utterance: Utterance, token: Token) -> Bool {
+  utterance.span == token.span and are_words_for(utterance.text, token)
 }
 
 // True if every essential token among the first `count` is spoken.
-pub spec fn says_essentials(phrases: [Phrase], reading: Reading, count: Int) -> Bool {
+pub spec fn says_essentials(utterances: [Utterance], reading: Reading, count: Int) -> Bool {
   every at in 0..count {
     if is_essential(reading, at) {
-      any phrase in phrases { says(phrase, reading.tokens[at]) }
+      any utterance in utterances { says(utterance, reading.tokens[at]) }
     }
   }
 }
 
 // True if every empty pair that opens among the first `count` tokens is spoken, by its shape.
-pub spec fn says_empty_pairs(phrases: [Phrase], reading: Reading, count: Int) -> Bool {
+pub spec fn says_empty_pairs(utterances: [Utterance], reading: Reading, count: Int) -> Bool {
   count <= reading.tokens.size and every at in 0..count {
     if reading.tokens[at].kind is :open(shape) and reading.empty_pairs[at] is some(pair) {
-      any phrase in phrases { phrase.span == pair and phrase.text == "empty {shape.name}s" }
+      any utterance in utterances {
+        utterance.span == pair and utterance.text == "empty {shape.name}s"
+      }
     }
   }
 }
 
-pub fn speak(reading: Reading, voice: Voice) -> List<Phrase> {
+pub fn speak(reading: Reading, voice: Voice) -> List<Utterance> {
   claim says_essentials(result, reading, reading.tokens.size)
   claim says_empty_pairs(result, reading, reading.tokens.size)
   claim point_into(result, reading.line)
 
-  var phrases = List<Phrase>()
-  for at in 0..reading.tokens.size { phrases.append(speak_token(reading, at, voice)) }
+  var utterances = List<Utterance>()
+  for at in 0..reading.tokens.size { utterances.append(speak_token(reading, at, voice)) }
 
   // Silence would leave her waiting, so a line of nothing but punctuation is read out.
-  if phrases.is_empty() {
-    phrases = reading.tokens.flat_map(token => speak_as_symbol(token))
+  if utterances.is_empty() {
+    utterances = reading.tokens.flat_map(token => speak_as_symbol(token))
   }
 
-  phrases
+  utterances
 }
 
-fn speak_token(reading: Reading, at: Size, voice: Voice) -> List<Phrase> {
+fn speak_token(reading: Reading, at: Size, voice: Voice) -> List<Utterance> {
   require at < reading.tokens.size
   claim if is_essential(reading, at) { result.size > 0 and says(result[0], reading.tokens[at]) }
   claim if reading.tokens[at].kind is :open(shape) and reading.empty_pairs[at] is some(pair) {
@@ -97,7 +99,7 @@ fn speak_token(reading: Reading, at: Size, voice: Voice) -> List<Phrase> {
     :operator(wording) => wording
     :separator if is_silent_separator(reading.tokens, at, voice.detail) => return []
     :open(shape) if reading.empty_pairs[at] is some(pair) =>
-      return [Phrase { text: spelling.empty_pair_name(shape), span: pair }]
+      return [Utterance { text: spelling.empty_pair_name(shape), span: pair }]
     :close(_) if reading.empty_pairs[at] is not none => return []
     :open(_) | :close(_) if is_in_operator and reading.pairings[at] is not none => return []
     :open(shape) | :close(shape) if is_silent_bracket(shape, reading.pairings[at], voice.detail) =>
@@ -114,7 +116,7 @@ fn speak_token(reading: Reading, at: Size, voice: Voice) -> List<Phrase> {
     :region_text(_) | :region_end(_, _) => return []
   }
 
-  [Phrase { text, span }]
+  [Utterance { text, span }]
 }
 
 // At normal detail, a pair is worth hearing if it groups an operator, or marks a block.
@@ -123,18 +125,18 @@ fn is_silent_bracket(shape: Shape, pairing: Pairing?, detail: Detail) -> Bool {
   detail is :brief or not (pair.holds_operator or shape is :brace)
 }
 
-fn speak_ending(shape: Shape, ending: Ending, span: Span, voice: Voice) -> List<Phrase> {
+fn speak_ending(shape: Shape, ending: Ending, span: Span, voice: Voice) -> List<Utterance> {
   from span
 
   :closes(label, missing) =
-    ending else return [Phrase { text: "unmatched close {shape.name}", span }]
+    ending else return [Utterance { text: "unmatched close {shape.name}", span }]
   text = match shape {
     _ if label.is_empty() => "close {shape.name}"
     :brace => "end {voice.say_label(label)}"
     :paren | :bracket => "close {shape.name} of {voice.say_label(label)}"
   }
 
-  [Phrase { text, span }] + missing.map(inner => phrase.missing_bracket(inner, span))
+  [Utterance { text, span }] + missing.map(inner => utterance.missing_bracket(inner, span))
 }
 
 fn is_silent_separator(tokens: [Token], at: Size, detail: Detail) -> Bool {
@@ -167,12 +169,12 @@ fn starts_with_dot(tokens: [Token]) -> Bool {
     and first.span.text.starts_with(".")
 }
 
-fn speak_as_symbol(token: Token) -> List<Phrase> {
+fn speak_as_symbol(token: Token) -> List<Utterance> {
   claim point_into(result, token.span)
 
   token.span.split(words.run_size)
     .filter(run => not is_space(run.text))
-    .map(run => Phrase { text: say_run(run.text), span: run })
+    .map(run => Utterance { text: say_run(run.text), span: run })
 }
 
 fn symbol_name(text: Str) -> Text {
@@ -182,10 +184,10 @@ fn symbol_name(text: Str) -> Text {
 }
 
 // Speaks the inside of a comment or a string. A comment is prose, and its punctuation is left out.
-fn speak_text(text: Span, region: Region, voice: Voice) -> List<Phrase> {
+fn speak_text(text: Span, region: Region, voice: Voice) -> List<Utterance> {
   claim point_into(result, text)
 
-  var phrases = List<Phrase>()
+  var utterances = List<Utterance>()
   pieces = text.split(text_piece_size)
   for at, span in pieces {
     is_point = span.text == "." and pieces.get(at + 1)?.text.get(0) is some('0'..='9')
@@ -196,10 +198,10 @@ fn speak_text(text: Span, region: Region, voice: Voice) -> List<Phrase> {
     }
 
     if is_silent { continue }
-    phrases.push(Phrase { text: say_text_piece(span.text, voice), span })
+    utterances.push(Utterance { text: say_text_piece(span.text, voice), span })
   }
 
-  phrases
+  utterances
 }
 
 fn is_space(run: Str) -> Bool {

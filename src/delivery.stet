@@ -2,14 +2,14 @@
 import ./concise
 import ./document { Reading }
 import ./empty_pairs { is_empty_pair }
-import ./phrase
 import ./protocol { Phrase }
 import ./speech
 import ./spelling { read_back }
+import ./utterance { Utterance, sources }
 import ./voice { Detail, Voice }
 
 // True if the phrase has these words, and the columns of their source.
-spec fn conveys(sent: Phrase, said: phrase.Phrase) -> Bool {
+spec fn conveys(sent: Phrase, said: Utterance) -> Bool {
   sent.text == said.text and said.span.has_columns(sent.start, sent.end)
 }
 
@@ -114,7 +114,7 @@ pub fn phrases_for(number: Size, reading: Reading, voice: Voice) -> List<Phrase>
   }
 
   prove if voice.detail is :full {
-    phrases.flat_map(sent => source_heard(sent)) == phrase.sources(all_said)
+    phrases.flat_map(sent => source_heard(sent)) == sources(all_said)
   } by {
     flat_map_same(phrases, sent => source_heard(sent), all_said, said => said.source())
   }

@@ -1,14 +1,14 @@
-// Turns a line into phrases, at any level of detail.
+// Turns a line into utterances, at any level of detail.
 import ./concise
 import ./document { Reading }
 import ./exact
-import ./phrase { Phrase, are_exact, note, point_into, sound_alike, sources }
 import ./span { Span }
 import ./spelling
 import ./token { text_of }
+import ./utterance { Utterance, are_exact, note, point_into, sound_alike, sources }
 import ./voice { Detail, Voice }
 
-pub fn speak(reading: Reading, voice: Voice) -> List<Phrase> {
+pub fn speak(reading: Reading, voice: Voice) -> List<Utterance> {
   // At full detail every character is spoken, and so every operator and bracket is.
   claim if voice.detail is :full {
     are_exact(result) and sources(result) == text_of(reading.tokens)
@@ -30,30 +30,30 @@ pub fn speak(reading: Reading, voice: Voice) -> List<Phrase> {
 
   claim point_into(result, reading.line)
 
-  var phrases = List<Phrase>()
+  var utterances = List<Utterance>()
   if reading.indent is some(change) {
-    phrases.push(match change.direction {
+    utterances.push(match change.direction {
       :deeper => note(:indent, "to {change.width}", change.span)
       :shallower => note(:outdent, "to {change.width}", change.span)
       :unknown => note(:indent, "at {change.width}", change.span)
     })
   }
 
-  phrases.append(indented_block_notes(reading, voice))
-  phrases.append(match voice.detail {
+  utterances.append(indented_block_notes(reading, voice))
+  utterances.append(match voice.detail {
     :brief | :normal => concise.speak(reading, voice)
     :full => exact.speak(reading, voice)
   })
 
   if reading.has_unclosed_string {
-    phrases.push(note(:unclosed, "string", reading.line.after()))
+    utterances.push(note(:unclosed, "string", reading.line.after()))
   }
 
-  if phrases.is_empty() { phrases.push(note(:blank, "", reading.line.after())) }
-  phrases
+  if utterances.is_empty() { utterances.push(note(:blank, "", reading.line.after())) }
+  utterances
 }
 
-fn indented_block_notes(reading: Reading, voice: Voice) -> List<Phrase> {
+fn indented_block_notes(reading: Reading, voice: Voice) -> List<Utterance> {
   claim if voice.detail is :full { are_exact(result) and sources(result).is_empty() }
 
   span = reading.own_indent?.span else return []
@@ -61,17 +61,17 @@ fn indented_block_notes(reading: Reading, voice: Voice) -> List<Phrase> {
   var notes = spoken.map(heading => ending_note(voice.say_label(heading.label), span, voice.detail))
   if reading.inside is some(heading) {
     text = spelling.announce_inside(voice.say_label(heading.label))
-    notes.push(Phrase { text, span, is_note: true })
+    notes.push(Utterance { text, span, is_note: true })
   }
 
   notes
 }
 
-fn ending_note(name: Str, span: Span, detail: Detail) -> Phrase {
+fn ending_note(name: Str, span: Span, detail: Detail) -> Utterance {
   from span
 
   if detail is :full { return note(:closes, name, span) }
-  Phrase { text: "end {name}", span, is_note: true }
+  Utterance { text: "end {name}", span, is_note: true }
 }
 
 // The readings may come from different languages, and from anywhere in their files, and she may
@@ -81,5 +81,5 @@ pub proof fn different_lines_sound_different(a: Reading, b: Reading, first: Voic
   require second.detail is :full, speak(b, second) returns _
   claim if sound_alike(speak(a, first), speak(b, second)) { a.line.text == b.line.text }
 
-  phrase.sound_decides_source(speak(a, first), speak(b, second))
+  utterance.sound_decides_source(speak(a, first), speak(b, second))
 }

@@ -167,19 +167,19 @@ test "phrases come in order, point to their source, and have words" (
   line = code(parts) + tail.replace("\n", "")
   chars = line.char_list()
   reading = last_reading([line])
-  phrases = speak(reading, voice_at(detail))
-  expect phrases.size > 0
+  utterances = speak(reading, voice_at(detail))
+  expect utterances.size > 0
 
   // A change of indentation comes first and covers all of it, even if it's then spelled in pieces.
   is_announced = reading.indent is not none
   if is_announced {
     indent_size = line.size - line.trim_start_chars(ascii_set(" \t")).size
-    expect phrases[0].span.start == 0 and phrases[0].span.end() == indent_size
+    expect utterances[0].span.start == 0 and utterances[0].span.end() == indent_size
   }
 
-  rest = phrases[if is_announced { 1 } else { 0 }..]
-  expect rest.map(phrase => phrase.span.end()).is_sorted()
-  for Phrase { text, span, .. } in phrases {
+  rest = utterances[if is_announced { 1 } else { 0 }..]
+  expect rest.map(utterance => utterance.span.end()).is_sorted()
+  for Utterance { text, span, .. } in utterances {
     expect chars[span.start..span.end()] == span.text.char_list()
     expect can_be_said(text)
   }
@@ -193,7 +193,7 @@ test "every phrase has words, in any language and anywhere in a file" (
   description = drawn.description_of(rules)
   texts = lines.map(((parts, tail)) => drawn.line_of(description, parts) + tail.replace("\n", ""))
   for reading in read_lines(texts, Language(description)).readings {
-    for Phrase { text, .. } in speak(reading, voice_at(detail)) { expect can_be_said(text) }
+    for Utterance { text, .. } in speak(reading, voice_at(detail)) { expect can_be_said(text) }
   }
 }
 
@@ -298,13 +298,15 @@ test "in any language, brief speech has just the dots that are by a dot or befor
   line = "a " + pieces.map(parts => drawn.line_of(description, parts)).join(each(".", "..", "..."))
   chars = line.char_list()
   reading = last_reading([line], Language(description))
-  phrases = speak(reading, voice_at(:brief))
+  utterances = speak(reading, voice_at(:brief))
   for at, token in reading.tokens {
     if token.kind is not :separator or token.span.text != "." { continue }
     column = token.span.start
     is_before_number = reading.tokens.get(at + 1)?.kind is some(:number)
     matters = chars[column - 1] == '.' or chars.get(column + 1) == '.' or is_before_number
-    said_there = phrases.filter(phrase => phrase.span.start == column).map(phrase => phrase.text)
+    said_there = utterances
+      .filter(utterance => utterance.span.start == column)
+      .map(utterance => utterance.text)
     expect said_there == if matters { ["dot"] } else { [] }
   }
 }
@@ -334,9 +336,9 @@ test "at full detail, no two short lines sound alike, even without pauses betwee
 
 test "full detail doesn't rely on capitals or punctuation" (parts: List<Fragment>, tail: Text) {
   reading = last_reading([code(parts) + tail.replace("\n", "")])
-  for phrase in speak(reading, voice_at(:full)) {
-    if phrase.is_note { continue }
-    expect phrase.text.bytes.all(byte => byte is 'a'..='z' | '0'..='9' | ' ' | 128..=255)
-    expect phrase.text.is_ascii() or phrase.text.starts_with("character ")
+  for utterance in speak(reading, voice_at(:full)) {
+    if utterance.is_note { continue }
+    expect utterance.text.bytes.all(byte => byte is 'a'..='z' | '0'..='9' | ' ' | 128..=255)
+    expect utterance.text.is_ascii() or utterance.text.starts_with("character ")
   }
 }
