@@ -41,21 +41,21 @@ pub spec fn are_words_for(text: Str, token: Token) -> Bool {
   }
 }
 
-pub spec fn says(utterance: Utterance, token: Token) -> Bool {
+pub spec fn covers(utterance: Utterance, token: Token) -> Bool {
   utterance.span == token.span and are_words_for(utterance.text, token)
 }
 
 // True if every essential token among the first `count` is spoken.
-pub spec fn says_essentials(utterances: [Utterance], reading: Reading, count: Int) -> Bool {
+pub spec fn covers_essentials(utterances: [Utterance], reading: Reading, count: Int) -> Bool {
   every at in 0..count {
     if is_essential(reading, at) {
-      any utterance in utterances { says(utterance, reading.tokens[at]) }
+      any utterance in utterances { covers(utterance, reading.tokens[at]) }
     }
   }
 }
 
 // True if every empty pair that opens among the first `count` tokens is spoken, by its shape.
-pub spec fn says_empty_pairs(utterances: [Utterance], reading: Reading, count: Int) -> Bool {
+pub spec fn covers_empty_pairs(utterances: [Utterance], reading: Reading, count: Int) -> Bool {
   count <= reading.tokens.size and every at in 0..count {
     if reading.tokens[at].kind is :open(shape) and reading.empty_pairs[at] is some(pair) {
       any utterance in utterances {
@@ -66,8 +66,8 @@ pub spec fn says_empty_pairs(utterances: [Utterance], reading: Reading, count: I
 }
 
 pub fn speak(reading: Reading, voice: Voice) -> List<Utterance> {
-  claim says_essentials(result, reading, reading.tokens.size)
-  claim says_empty_pairs(result, reading, reading.tokens.size)
+  claim covers_essentials(result, reading, reading.tokens.size)
+  claim covers_empty_pairs(result, reading, reading.tokens.size)
   claim point_into(result, reading.line)
 
   var utterances = List<Utterance>()
@@ -83,7 +83,7 @@ pub fn speak(reading: Reading, voice: Voice) -> List<Utterance> {
 
 fn speak_token(reading: Reading, at: Size, voice: Voice) -> List<Utterance> {
   require at < reading.tokens.size
-  claim if is_essential(reading, at) { result.size > 0 and says(result[0], reading.tokens[at]) }
+  claim if is_essential(reading, at) { result.size > 0 and covers(result[0], reading.tokens[at]) }
   claim if reading.tokens[at].kind is :open(shape) and reading.empty_pairs[at] is some(pair) {
     result.size == 1 and result[0].span == pair and result[0].text == "empty {shape.name}s"
   } else {

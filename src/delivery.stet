@@ -25,7 +25,7 @@ spec fn source_heard(sent: Phrase) -> [u8] {
 }
 
 // True if the words alone give back the whole line, and each piece is at its phrase's columns.
-spec fn spell_out(phrases: [Phrase], line: Str) -> Bool {
+spec fn is_whole_line_sent(phrases: [Phrase], line: Str) -> Bool {
   phrases.flat_map(sent => source_heard(sent)) == line.bytes and every sent in phrases {
     sent.start <= sent.end <= utf8_chars(line).size
       and if not source_heard(sent).is_empty() {
@@ -35,7 +35,7 @@ spec fn spell_out(phrases: [Phrase], line: Str) -> Bool {
 }
 
 // True if every essential token has a phrase with its words, at its columns.
-spec fn say_essentials(phrases: [Phrase], reading: Reading) -> Bool {
+spec fn are_essentials_sent(phrases: [Phrase], reading: Reading) -> Bool {
   every at, token in reading.tokens {
     if concise.is_essential(reading, at) {
       any sent in phrases {
@@ -46,8 +46,8 @@ spec fn say_essentials(phrases: [Phrase], reading: Reading) -> Bool {
 }
 
 // True if every empty pair has a phrase at the columns of all of it, which gives its shape. At full
-// detail it stands for some text, which `spell_out` then ties to those columns.
-spec fn say_empty_pairs(phrases: [Phrase], reading: Reading, detail: Detail) -> Bool {
+// detail it stands for some text, which `is_whole_line_sent` then ties to those columns.
+spec fn are_empty_pairs_sent(phrases: [Phrase], reading: Reading, detail: Detail) -> Bool {
   tokens = reading.tokens
   every open in 0..tokens.size {
     every close in 0..tokens.size {
@@ -80,10 +80,10 @@ pub spec fn are_faithful(
       change.is_given_by(phrases[0].text)
         and change.span.has_columns(phrases[0].start, phrases[0].end)
     }
-    and say_empty_pairs(phrases, reading, detail)
+    and are_empty_pairs_sent(phrases, reading, detail)
     and match detail {
-      :full => spell_out(phrases, reading.line.text)
-      :brief | :normal => say_essentials(phrases, reading)
+      :full => is_whole_line_sent(phrases, reading.line.text)
+      :brief | :normal => are_essentials_sent(phrases, reading)
     }
 }
 

@@ -69,25 +69,25 @@ fn spell_text(span: Span, voice: Voice) -> List<Utterance> {
   claim point_into(result, span)
 
   var utterances = List<Utterance>()
-  all_words = span.split(words.piece_size)
-  for at, word in all_words {
-    invariant are_exact(utterances) and sources(utterances) == joined(all_words[..at])
+  parts = span.split(words.part_size)
+  for at, part in parts {
+    invariant are_exact(utterances) and sources(utterances) == joined(parts[..at])
 
-    utterances.append(spell_word(word))
-    if voice.expansion(word.text) is some(expansion) {
-      utterances.push(note(:meaning, expansion, word))
+    utterances.append(spell_part(part))
+    if voice.expansion(part.text) is some(expansion) {
+      utterances.push(note(:meaning, expansion, part))
     }
   }
 
   utterances
 }
 
-fn spell_word(word: Span) -> List<Utterance> {
-  claim are_exact(result) and sources(result) == word.text.bytes
-  claim point_into(result, word)
+fn spell_part(part: Span) -> List<Utterance> {
+  claim are_exact(result) and sources(result) == part.text.bytes
+  claim point_into(result, part)
 
   var utterances = List<Utterance>()
-  pieces = word.split(spelling.piece_size)
+  pieces = part.split(spelling.piece_size)
   for at, piece in pieces {
     invariant are_exact(utterances) and sources(utterances) == joined(pieces[..at])
 

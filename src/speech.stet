@@ -15,11 +15,11 @@ pub fn speak(reading: Reading, voice: Voice) -> List<Utterance> {
   }
 
   claim if voice.detail is not :full {
-    concise.says_essentials(result, reading, reading.tokens.size)
+    concise.covers_essentials(result, reading, reading.tokens.size)
   }
 
   claim match voice.detail {
-    :brief | :normal => concise.says_empty_pairs(result, reading, reading.tokens.size)
+    :brief | :normal => concise.covers_empty_pairs(result, reading, reading.tokens.size)
     :full => exact.spells_empty_pairs(result, reading, reading.tokens.size)
   }
 

@@ -65,20 +65,20 @@ pub fn char_name(c: Char) -> Text {
 
 pub fn empty_pair_name(shape: Shape) -> Text { "empty {shape.name}s" }
 
-// Returns how to say a piece of a name or a number, below full detail.
+// Returns how to say a part of a name or a number, below full detail.
 pub fn say_word(word: Str) -> Text {
   if words.stray_accent(word) is some(accent) { return char_name(accent) }
   words.pronounceable(word)
 }
 
-// Returns how much of a word can be spelled in one phrase, which is a run of ASCII or else one
-// character.
-pub fn piece_size(word: Str) -> Size {
-  require not word.is_empty()
-  claim is_cut(word, result)
+// Given one of the parts that `words.split` makes, returns how much of it can be spelled in one
+// phrase. That piece is a run of ASCII, or else one character.
+pub fn piece_size(text: Str) -> Size {
+  require not text.is_empty()
+  claim is_cut(text, result)
 
-  ascii_size = word.bytes.find_where(byte => byte >= 128) else word.size
-  if ascii_size > 0 { ascii_size } else { words.first_char(word).utf8_size() }
+  ascii_size = text.bytes.find_where(byte => byte >= 128) else text.size
+  if ascii_size > 0 { ascii_size } else { words.first_char(text).utf8_size() }
 }
 
 // Returns a phrase that stands for this piece and no other. If the usual one would be taken for

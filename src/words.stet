@@ -87,11 +87,11 @@ pub fn name_size(text: Str) -> Size {
   unicode.split_prefix_where(text, is_in_name).0.size
 }
 
-pub fn split(text: Str) -> List<Str> { Span(text).split(piece_size).map(piece => piece.text) }
+pub fn split(text: Str) -> List<Str> { Span(text).split(part_size).map(part => part.text) }
 
-// Like `split`, but each letter is a piece by itself, together with its accents.
+// Like `split`, but each letter is a part by itself, together with its accents.
 pub fn split_letters(text: Str) -> List<Str> {
-  Span(text).split(letter_size).map(piece => piece.text)
+  Span(text).split(letter_size).map(part => part.text)
 }
 
 fn letter_size(text: Str) -> Size {
@@ -99,13 +99,13 @@ fn letter_size(text: Str) -> Size {
   claim is_cut(text, result)
 
   first = first_char(text)
-  if not unicode.is_letter(first) { return piece_size(text) }
+  if not unicode.is_letter(first) { return part_size(text) }
   first.utf8_size() + unicode.split_prefix_where(text[first.utf8_size()..], is_accent).0.size
 }
 
-// Returns the size of the piece that `text` starts with. A piece is one word of a name, a run of
+// Returns the size of the part that `text` starts with. A part is one word of a name, a run of
 // digits, of spaces or of tabs, or any other single character.
-pub fn piece_size(text: Str) -> Size {
+pub fn part_size(text: Str) -> Size {
   require not text.is_empty()
   claim is_cut(text, result)
 
