@@ -1,11 +1,10 @@
 // Speech that leaves out what a listener can do without.
-import unicode
 import ./brackets { Ending }
 import ./document { Reading }
-import ./language { Region }
 import ./numbers
 import ./pairs { Pairing }
-import ./span { Span, is_cut }
+import ./prose
+import ./span { Span }
 import ./spelling
 import ./token { Shape, Token, text_of }
 import ./utterance { Utterance, point_into }
@@ -108,9 +107,9 @@ fn speak_token(reading: Reading, at: Size, voice: Voice) -> List<Utterance> {
       return speak_ending(shape, ending, span, voice)
     :open(shape) => "open {shape.name}"
     :close(shape) => "close {shape.name}"
-    :separator | :symbol => symbol_name(span.text)
+    :separator | :symbol => spelling.char_name(words.first_char(span.text))
     :region_start(region) => region.name
-    :region_text(region) if not is_brief => return speak_text(span, region, voice)
+    :region_text(region) if not is_brief => return prose.speak(span, region, voice)
     :region_text(region) if at == 0 => region.name
     :region_end(region, began_earlier) if began_earlier or not is_brief => "end {region.name}"
     :region_text(_) | :region_end(_, _) => return []
@@ -173,66 +172,6 @@ fn speak_as_symbol(token: Token) -> List<Utterance> {
   claim point_into(result, token.span)
 
   token.span.split(words.run_size)
-    .filter(run => not is_space(run.text))
-    .map(run => Utterance { text: say_run(run.text), span: run })
-}
-
-fn symbol_name(text: Str) -> Text {
-  require not text.is_empty()
-
-  spelling.char_name(words.first_char(text))
-}
-
-// Speaks the inside of a comment or a string. A comment is prose, and its punctuation is left out.
-fn speak_text(text: Span, region: Region, voice: Voice) -> List<Utterance> {
-  claim point_into(result, text)
-
-  var utterances = List<Utterance>()
-  pieces = text.split(text_piece_size)
-  for at, span in pieces {
-    is_point = span.text == "." and pieces.get(at + 1)?.text.get(0) is some('0'..='9')
-    is_silent = match region {
-      :comment if is_point => false  // `.5` isn't 5 here either.
-      :comment => is_space(span.text) or span.text is "," | "." | ":" | ";" | "`"
-      :string => span.text == " " and text.text != " "
-    }
-
-    if is_silent { continue }
-    utterances.push(Utterance { text: say_text_piece(span.text, voice), span })
-  }
-
-  utterances
-}
-
-fn is_space(run: Str) -> Bool {
-  require not run.is_empty()
-
-  words.first_char(run) is ' ' | '\t'
-}
-
-// A piece of text is a name, a contraction such as `don't`, or a run of one symbol.
-fn text_piece_size(text: Str) -> Size {
-  require not text.is_empty()
-  claim is_cut(text, result)
-
-  size = words.name_size(text)
-  if size == 0 { return words.run_size(text) }
-  ending = words.name_size(text[size..].strip_prefix("'") else return size)
-  if 1 <= ending <= 2 { size + 1 + ending } else { size }
-}
-
-fn say_text_piece(piece: Str, voice: Voice) -> Text {
-  require not piece.is_empty()
-
-  if not words.starts_in_name(piece) { return say_run(piece) }
-  (name, ending) = piece.cut('\'')
-  voice.say_name(name) + if ending is some(letters) { "'{unicode.lower(letters)}" } else { "" }
-}
-
-// A ruled line is "70 minus", and not seventy phrases.
-fn say_run(run: Str) -> Text {
-  require not run.is_empty()
-
-  count = run.char_count()
-  if count == 1 { symbol_name(run) } else { "{count} {symbol_name(run)}" }
+    .filter(run => not words.starts_in_space(run.text))
+    .map(run => Utterance { text: spelling.say_run(run.text), span: run })
 }

@@ -71,6 +71,16 @@ pub fn say_word(word: Str) -> Text {
   words.pronounceable(word)
 }
 
+// Returns how to say a run of one symbol, below full detail. A ruled line is "70 minus", and not
+// seventy phrases.
+pub fn say_run(run: Str) -> Text {
+  require not run.is_empty()
+
+  name = char_name(words.first_char(run))
+  count = run.char_count()
+  if count == 1 { name } else { "{count} {name}" }
+}
+
 // Given one of the parts that `words.split` makes, returns how much of it can be spelled in one
 // phrase. That piece is a run of ASCII, or else one character.
 pub fn piece_size(text: Str) -> Size {

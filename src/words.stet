@@ -46,6 +46,8 @@ pub fn run_size(text: Str) -> Size {
   unicode.split_prefix_where(text, c => c == first).0.size
 }
 
+pub fn starts_in_space(text: Str) -> Bool { text.get(0) is some(' ' | '\t') }
+
 pub fn has_letter(text: Str) -> Bool { text.char_list().any(unicode.is_letter) }
 
 pub fn is_digits(text: Str) -> Bool { not text.is_empty() and leading(text, :digit) == text }
