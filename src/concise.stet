@@ -1,8 +1,8 @@
 // Speech that leaves out what a listener can do without.
+import ./bracket_rule
 import ./brackets { Ending }
 import ./document { Reading }
 import ./numbers
-import ./pairs { Pairing }
 import ./prose
 import ./span { Span }
 import ./spelling
@@ -89,24 +89,15 @@ fn speak_token(reading: Reading, at: Size, voice: Voice) -> List<Utterance> {
     point_into(result, reading.tokens[at].span)
   }
 
-  Token { kind, span, is_in_operator } = reading.tokens[at]
+  Token { kind, span, .. } = reading.tokens[at]
   is_brief = voice.detail is :brief
   text: Text = match kind {
     :space => return []
     :name => voice.say_name(span.text)
     :number => numbers.say(span.text)
     :operator(wording) => wording
+    :open(shape) | :close(shape) => return speak_bracket(reading, at, shape, voice)
     :separator if is_silent_separator(reading.tokens, at, voice.detail) => return []
-    :open(shape) if reading.empty_pairs[at] is some(pair) =>
-      return [Utterance { text: spelling.empty_pair_name(shape), span: pair }]
-    :close(_) if reading.empty_pairs[at] is not none => return []
-    :open(_) | :close(_) if is_in_operator and reading.pairings[at] is not none => return []
-    :open(shape) | :close(shape) if is_silent_bracket(shape, reading.pairings[at], voice.detail) =>
-      return []
-    :close(shape) if reading.notable_ending(at) is some(ending) =>
-      return speak_ending(shape, ending, span, voice)
-    :open(shape) => "open {shape.name}"
-    :close(shape) => "close {shape.name}"
     :separator | :symbol => spelling.char_name(words.first_char(span.text))
     :region_start(region) => region.name
     :region_text(region) if not is_brief => return prose.speak(span, region, voice)
@@ -118,10 +109,19 @@ fn speak_token(reading: Reading, at: Size, voice: Voice) -> List<Utterance> {
   [Utterance { text, span }]
 }
 
-// At normal detail, a pair is worth hearing if it groups an operator, or marks a block.
-fn is_silent_bracket(shape: Shape, pairing: Pairing?, detail: Detail) -> Bool {
-  pair = pairing else return false
-  detail is :brief or not (pair.holds_operator or shape is :brace)
+fn speak_bracket(reading: Reading, at: Size, shape: Shape, voice: Voice) -> List<Utterance> {
+  require at < reading.tokens.size
+
+  Token { kind, span, .. } = reading.tokens[at]
+  match bracket_rule.mention_of(reading, at, voice.detail) {
+    :silent => []
+    :empty_pair(pair) => [Utterance { text: spelling.empty_pair_name(shape), span: pair }]
+    :shape_only => {
+      text = if kind is :open(_) { "open {shape.name}" } else { "close {shape.name}" }
+      [Utterance { text, span }]
+    }
+    :ending(ending) => speak_ending(shape, ending, span, voice)
+  }
 }
 
 fn speak_ending(shape: Shape, ending: Ending, span: Span, voice: Voice) -> List<Utterance> {

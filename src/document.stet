@@ -152,13 +152,3 @@ pub fn Document.after_reading(
   reading = document.read(language, text, number, owes_indent)
   (document, reading)
 }
-
-// Returns what the token ends, if that's worth hearing. It isn't for a parenthesis or a square
-// bracket whose partner she has only just heard, or for empty braces.
-pub fn Reading.notable_ending(self, at: Size) -> Ending? {
-  require at < @tokens.size
-
-  if @pairings[at] is not none and @tokens[at].kind is not :close(:brace) { return none }
-  if @empty_pairs[at] is not none { return none }
-  @endings[at]
-}

@@ -1,4 +1,5 @@
 // Speech at full detail, from which a listener could type the line again.
+import ./bracket_rule
 import ./brackets { Ending }
 import ./document { Reading }
 import ./span { Span, joined }
@@ -38,12 +39,18 @@ pub fn speak(reading: Reading, voice: Voice) -> List<Utterance> {
     }
 
     utterances.append(spell_text(rest.take_before(token.span.start), voice))
-    if token.kind is :open(_) and reading.empty_pairs[at] is some(pair) {
-      span = rest.take_before(pair.end())
-      utterances.push(Utterance { text: spelling.spell(span.text), span })
-    } else if token.kind is :close(_) and reading.notable_ending(at) is some(ending) {
-      utterances.append(spell_text(rest.take_before(token.span.end()), voice))
-      utterances.append(ending_notes(ending, token.span, voice))
+    if not token.is_bracket() { continue }
+    match bracket_rule.mention_of(reading, at, :full) {
+      :empty_pair(pair) => {
+        span = rest.take_before(pair.end())
+        utterances.push(Utterance { text: spelling.spell(span.text), span })
+      }
+      :ending(ending) => {
+        utterances.append(spell_text(rest.take_before(token.span.end()), voice))
+        utterances.append(ending_notes(ending, token.span, voice))
+      }
+      :shape_only => {}  // It's spelled like any other text.
+      :silent => {}      // It was spelled with its empty pair.
     }
   }
 
