@@ -76,9 +76,9 @@ pub spec fn are_faithful(
   opaque
   are_labeled(phrases, number)
     and every sent in phrases { sent.start <= sent.end <= utf8_chars(reading.line.text).size }
-    and if reading.indent is some(change) {
-      change.is_given_by(phrases[0].text)
-        and change.span.has_columns(phrases[0].start, phrases[0].end)
+    and if reading.changed_indent() is some(indent) {
+      indent.is_announced_by(phrases[0].text)
+        and indent.span.has_columns(phrases[0].start, phrases[0].end)
     }
     and are_empty_pairs_sent(phrases, reading, detail)
     and match detail {

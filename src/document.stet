@@ -1,7 +1,7 @@
 // Follows a file from line to line, and works out what there is to say about each.
 import ./brackets { Brackets, Ending }
 import ./empty_pairs
-import ./indentation { Indent, IndentChange }
+import ./indentation { Indent }
 import ./label { Label }
 import ./language { Language }
 import ./outline { Heading, Outline }
@@ -60,8 +60,7 @@ pub type Reading {
   pub readonly pairings: List<Pairing?>,
   pub readonly empty_pairs: List<Span?>,
   pub readonly endings: List<Ending?>,
-  pub readonly own_indent: Indent?,
-  pub readonly indent: IndentChange?,
+  pub readonly indent: Indent?,
   pub readonly ended: List<Heading>,
   pub readonly inside: Heading?,
   pub readonly has_unclosed_string: Bool,
@@ -73,8 +72,13 @@ pub type Reading {
   claim are_in_order(@tokens) and brackets_are_visible(@tokens, @line.text)
   claim empty_pairs.are_sound(@empty_pairs, @line, @tokens, @pairings)
   claim empty_pairs.miss_none(@empty_pairs, @line, @tokens, @pairings)
-  claim if @own_indent is some(own) { own.span.is_in(@line) } else { @ended.is_empty() }
-  claim if @indent is some(change) { change.span.is_in(@line) }
+  claim if @indent is some(own) { own.span.is_in(@line) } else { @ended.is_empty() }
+
+// Returns the line's indentation, if that's to be announced.
+pub fn Reading.changed_indent(self) -> Indent? {
+  indent = try @indent
+  if indent.change is none { none } else { indent }
+}
 
 // With `owes_indent`, the line's indentation counts as a change whatever its width.
 pub fn Document.read(
@@ -90,9 +94,9 @@ pub fn Document.read(
   claim scanner.keeps_to_markers(old @scanner, result.tokens, @scanner)
 
   // A new width is always reported, and one that's owed is reported by any line that has one.
-  claim @indent_width == (result.indent?.width else old @indent_width)
+  claim @indent_width == (result.changed_indent()?.width else old @indent_width)
   claim if owes_indent and indentation.is_present(result.tokens) {
-    result.indent?.direction is some(:unknown)
+    result.indent?.change is some(:unknown)
   }
 
   // Only a statement opens or ends an indented block, and only in a language that has them.
@@ -108,12 +112,11 @@ pub fn Document.read(
   line = Span(text)
   scanned = @scanner.scan(language, text)
   known_width: Int? = if owes_indent { none } else { @indent_width }
-  own_indent = indentation.measure(line, scanned.tokens, language.tab_width)
-  indent = own_indent?.change_from(known_width)
-  if indent is some(change) { @indent_width = change.width }
+  indent = indentation.measure(line, scanned.tokens, language.tab_width, known_width)
+  if indent is some(own) { @indent_width = own.width }
 
   var ended = List<Heading>()
-  if language.indented_blocks and own_indent is some(own) and @is_statement(scanned.tokens) {
+  if language.indented_blocks and indent is some(own) and @is_statement(scanned.tokens) {
     ended = @outline.follow(language, scanned.tokens, own.width, number)
   }
 
@@ -125,10 +128,9 @@ pub fn Document.read(
     pairings,
     empty_pairs: empty_pairs.find(line, scanned.tokens, pairings),
     endings,
-    own_indent,
     indent,
     ended,
-    inside: if owes_indent and own_indent is not none { @outline.open.last() } else { none },
+    inside: if owes_indent and indent is not none { @outline.open.last() } else { none },
     has_unclosed_string: scanned.has_unclosed_string,
   }
 }

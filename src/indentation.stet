@@ -4,17 +4,18 @@ import ./span { Span }
 import ./token { Token }
 
 // It's `unknown` if she missed a change, since the width that she last heard may be any other.
-pub type Direction = deeper | shallower | unknown
+pub type Change = deeper | shallower | unknown
 
-// `span` is the line's leading spaces and tabs, and `width` is how far they reach on a screen.
-pub data Indent { width: Int, span: Span }
-pub data IndentChange { direction: Direction, width: Int, span: Span }
+// `span` is the line's leading spaces and tabs, and `width` is how far they reach on a screen. It
+// has no `change` if that's the width that she already knows.
+pub data Indent { width: Int, span: Span, change: Change? }
 
-pub spec fn IndentChange.is_given_by(self, words: Str) -> Bool {
-  match @direction {
-    :deeper => words == "indent to {@width}"
-    :shallower => words == "outdent to {@width}"
-    :unknown => words == "indent at {@width}"
+pub spec fn Indent.is_announced_by(self, words: Str) -> Bool {
+  match @change {
+    some(:deeper) => words == "indent to {@width}"
+    some(:shallower) => words == "outdent to {@width}"
+    some(:unknown) => words == "indent at {@width}"
+    none => false
   }
 }
 
@@ -32,8 +33,9 @@ pub spec fn is_present(tokens: [Token]) -> Bool {
   }
 }
 
-// Returns a line's own indentation, if it has any.
-pub fn measure(line: Span, tokens: [Token], tab_width: TabWidth) -> Indent? {
+// Returns a line's own indentation, if it has any. `known_width` is the one before it, or none if
+// she missed that.
+pub fn measure(line: Span, tokens: [Token], tab_width: TabWidth, known_width: Int?) -> Indent? {
   from line
   claim if result is some(found) { found.span.is_in(line) }
 
@@ -41,15 +43,14 @@ pub fn measure(line: Span, tokens: [Token], tab_width: TabWidth) -> Indent? {
   if tokens[first].kind is :region_text(_) | :region_end(_, _) { return none }
 
   span = line.first_chars(tokens[first].span.start)
-  Indent { width: width_of(span.text, tab_width), span }
+  width = width_of(span.text, tab_width)
+  Indent { width, span, change: change_between(known_width, width) }
 }
 
-// Returns how this differs from `previous_width`, which is none if she missed it.
-pub fn Indent.change_from(self, previous_width: Int?) -> IndentChange? {
-  Indent { width, span } = self
-  previous = previous_width else return IndentChange { direction: :unknown, width, span }
-  if width == previous { return none }
-  IndentChange { direction: if width > previous { :deeper } else { :shallower }, width, span }
+fn change_between(known_width: Int?, width: Int) -> Change? {
+  known = known_width else return :unknown
+  if width == known { return none }
+  if width > known { :deeper } else { :shallower }
 }
 
 fn width_of(indent: Str, tab_width: TabWidth) -> Int {

@@ -18,7 +18,7 @@ pub type Session {
   language: Language = language.plain(),
   voice: Voice = Voice {},
   document: Document = Document(),
-  indent: Hearing = :heard,
+  indent_hearing: Hearing = :heard,
   pub readonly queue: Queue = Queue(),
 }
 
@@ -93,17 +93,18 @@ pub fn Session.handle(edit self, request: Request) -> Reply? {
   // A change of indentation is owed once it goes unheard, until it's announced or she starts again.
   spec changes_indent = request is :line(line)
     and (old @document).depth() <= max_open_blocks
-    and (old self).after_reading(line).1.indent is not none
+    and (old self).after_reading(line).1.changed_indent() is not none
   claim match request {
     :line(line) if changes_indent and result is none and not line.quiet =>
-      @indent is :unconfirmed(id) and id == (old @queue).last_id() + 1
-    :line(_) if changes_indent => @indent is :unheard
-    :interrupt if old @indent is :unconfirmed(id) and (id > old @queue.sent or was_paced) =>
-      @indent is :unheard
-    :spoken(report) if old @indent is :unconfirmed(id) and id <= report.id <= old @queue.sent =>
-      @indent is :heard
-    :restart | :language(_) if result == :ok => @indent is :heard
-    else => @indent == old @indent
+      @indent_hearing is :unconfirmed(id) and id == (old @queue).last_id() + 1
+    :line(_) if changes_indent => @indent_hearing is :unheard
+    :interrupt if old @indent_hearing is :unconfirmed(id) and (id > old @queue.sent or was_paced) =>
+      @indent_hearing is :unheard
+    :spoken(report)
+      if old @indent_hearing is :unconfirmed(id) and id <= report.id <= old @queue.sent =>
+        @indent_hearing is :heard
+    :restart | :language(_) if result == :ok => @indent_hearing is :heard
+    else => @indent_hearing == old @indent_hearing
   }
 
   @apply(request) catch refusal { :error(refusal) }
@@ -121,7 +122,7 @@ fn Session.phrases_owed(self, line: Line) -> List<Phrase> {
 fn Session.after_reading(self, line: Line) -> (Document, Reading) {
   from line
 
-  @document.after_reading(@language, line.text, line.number, @indent is :unheard)
+  @document.after_reading(@language, line.text, line.number, @indent_hearing is :unheard)
 }
 
 fn Session.apply(edit self, request: Request) -> Reply? fails Refusal {
@@ -143,7 +144,7 @@ fn Session.apply(edit self, request: Request) -> Reply? fails Refusal {
 // Takes the next few phrases that the editor is ready for.
 pub fn Session.next_batch(edit self) -> List<Reply> {
   claim terminates
-  claim @indent == old @indent and @queue.is_paced() == (old @queue).is_paced()
+  claim @indent_hearing == old @indent_hearing and @queue.is_paced() == (old @queue).is_paced()
   claim @queue.sent == old @queue.sent + result.size
   claim every i, reply in result {
     reply is :phrase(phrase) and phrase.id == old @queue.sent + 1 + i
@@ -174,12 +175,15 @@ fn Session.set_language(edit self, description: Description) {
 
 fn Session.restart(edit self) {
   @document = Document()
-  @indent = :heard
+  @indent_hearing = :heard
 }
 
 // With no pace, an editor needn't report what it has spoken, so what it was sent counts as heard.
 fn Session.interrupt(edit self) -> Interruption {
-  if @indent is :unconfirmed(id) and (id > @queue.sent or @queue.is_paced()) { @indent = :unheard }
+  if @indent_hearing is :unconfirmed(id) and (id > @queue.sent or @queue.is_paced()) {
+    @indent_hearing = :unheard
+  }
+
   @queue.interrupt()
 }
 
@@ -188,7 +192,9 @@ fn Session.mark_spoken(edit self, id: Size) {
     fail Refusal { code: :invalid, message: "phrase {id} hasn't been sent" }
   }
 
-  if @indent is :unconfirmed(announcement) and announcement <= id { @indent = :heard }
+  if @indent_hearing is :unconfirmed(announcement) and announcement <= id {
+    @indent_hearing = :heard
+  }
 }
 
 fn Session.add_line(edit self, line: Line) {
@@ -201,13 +207,21 @@ fn Session.add_line(edit self, line: Line) {
   }
 
   // A line is read even if there's no room to speak it, so that later blocks get the right names.
-  reading = @document.read(@language, line.text, line.number, owes_indent: @indent is :unheard)
-  if reading.indent is not none { @indent = :unheard }
+  owes_indent = @indent_hearing is :unheard
+  reading = @document.read(@language, line.text, line.number, owes_indent)
+
+  // A change is unheard until its announcement is queued. So that's how it stays if the line is
+  // quiet, or there's no room for it.
+  has_announcement = reading.changed_indent() is not none
+  if has_announcement { @indent_hearing = :unheard }
   if line.quiet { return }
   @check_room(line.number)
 
   // The announcement is its line's first phrase.
-  if reading.indent is not none { @indent = :unconfirmed(counter.add(@queue.last_id(), 1)) }
+  if has_announcement {
+    @indent_hearing = :unconfirmed(counter.add(@queue.last_id(), 1))
+  }
+
   @queue.append(delivery.phrases_for(line.number, reading, @voice))
 }
 

@@ -24,18 +24,18 @@ pub fn speak(reading: Reading, voice: Voice) -> List<Utterance> {
   }
 
   claim not result.is_empty()
-  claim if reading.indent is some(change) {
-    change.is_given_by(result[0].text) and result[0].span == change.span
+  claim if reading.changed_indent() is some(indent) {
+    indent.is_announced_by(result[0].text) and result[0].span == indent.span
   }
 
   claim point_into(result, reading.line)
 
   var utterances = List<Utterance>()
-  if reading.indent is some(change) {
-    utterances.push(match change.direction {
-      :deeper => note(:indent, "to {change.width}", change.span)
-      :shallower => note(:outdent, "to {change.width}", change.span)
-      :unknown => note(:indent, "at {change.width}", change.span)
+  if reading.indent is some(indent) and indent.change is some(change) {
+    utterances.push(match change {
+      :deeper => note(:indent, "to {indent.width}", indent.span)
+      :shallower => note(:outdent, "to {indent.width}", indent.span)
+      :unknown => note(:indent, "at {indent.width}", indent.span)
     })
   }
 
@@ -56,7 +56,7 @@ pub fn speak(reading: Reading, voice: Voice) -> List<Utterance> {
 fn indented_block_notes(reading: Reading, voice: Voice) -> List<Utterance> {
   claim if voice.detail is :full { are_exact(result) and sources(result).is_empty() }
 
-  span = reading.own_indent?.span else return []
+  span = reading.indent?.span else return []
   spoken = if voice.detail is :brief { reading.ended.last_items(1) } else { reading.ended[..] }
   var notes = spoken.map(heading => ending_note(voice.say_label(heading.label), span, voice.detail))
   if reading.inside is some(heading) {

@@ -171,7 +171,7 @@ test "phrases come in order, point to their source, and have words" (
   expect utterances.size > 0
 
   // A change of indentation comes first and covers all of it, even if it's then spelled in pieces.
-  is_announced = reading.indent is not none
+  is_announced = reading.changed_indent() is not none
   if is_announced {
     indent_size = line.size - line.trim_start_chars(ascii_set(" \t")).size
     expect utterances[0].span.start == 0 and utterances[0].span.end() == indent_size
