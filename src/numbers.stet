@@ -4,35 +4,48 @@ import ./words
 
 pub fn is_hexadecimal(word: Str) -> Bool { word.starts_with("0x") or word.starts_with("0X") }
 
-pub fn say_hexadecimal(word: Str) -> Text {
-  say_parts(words.split_letters(word).filter(part => part != "_"))
-}
-
 // Returns the words for a number in code.
 pub fn say(number: Str) -> Text {
-  if is_hexadecimal(number) { return say_hexadecimal(number.replace("_", "")) }
+  if not is_hexadecimal(number) { return say_in_parts(number) }
 
+  // Underscores only group its digits. They go before it's split, so that `0x12_34` is "0 x 1234".
+  words.split_letters(number.replace("_", "")).map(say_part).join(" ")
+}
+
+// In a comment or a string, an underscore parts two words, so `0x12_34` is "0 x 12 34".
+pub fn say_hexadecimal_in_text(number: Str) -> Text {
+  words.split_letters(number).filter(part => part != "_").map(say_part).join(" ")
+}
+
+// Each part is a word, except that the parts of a numeral are joined for the synthesizer to read as
+// one. A point is part of a numeral only in a plain number, so `1.5e3` is "1 point 5 e 3".
+fn say_in_parts(number: Str) -> Text {
+  is_plain = number.bytes.all(byte => byte is '0'..='9' | '.' | '_')
   parts = words.split(number)
-  var spaced = ""
+  var said = "", follows_numeral = false
   for at, part in parts {
-    if part != "_" {
-      spaced.add(part)
-    } else if parts.get(at - 1) is some(before) and parts.get(at + 1) is some(after) {
-      spaced.add(underscore_between(before, after))
-    }
+    if part == "_" and not is_underscore_spoken(parts, at) { continue }
+
+    is_numeral = if is_plain { part != "_" } else { words.is_digits(part) }
+    if at > 0 and not (is_numeral and follows_numeral) { said.add(" ") }
+    if is_numeral { said.add(part) } else { said.add(say_part(part)) }
+    follows_numeral = is_numeral
   }
 
-  if number.bytes.all(byte => byte is '0'..='9' | '.' | '_') { return spaced }
-  say_parts(spaced.words().list().flat_map(word => words.split(word)))
+  said
 }
 
 // Before three digits, an underscore only groups them. But Fortran's `1.0_8` isn't 1.08.
-fn underscore_between(before: Str, after: Str) -> Text {
-  if words.has_letter(before) or words.has_letter(after) { return " " }
-  is_spoken = words.is_digits(before) and words.is_digits(after) and after.char_count() != 3
-  if is_spoken { " underscore " } else { "" }
+fn is_underscore_spoken(parts: [Str], at: Size) -> Bool {
+  before = parts.get(at - 1) else return false
+  after = parts.get(at + 1) else return false
+  words.is_digits(before) and words.is_digits(after) and after.char_count() != 3
 }
 
-fn say_parts(parts: [Str]) -> Text {
-  parts.map(part => if part == "." { "point" } else { spelling.say_word(part) }).join(" ")
+fn say_part(part: Str) -> Text {
+  match part {
+    "." => "point"
+    "_" => "underscore"
+    else => spelling.say_word(part)
+  }
 }

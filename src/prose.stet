@@ -44,5 +44,6 @@ fn say_term(term: Str, voice: Voice) -> Text {
 
   if not words.starts_in_name(term) { return spelling.say_run(term) }
   (name, ending) = term.cut('\'')
-  voice.say_name(name) + if ending is some(letters) { "'{unicode.lower(letters)}" } else { "" }
+  voice.say_name_or_hexadecimal(name)
+    + if ending is some(letters) { "'{unicode.lower(letters)}" } else { "" }
 }

@@ -20,14 +20,18 @@ pub fn Voice.expansion(self, word: Str) -> Text? { try @abbreviations.get(unicod
 
 // Returns a name's words. Underscores only join them, unless there's nothing else.
 pub fn Voice.say_name(self, name: Str) -> Text {
-  // A word of a comment or a string may begin with a digit.
-  if numbers.is_hexadecimal(name) { return numbers.say_hexadecimal(name) }
-
   parts = words.split(name).filter(part => part != "_")
   if parts.is_empty() { return "underscore" }
   parts.map(part => @expansion(part) else spelling.say_word(part)).join(" ")
 }
 
+// The scanner tells names from numbers only in code. So what looks like a name in a comment or a
+// string may be a hexadecimal number, whose letters are no abbreviation.
+pub fn Voice.say_name_or_hexadecimal(self, text: Str) -> Text {
+  if numbers.is_hexadecimal(text) { numbers.say_hexadecimal_in_text(text) } else { @say_name(text) }
+}
+
+// A label may come from a string, such as the quoted key in `"0xDB": {`.
 pub fn Voice.say_label(self, label: Label) -> Text {
-  label.map(name => @say_name(name)).join(" ").first_bytes(max_label_size)
+  label.map(name => @say_name_or_hexadecimal(name)).join(" ").first_bytes(max_label_size)
 }
