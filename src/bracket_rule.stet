@@ -36,5 +36,6 @@ pub fn mention_of(reading: Reading, at: Size, detail: Detail) -> Mention {
     if not is_brace { return :shape_only }
   }
 
-  if reading.endings[at] is some(ending) { :ending(ending) } else { :shape_only }
+  if token.kind is :close(_) and reading.endings[at] is some(ending) { return :ending(ending) }
+  :shape_only
 }
