@@ -96,7 +96,7 @@ pub fn Document.read(
   // A new width is always reported, and one that's owed is reported by any line that has one.
   claim @indent_width == (result.changed_indent()?.width else old @indent_width)
   claim if owes_indent and indentation.is_present(result.tokens) {
-    result.indent?.change is some(:unknown)
+    result.changed_indent()?.change is some(:unknown)
   }
 
   // Only a statement opens or ends an indented block, and only in a language that has them.
